@@ -1,0 +1,22 @@
+# Notes
+
+## Open questions
+The spec leaves these open. Each has the answer that the package gives today.
+
+- **Is a section optional unless it's declared otherwise?** No. An absent section is created for
+  its fields' defaults, unless it's declared optional.
+- **Is null an explicit value?** Yes. It's kept, as zero and false are, and doesn't ask for the
+  default.
+- **What does a copy of an absent field give?** Nothing, so its own field stays absent. No field is
+  required, and a record is *complete* when filling has nothing to add to it.
+- **Does "the same record" include the order of a section's fields?** No. Filling adds a field at
+  the end of its section. The order of a list's items does count.
+
+## Rules that must always hold
+1. If I strip a complete record and fill it again, I get the same record.
+2. What I wrote is never replaced, even if it's zero, false, null or empty.
+3. An optional section that I left out isn't created just because its fields have defaults.
+4. A default sees the final values of the fields that it depends on, in whatever order I declared
+   them. Defaults that depend on each other in a circle are refused.
+5. A value is marked as supplied exactly when I didn't write it.
+6. Stripping leaves no value that filling would put back.

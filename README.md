@@ -1,0 +1,4 @@
+# defaults
+
+Fills in nested defaults that depend on other fields, and strips a complete record back to the
+values that its author needs to state.
