@@ -1,0 +1,64 @@
+// The records that are filled and stripped, and their conversions to and from JSON.
+
+import json { Json, Tree }
+
+// A number keeps its spelling, so that none is ever rounded. 1 and 1.0 aren't `==`.
+pub type Scalar = null | bool(Bool) | number(json.Number) | text(Text)
+
+// Any JSON value. This isn't a json.Tree because `==` has to ignore the order of a section's
+// fields, which stripping and filling again can change.
+pub type Value = scalar(Scalar) | list(List<Value>) | section(Map<Text, Value>)
+
+pub Value is StandIn {
+  fn stand_in(self) -> Tree { @tree() }
+  fn from_stand_in(take tree: Tree) -> Value? { Value.from_tree(tree) }
+}
+
+pub Value is Json
+
+// Reads JSON text.
+pub fn Value.parse(source: [u8]) -> Value fails json.Error {
+  Value.from_tree(json.parse(source).tree())
+}
+
+// Converts anything that can be written as JSON, such as a number or your own type of settings.
+pub fn Value.of<T: Json>(value: T) -> Value fails json.Error | TooDeep {
+  Value.parse(json.encode_deep(value))
+}
+
+// Reads the value as your own type. A field that T doesn't have is an error, so that a misspelled
+// setting isn't silently passed over in favor of its default.
+pub fn Value.decode<T: Json + Owned>(self) -> T fails json.Error { json.decode_strict<T>(@json()) }
+
+// Returns JSON text with no whitespace, which json.pretty can indent.
+pub fn Value.json(self) -> Text { @tree().json() }
+
+pub fn Value.from_tree(tree: Tree) -> Value {
+  match tree {
+    :null => :scalar(:null)
+    :bool(flag) => :scalar(:bool(flag))
+    :number(number) => :scalar(:number(number))
+    :text(text) => :scalar(:text(text))
+    :list(items) => :list(items.map(item => Value.from_tree(item)))
+    :object(object) => {
+      var fields = Map<Text, Value>()
+      for index, name in object.names { fields[name] = Value.from_tree(object.values[index]) }
+      :section(fields)
+    }
+  }
+}
+
+pub fn Value.tree(self) -> Tree {
+  match self {
+    :scalar(:null) => :null
+    :scalar(:bool(flag)) => :bool(flag)
+    :scalar(:number(number)) => :number(number)
+    :scalar(:text(text)) => :text(text)
+    :list(items) => :list(items.map(item => item.tree()))
+    :section(fields) => {
+      var members = List<(Str, Tree)>()
+      for name, field in fields { members.push((name, field.tree())) }
+      json.from_members(members)
+    }
+  }
+}

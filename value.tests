@@ -1,0 +1,32 @@
+test "JSON is written back as it was read" {
+  text = `{"z":1.50,"a":[null,false,"",{}],"big":123456789012345678901234567890}`
+  expect Value.parse(text).json() == text
+}
+
+test "any tree converts to a value and back" (sample: json.Sample) {
+  expect Value.from_tree(sample.tree()).tree() == sample.tree()
+}
+
+test "the order of fields doesn't matter, but that of items and a number's spelling do" {
+  expect Value.parse(`{"a":1,"b":{"c":2,"d":3}}`) == Value.parse(`{"b":{"d":3,"c":2},"a":1}`)
+  expect Value.parse("[1,2]") != Value.parse("[2,1]")
+  expect Value.parse("1") != Value.parse("1.0")
+}
+
+test "text that isn't JSON, or that states a field twice, is refused" {
+  expect Value.parse(each("", `{"a":`, `{"a":1,"a":2}`)) fails json.Error { .. }
+}
+
+data Server is Json { port: Int, extra: Value }
+
+test "a value converts to and from the user's own type" {
+  server = Server { port: 80, extra: Value.parse(`{"a":[null]}`) }
+  expect Value.of(server).json() == `{"port":80,"extra":{"a":[null]}}`
+  expect Value.of(server).decode<Server>() == server
+  expect Value.of("text") == :scalar(:text("text"))
+}
+
+test "decoding reports a misspelled field" {
+  misspelled = Value.parse(`{"port":80,"prot":81,"extra":0}`)
+  expect misspelled.decode<Server>() fails json.Error { .. }
+}
