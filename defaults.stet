@@ -3,7 +3,9 @@
 
 pub module
 
+import ./path
 import ./value
 
 pub type Value = value.Value
 pub type Scalar = value.Scalar
+pub type BadPath = path.BadPath

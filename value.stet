@@ -1,6 +1,7 @@
 // The records that are filled and stripped, and their conversions to and from JSON.
 
 import json { Json, Tree }
+import ./path { BadPath, Step }
 
 // A number keeps its spelling, so that none is ever rounded. 1 and 1.0 aren't `==`.
 pub type Scalar = null | bool(Bool) | number(json.Number) | text(Text)
@@ -32,6 +33,24 @@ pub fn Value.decode<T: Json + Owned>(self) -> T fails json.Error { json.decode_s
 
 // Returns JSON text with no whitespace, which json.pretty can indent.
 pub fn Value.json(self) -> Text { @tree().json() }
+
+// Returns the value at a path such as "routes[2].timeout", or none if nothing is there.
+pub fn Value.get(self, text: Str) -> read Value? fails BadPath {
+  from self
+
+  find(self, path.parse_place(text))
+}
+
+pub fn find(root: Value, place: [Step]) -> read Value? {
+  from root
+
+  if place.is_empty() { return root }
+  match (root, place[0]) {
+    (:section(fields), :field(name)) => find(try fields.get(name), place[1..])
+    (:list(items), :item(index)) => find(try items.get(index), place[1..])
+    else => none
+  }
+}
 
 pub fn Value.from_tree(tree: Tree) -> Value {
   match tree {

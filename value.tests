@@ -30,3 +30,12 @@ test "decoding reports a misspelled field" {
   misspelled = Value.parse(`{"port":80,"prot":81,"extra":0}`)
   expect misspelled.decode<Server>() fails json.Error { .. }
 }
+
+test "get finds the value at a path" {
+  record = Value.parse(`{"routes":[{"port":1},{"port":null}],"a.b":2}`)
+  expect record.get("routes[0].port") == Value.of(1)
+  expect record.get("routes[1].port") == Value.parse("null")
+  expect record.get(`"a.b"`) == Value.of(2)
+  expect record.get(each("a.b", "routes[2]", "routes.port", "routes[0].port.x", "[0]")) is none
+  expect record.get("routes[].port") fails BadPath { offset: 7, .. }
+}

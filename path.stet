@@ -1,0 +1,91 @@
+// Paths to the values in a record, such as `server.port`, `routes[2].timeout`, `routes[].timeout`
+// and `labels."app.kind"`.
+
+import json
+import scan
+
+// `each` is written [], and stands for every item of a list.
+pub type Step = field(Text) | item(Size) | each
+pub type Path = List<Step>
+
+pub data BadPath { path: Text, offset: Size, expected: Text }
+
+pub BadPath is Shown {
+  fn text(self) -> Text {
+    "in the path {json.quote(@path)}, expected {@expected} at byte {@offset}"
+  }
+}
+
+// A name with any other character has to be quoted. That includes the space and *, or else a stray
+// space or an attempt at a wildcard would silently name some other field.
+fn is_plain(character: Char) -> Bool {
+  character > ' ' and character is not '.' | '[' | ']' | '"' | '*'
+}
+
+pub fn parse(text: Str) -> Path fails BadPath { parse_steps(text, allows_each: true) }
+
+// A place is a path to just one value, so it has no [].
+pub fn parse_place(text: Str) -> Path fails BadPath { parse_steps(text, allows_each: false) }
+
+fn parse_steps(text: Str, allows_each: Bool) -> Path fails BadPath {
+  var input = scan.new(text), path = Path()
+  if input.peek() != '[' { path.push(:field(parse_name(edit input, text))) }
+  while not input.is_at_end() {
+    if input.eat(".") {
+      path.push(:field(parse_name(edit input, text)))
+    } else if allows_each and input.eat("[]") {
+      path.push(:each)
+    } else if input.eat("[") {
+      path.push(parse_index(edit input, text))
+    } else {
+      fail BadPath { path: text, offset: input.offset(), expected: "a dot or [" }
+    }
+  }
+
+  path
+}
+
+fn parse_name(edit input: scan.Scanner, text: Str) -> Text fails BadPath {
+  offset = input.offset()
+  if not input.eat(`"`) {
+    name = input.eat_chars_while(is_plain)
+    if name.is_empty() { fail BadPath { path: text, offset, expected: "a name" } }
+    return name
+  }
+
+  while input.next() is some(character) and character != '"' {
+    if character == '\\' { _ = input.next() }
+  }
+
+  json.unquote(input.text_since(offset))
+    else fail BadPath { path: text, offset, expected: "a JSON string" }
+}
+
+// Reads what follows a [.
+fn parse_index(edit input: scan.Scanner, text: Str) -> Step fails BadPath {
+  offset = input.offset()
+  digits = input.eat_chars_while(character => character.is_digit())
+  if digits.to_int() is some(number) and Size.of(number) is some(index) and input.eat("]") {
+    return :item(index)
+  }
+
+  fail BadPath { path: text, offset, expected: "an index and ]" }
+}
+
+// Returns the text that `parse` reads as this path.
+pub fn format(path: [Step]) -> Text {
+  var text = ""
+  for position, step in path {
+    match step {
+      :field(name) => {
+        if position > 0 { text.push('.') }
+        is_bare = not name.is_empty() and name.chars.all(is_plain)
+        if is_bare { text.add(name) } else { json.quote_into(edit text, name) }
+      }
+      :item(index) => text.add("[{index}]")
+      :each => text.add("[]")
+    }
+  }
+
+  text
+}
