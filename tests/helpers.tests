@@ -1,0 +1,3 @@
+import defaults { Rules, Value }
+
+pub fn filled(rules: Rules, stated: Str) -> Text { rules.fill(Value.parse(stated)).json() }
