@@ -33,6 +33,10 @@ pub fn constant<T: Json>(constant: T) -> Default fails json.Error | TooDeep {
   :constant(Value.of(constant))
 }
 
+// A default that copies another field, once that has been filled. If that field is absent, so is
+// this one. A [] in the source, as in "routes[].port", means the item that's being filled.
+pub fn copy_of(source: Str) -> Default fails BadPath { :copy_of(path.parse(source)) }
+
 // A set of rules that has been checked, and can be used on any number of records.
 pub type Rules { plan: Plan }
 

@@ -16,7 +16,7 @@ data Addition { place: Path, value: Value }
 fn apply(edit record: Value, target: [Step], default: Default) {
   var additions = List<Addition>()
   for place in take find_gaps(record, target) {
-    if default.evaluate() is some(value) { additions.push(Addition { place, value }) }
+    if default.evaluate(record, place) is some(value) { additions.push(Addition { place, value }) }
   }
 
   for addition in take additions { add_field(edit record, addition.place, addition.value) }

@@ -89,3 +89,16 @@ pub fn format(path: [Step]) -> Text {
 
   text
 }
+
+// Replaces each index with []. That gives the target of the rule, if any, that covers this place.
+pub fn pattern(path: [Step]) -> Path {
+  path.map(step => if step is :item(_) { :each } else { step })
+}
+
+// Replaces each [] in a source with the index of the item that `place` is in.
+pub fn resolve(source: [Step], place: [Step]) -> Path {
+  List.filled_by(source.size, position => {
+    step = source[position]
+    if step is :each and place.get(position) is some(:item(index)) { :item(index) } else { step }
+  })
+}
