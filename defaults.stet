@@ -10,14 +10,18 @@ import ./path
 import ./plan { Plan }
 import ./value
 
-pub type Step = path.Step
-
 pub type Value = value.Value
 pub type Scalar = value.Scalar
 pub type Default = default.Default
+pub type Condition = default.Condition
 pub type Rule = plan.Rule
 pub type BadPath = path.BadPath
 pub type BadRules = plan.BadRules
+
+// The parts of a rule. The functions below build them, so most programs never name these.
+pub type Case = default.Case
+pub type Check = default.Check
+pub type Step = path.Step
 
 // Gives the field at a path such as "server.port" or "routes[].timeout" a default.
 pub fn rule(target: Str, take default: Default) -> Rule fails BadPath {
@@ -36,6 +40,64 @@ pub fn constant<T: Json>(constant: T) -> Default fails json.Error | TooDeep {
 // A default that copies another field, once that has been filled. If that field is absent, so is
 // this one. A [] in the source, as in "routes[].port", means the item that's being filled.
 pub fn copy_of(source: Str) -> Default fails BadPath { :copy_of(path.parse(source)) }
+
+// A choice between two defaults. Without `otherwise`, the field stays absent unless the condition
+// holds.
+pub fn when(
+  take condition: Condition,
+  take then: Default,
+  take otherwise: Default = :nothing,
+) -> Default {
+  :choice([Case { condition, default: then }], otherwise)
+}
+
+// A choice by another field's value, which takes the first case that `equals` would accept.
+pub fn choose<T: Json>(
+  source: Str,
+  cases: [(T, Default)],
+  take otherwise: Default = :nothing,
+) -> Default fails BadPath | BadOperand | json.Error | TooDeep {
+  :choice(
+    cases.map(((key, then)) => Case { condition: equals(source, key), default: then }),
+    otherwise,
+  )
+}
+
+// Holds if the field is there and isn't null.
+pub fn is_set(source: Str) -> Condition fails BadPath {
+  Condition { source: path.parse(source), check: :is_set }
+}
+
+// Holds if the field is this text, number, Bool or null. Numbers are compared by value.
+pub fn equals<T: Json>(source: Str, expected: T) -> Condition
+    fails BadPath | BadOperand | json.Error | TooDeep {
+  :scalar(scalar) = Value.of(expected) else fail BadOperand.not_a_scalar(source)
+  Condition { source: path.parse(source), check: :equals(scalar) }
+}
+
+// Holds if the field is a number that's no less than the bound.
+pub fn at_least<T: Json>(source: Str, bound: T) -> Condition
+    fails BadPath | BadOperand | json.Error | TooDeep {
+  :scalar(:number(number)) = Value.of(bound) else fail BadOperand.not_a_number(source)
+  Condition { source: path.parse(source), check: :at_least(number) }
+}
+
+// Holds if the field is a list that isn't empty.
+pub fn has_items(source: Str) -> Condition fails BadPath {
+  Condition { source: path.parse(source), check: :has_items }
+}
+
+// What a condition was given to compare its field with. Each case holds that field's path.
+pub type BadOperand = not_a_scalar(Text) | not_a_number(Text)
+
+pub BadOperand is Shown {
+  fn text(self) -> Text {
+    match self {
+      :not_a_scalar(source) => "{source} can't be compared with a list or a section"
+      :not_a_number(source) => "the bound for {source} isn't a finite number"
+    }
+  }
+}
 
 // A set of rules that has been checked, and can be used on any number of records.
 pub type Rules { plan: Plan }

@@ -50,9 +50,9 @@ fn check(rule: Rule) fails BadRules {
 
   // A [] in a source means the item that's being filled, so the target has to be in that list too.
   for source in rule.default.sources() {
-    last = source.find_last_where(step => step is :each) else continue
-    if rule.target.first_items(last + 1) != source[..=last] {
-      fail :unrelated_list(path.format(rule.target), path.format(source))
+    last = source.path.find_last_where(step => step is :each) else continue
+    if rule.target.first_items(last + 1) != source.path[..=last] {
+      fail :unrelated_list(path.format(rule.target), path.format(source.path))
     }
   }
 }
@@ -77,12 +77,12 @@ fn in_dependency_order(declared: Map<Path, Default>) -> Map<Path, Default> fails
   Map.of(order, node => (declared.key_at(node), declared.value_at(node)))
 }
 
-// For each path, the positions of the rules whose targets begin with it.
+// For each path, the positions of the rules for what's inside it.
 fn rules_inside(declared: Map<Path, Default>) -> Map<Path, List<Int>> {
   var inside = Map<Path, List<Int>>()
   for position in 0..declared.size {
     target = declared.key_at(position)
-    for size in 0..=target.size { inside.get_or_insert(target[..size], []).push(position) }
+    for size in 0..target.size { inside.get_or_insert(target[..size], []).push(position) }
   }
 
   inside
@@ -97,9 +97,10 @@ fn prerequisites(
 ) -> List<Int> {
   var needs = rules_around(declared, target)
   for source in default.sources() {
-    pattern = path.pattern(source)
+    pattern = path.pattern(source.path)
     needs.append(rules_around(declared, pattern))
-    if inside.get(pattern) is some(positions) { needs.extend(positions) }
+    if declared.position(pattern) is some(position) { needs.push(position) }
+    if source.is_whole and inside.get(pattern) is some(positions) { needs.extend(positions) }
   }
 
   needs
