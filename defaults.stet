@@ -6,6 +6,7 @@ pub module
 import json { Json }
 import ./default
 import ./fill
+import ./filled
 import ./path
 import ./plan { Plan }
 import ./value
@@ -15,6 +16,8 @@ pub type Scalar = value.Scalar
 pub type Default = default.Default
 pub type Condition = default.Condition
 pub type Rule = plan.Rule
+pub type Filled = filled.Filled
+pub type Origin = filled.Origin
 pub type BadPath = path.BadPath
 pub type BadRules = plan.BadRules
 
@@ -105,5 +108,6 @@ pub type Rules { plan: Plan }
 // The rules can be in any order.
 pub fn Rules.new(rules: [Rule]) -> Rules fails BadRules { Rules { plan: Plan.new(rules) } }
 
-// Gives each absent field its default.
-pub fn Rules.fill(self, stated: Value) -> Value { fill.fill(@plan, stated) }
+// Gives each absent field its default. The result has the complete record, and says which of its
+// values were supplied.
+pub fn Rules.fill(self, stated: Value) -> Filled { Filled.new(fill.fill(@plan, stated), stated) }

@@ -33,7 +33,7 @@ test "two sections may depend on each other's fields" {
   rules =
     Rules.new([rule("a.x", copy_of("b.x")), rule("b.y", copy_of("a.x")), rule("b.x", constant(1))])
 
-  expect rules.fill(Value.parse(`{}`)) == Value.parse(`{"a":{"x":1},"b":{"x":1,"y":1}}`)
+  expect rules.fill(Value.parse(`{}`)).record == Value.parse(`{"a":{"x":1},"b":{"x":1,"y":1}}`)
 }
 
 test "an item copies from itself, from the item around it and from the top" {

@@ -1,3 +1,3 @@
 import defaults { Rules, Value }
 
-pub fn filled(rules: Rules, stated: Str) -> Text { rules.fill(Value.parse(stated)).json() }
+pub fn filled(rules: Rules, stated: Str) -> Text { rules.fill(Value.parse(stated)).record.json() }
