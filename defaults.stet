@@ -9,6 +9,7 @@ import ./fill
 import ./filled
 import ./path
 import ./plan { Plan }
+import ./strip
 import ./value
 
 pub type Value = value.Value
@@ -111,3 +112,7 @@ pub fn Rules.new(rules: [Rule]) -> Rules fails BadRules { Rules { plan: Plan.new
 // Gives each absent field its default. The result has the complete record, and says which of its
 // values were supplied.
 pub fn Rules.fill(self, stated: Value) -> Filled { Filled.new(fill.fill(@plan, stated), stated) }
+
+// Removes each value that filling would put back. The record doesn't have to be complete: the
+// result fills to whatever the record itself does.
+pub fn Rules.strip(self, record: Value) -> Value { strip.strip(@plan, fill.fill(@plan, record)) }

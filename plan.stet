@@ -3,6 +3,7 @@
 import graph { Graph }
 import ./default { Default }
 import ./path { Path, Step }
+import ./value { Value }
 
 // The target is the path of the field that gets the default.
 pub data Rule { target: Path, default: Default }
@@ -39,6 +40,13 @@ pub fn Plan.new(rules: [Rule]) -> Plan fails BadRules {
 
   for rule in rules { add_sections(edit declared, rule.target) }
   Plan { defaults: in_dependency_order(declared) }
+}
+
+// Returns what the field at `place` would get if it were absent.
+pub fn Plan.default_at(self, record: Value, place: [Step]) -> read Value? {
+  from self, record
+
+  (try @defaults.get(path.pattern(place))).evaluate(record, place)
 }
 
 fn check(rule: Rule) fails BadRules {
