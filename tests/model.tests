@@ -1,0 +1,132 @@
+// A slow, plain version of filling, written from the spec. It has no dependency order: it fills the
+// stated record again and again, reading the last attempt, until that stops changing.
+
+import defaults { Value }
+
+// A path is a list of names, with "[]" for each item and "[0]" for one of them.
+pub data ModelRule { target: List<Text>, default: ModelDefault }
+
+pub type ModelDefault =
+  | optional
+  | constant(Value)
+  | copy_of(List<Text>)
+  | when(List<Text>, Question, ModelDefault, ModelDefault)
+
+pub type Question = is_set | is_zero | is_positive | has_items
+
+pub fn fill(rules: [ModelRule], stated: Value) -> Value {
+  all_rules = with_sections(rules)
+  var attempt = copy stated
+  for _ in 0..=all_rules.size {
+    next = fill_once(all_rules, attempt, [], stated)
+    if next == attempt { return next }
+    attempt = next
+  }
+
+  panic("the model didn't settle")
+}
+
+fn with_sections(rules: [ModelRule]) -> List<ModelRule> {
+  var all_rules = copy rules
+  for rule in rules {
+    for size in 1..rule.target.size {
+      target = rule.target[..size]
+      is_section = target[size - 1] != "[]" and rule.target[size] != "[]"
+      if is_section and not all_rules.any(other => other.target == target) {
+        all_rules.push(ModelRule { target, default: :constant(:section(Map())) })
+      }
+    }
+  }
+
+  all_rules
+}
+
+fn fill_once(rules: [ModelRule], attempt: Value, place: [Text], here: Value) -> Value {
+  var result = copy here
+  match edit result {
+    :scalar(_) => {}
+    :list(items) => for index in 0..items.size {
+      items[index] = fill_once(rules, attempt, place + ["[{index}]"], items[index])
+    }
+    :section(fields) => {
+      for rule in rules {
+        name = rule.target[rule.target.size - 1]
+        if rule.target == general(place) + [name] and not fields.has(name) {
+          if work_out(rule.default, attempt, place) is some(value) { fields[name] = value }
+        }
+      }
+
+      for name in fields.keys() {
+        fields[name] = fill_once(rules, attempt, place + [name], fields[name])
+      }
+    }
+  }
+
+  result
+}
+
+fn general(path: [Text]) -> List<Text> {
+  path.map(step => if step.starts_with("[") { "[]" } else { step })
+}
+
+fn work_out(default: ModelDefault, attempt: Value, place: [Text]) -> Value? {
+  match default {
+    :optional => none
+    :constant(value) => value
+    :copy_of(source) => look_up(attempt, source, place)
+    :when(source, question, then, otherwise) => {
+      text = look_up(attempt, source, place)?.json() else "null"
+      is_yes = match question {
+        :is_set => text != "null"
+        :is_zero => text.to_float() == 0.0
+        :is_positive => text.to_float() is some(number) and number >= 1.0
+        :has_items => text.starts_with("[") and text != "[]"
+      }
+
+      work_out(if is_yes { then } else { otherwise }, attempt, place)
+    }
+  }
+}
+
+pub fn look_up(record: Value, source: [Text], place: [Text] = []) -> Value? {
+  var here = copy record
+  for position, written in source {
+    step = if written == "[]" { place[position] } else { written }
+    here = match here {
+      :scalar(_) => return none
+      :list(items) => try items.get(try step.trim_chars(brackets).to_int())
+      :section(fields) => try fields.get(step)
+    }
+  }
+
+  here
+}
+
+const brackets = ascii_set("[]")
+
+// Says whether some default depends on itself, by taking away those that wait for no other.
+pub fn has_cycle(rules: [ModelRule]) -> Bool {
+  var left = with_sections(rules)
+  while left.find_where(rule => not left.any(other => waits_for(rule, other))) is some(index) {
+    _ = left.remove(index)
+  }
+
+  not left.is_empty()
+}
+
+fn waits_for(rule: ModelRule, other: ModelRule) -> Bool {
+  begins_with(rule.target[..rule.target.size - 1], other.target)
+    or reads(rule.default, other.target)
+}
+
+fn reads(default: ModelDefault, target: [Text]) -> Bool {
+  match default {
+    :optional | :constant(_) => false
+    :copy_of(source) => begins_with(general(source), target) or begins_with(target, general(source))
+    :when(source, _, then, otherwise) => {
+      begins_with(general(source), target) or reads(then, target) or reads(otherwise, target)
+    }
+  }
+}
+
+fn begins_with(path: [Text], start: [Text]) -> Bool { path.first_items(start.size) == start }
