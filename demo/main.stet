@@ -1,0 +1,47 @@
+// Fills in a web server's short settings, changes them, and strips them for saving again.
+
+import defaults { Rules, Value, choose, constant, copy_of, is_set, optional, rule, when }
+import json { Json }
+
+data Settings is Json {
+  mode: Text,
+  host: Text,
+  port: Int,
+  timeout: Int,
+  log: Logging,
+  tls: Tls?,
+  routes: List<Route>,
+}
+
+data Logging { level: Text }
+data Tls { name: Text }
+data Route is Json { path: Text, timeout: Int }
+
+fn server_rules() -> Rules {
+  Rules.new([
+    rule("mode", constant("live")),
+    rule("host", constant("localhost")),
+    rule("port", when(is_set("tls"), constant(443), otherwise: constant(80))),
+    rule("timeout", constant(30)),
+    rule("log.level", choose("mode", [("dev", constant("debug"))], otherwise: constant("warn"))),
+    optional("tls"),
+    rule("tls.name", copy_of("host")),
+    rule("routes", constant(List<Route>())),
+    rule("routes[].timeout", copy_of("timeout")),
+  ])
+}
+
+fn main() {
+  rules = server_rules()
+  file = `{"mode":"dev","routes":[{"path":"/"},{"path":"/feed","timeout":0}]}`
+  filled = rules.fill(Value.parse(file))
+  Console.print("stated:   {file}")
+  Console.print("filled:   {filled.record.json()}")
+  Console.print("supplied: {filled.supplied().join(", ")}")
+
+  // With TLS on, 443 is the default port, so neither it nor the name has to be saved.
+  var settings = filled.record.decode<Settings>()
+  settings.tls = Tls { name: settings.host }
+  settings.port = 443
+  Console.print("to save:  {rules.strip(Value.of(settings)).json()}")
+}

@@ -1,0 +1,11 @@
+import system { FakeLog, FakeStdout }
+
+test "the demo marks what it supplied, and saves only what it has to" {
+  var stdout = FakeStdout.new()
+  code = with Console = edit stdout, Log = FakeLog.new() { main() }
+  expect code == 0
+  lines = stdout.out.utf8_lossy().lines().map(line => "{line}")
+  expect lines[2] == "supplied: routes[0].timeout, host, port, timeout, log, log.level"
+  expect lines[3]
+    == `to save:  {"mode":"dev","tls":{},"routes":[{"path":"/"},{"path":"/feed","timeout":0}]}`
+}

@@ -1,0 +1,46 @@
+// Runs records and sets of rules that are far larger than any settings file, and prints the times.
+
+import defaults { Rule, Rules, Value, constant, copy_of, is_set, rule, when }
+
+data Wrong { job: Text }
+
+// Each record here is already as short as it can be, so stripping has to give it back.
+fn round_trip(job: Str, declared: [Rule], stated: Value, supplied_count: Int) {
+  start = Clock.monotonic()
+  rules = Rules.new(declared)
+  ordered_at = Clock.monotonic()
+  filled = rules.fill(stated)
+  filled_at = Clock.monotonic()
+  short = rules.strip(filled.record)
+  stripped_at = Clock.monotonic()
+  if short != stated or filled.supplied().size != supplied_count { fail Wrong { job } }
+  Console.print(
+    "{job}: order {(ordered_at - start).ms()} ms, fill {(filled_at - ordered_at).ms()} ms, strip {(stripped_at - filled_at).ms()} ms"
+  )
+}
+
+fn main() {
+  count = 100_000
+  route_rules = [
+    rule("timeout", constant(30)),
+    rule("routes[].timeout", copy_of("timeout")),
+    rule("routes[].port", when(is_set("routes[].tls"), constant(443), constant(80))),
+    rule("routes[].retry.limit", constant(3)),
+  ]
+
+  routes = List.filled_by(count, index => Value.parse(`{"path":"/` + "{index}" + `"}`))
+  round_trip(
+    "a long list",
+    route_rules,
+    :section(Map.of_pairs([("routes", :list(routes))])),
+    4 * count + 1,
+  )
+
+  // Each field copies the next, so the rules are declared in the worst order.
+  chain = List.filled_by(count, index => rule("f{index}", copy_of("f{index + 1}")))
+  round_trip("a long chain of copies", chain, Value.parse("\{\"f{count}\":1}"), count)
+
+  // This is as deep as JSON is read.
+  deep = rule("a.".repeat(99) + "b", constant(1))
+  round_trip("a deep section", [deep], Value.parse(`{}`), 100)
+}
