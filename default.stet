@@ -1,8 +1,8 @@
 // What a field gets when it's absent, and which other fields that depends on.
 
 import json
-import ./path { Path, Step }
-import ./value { Scalar, Value }
+import ./path { Path, Step, pattern_of, resolved }
+import ./value { Scalar, Surface, Value, at, surface }
 
 // With `nothing`, the field stays absent. A choice takes the first case whose condition holds.
 pub type Default =
@@ -21,6 +21,7 @@ pub type Check = is_set | equals(Scalar) | at_least(json.Number) | has_items
 // Returns the value for the field at `place`, or none if the field should stay absent.
 internal fn Default.evaluate(self, record: Value, place: [Step]) -> read Value? {
   from self, record
+  claim identical(result, worked_out(self, record, place))
 
   match self {
     :nothing => none
@@ -37,6 +38,8 @@ internal fn Default.evaluate(self, record: Value, place: [Step]) -> read Value? 
 }
 
 fn Condition.holds(self, record: Value, place: [Step]) -> Bool {
+  claim result == is_met(self, record, place)
+
   value.find(record, path.resolve(@source, place)) is some(found) and @check.accepts(found)
 }
 
@@ -63,6 +66,12 @@ pub data Source { path: Path, is_whole: Bool }
 
 // Includes the sources of every case of a choice, since any of them might be taken.
 internal fn Default.sources(self) -> List<Source> {
+  claim every target: [Step] {
+    if depends_on(self, target) {
+      any source in result { is_changed_by(source, target) }
+    }
+  }
+
   match self {
     :nothing | :constant(_) => []
     :copy_of(source) => [Source { path: source, is_whole: true }]
@@ -76,4 +85,52 @@ internal fn Default.sources(self) -> List<Source> {
       sources
     }
   }
+}
+
+// What a default means, for the claims.
+
+pub spec fn worked_out(default: Default, record: Value, place: [Step]) -> Value? {
+  match default {
+    :nothing => none
+    :constant(constant) => constant
+    :copy_of(source) => at(record, resolved(source, place))
+    :choice(cases, otherwise) => {
+      first = cases.find_where(case => is_met(case.condition, record, place))
+      if first is some(index) {
+        worked_out(cases[index].default, record, place)
+      } else {
+        worked_out(otherwise, record, place)
+      }
+    }
+  }
+}
+
+pub spec fn is_met(condition: Condition, record: Value, place: [Step]) -> Bool {
+  passes(condition.check, surface(at(record, resolved(condition.source, place))))
+}
+
+pub spec fn passes(check: Check, found: Surface) -> Bool {
+  match check {
+    :is_set => found is not :absent and found is not :scalar(:null)
+    :equals(expected) => found is :scalar(scalar) and are_equal(scalar, expected)
+    :at_least(bound) => found is :scalar(:number(number)) and is_at_least(number, bound)
+    :has_items => found is :list(size) and size > 0
+  }
+}
+
+// Whether a rule with this target could change what the default gives.
+pub spec fn depends_on(default: Default, target: [Step]) -> Bool {
+  match default {
+    :nothing | :constant(_) => false
+    :copy_of(source) =>
+      target.is_prefix_of(pattern_of(source)) or pattern_of(source).is_prefix_of(target)
+    :choice(cases, otherwise) => depends_on(otherwise, target) or any case in cases {
+      target.is_prefix_of(pattern_of(case.condition.source)) or depends_on(case.default, target)
+    }
+  }
+}
+
+pub spec fn is_changed_by(source: Source, target: [Step]) -> Bool {
+  target.is_prefix_of(pattern_of(source.path))
+    or source.is_whole and pattern_of(source.path).is_prefix_of(target)
 }

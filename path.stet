@@ -92,13 +92,32 @@ pub fn format(path: [Step]) -> Text {
 
 // Replaces each index with []. That gives the target of the rule, if any, that covers this place.
 pub fn pattern(path: [Step]) -> Path {
+  claim result == pattern_of(path)
+
   path.map(step => if step is :item(_) { :each } else { step })
 }
 
 // Replaces each [] in a source with the index of the item that `place` is in.
 pub fn resolve(source: [Step], place: [Step]) -> Path {
+  claim result == resolved(source, place)
+
   List.filled_by(source.size, position => {
     step = source[position]
     if step is :each and place.get(position) is some(:item(index)) { :item(index) } else { step }
+  })
+}
+
+pub spec fn pattern_of(path: [Step]) -> [Step] {
+  claim result.size == path.size
+
+  path.map(step => if step is :item(_) { Step.each } else { step })
+}
+
+pub spec fn resolved(source: [Step], place: [Step]) -> [Step] {
+  claim pattern_of(result) == pattern_of(source)
+
+  range_list(0, source.size).map(at => {
+    is_bound = source[at] is :each and at < place.size and place[at] is :item(_)
+    if is_bound { place[at] } else { source[at] }
   })
 }

@@ -1,7 +1,7 @@
 // Checks the user's rules, and puts them in the order in which they have to be applied.
 
 import graph { Graph }
-import ./default { Default }
+import ./default { Default, depends_on, is_changed_by }
 import ./path { Path, Step }
 import ./value { Value }
 
@@ -29,16 +29,54 @@ pub BadRules is Shown {
 // The default for each target. A rule comes after those for the sections around it, and after any
 // that could change what it reads.
 pub type Plan { pub readonly defaults: Map<Path, Default> }
+  claim is_in_order(@defaults)
+
+// Every rule is there as it was declared, and any other rule only gives an empty section.
+pub spec fn is_made_of(defaults: Map<Path, Default>, rules: [Rule]) -> Bool {
+  (every rule in rules { identical(defaults.get(rule.target), some(rule.default)) })
+    and every target, default in defaults {
+      is_empty_section(default) or any rule in rules { rule.target == target }
+    }
+}
+
+pub spec fn is_empty_section(default: Default) -> Bool {
+  default is :constant(:section(fields)) and fields.size == 0
+}
+
+pub spec fn is_in_order(defaults: Map<Path, Default>) -> Bool {
+  every i in 0..defaults.size {
+    every j in i..defaults.size {
+      not waits_for(defaults.key_at(i), defaults.value_at(i), defaults.key_at(j))
+    }
+  }
+}
+
+pub spec fn waits_for(target: [Step], default: Default, other: [Step]) -> Bool {
+  is_around(other, target) or depends_on(default, other)
+}
+
+pub spec fn is_around(outer: [Step], inner: [Step]) -> Bool {
+  outer.size < inner.size and outer.is_prefix_of(inner)
+}
 
 pub fn Plan.new(rules: [Rule]) -> Plan fails BadRules {
+  claim if succeeds { is_made_of(result.defaults, rules) }
+
   var declared = Map<Path, Default>()
-  for rule in rules {
+  for done, rule in rules {
+    invariant is_made_of(declared, rules[..done])
+
     check(rule)
     if declared.has(rule.target) { fail :duplicate(path.format(rule.target)) }
     declared[rule.target] = rule.default
   }
 
-  for rule in rules { add_sections(edit declared, rule.target) }
+  for rule in rules {
+    invariant is_made_of(declared, rules)
+
+    add_sections(edit declared, rule.target)
+  }
+
   Plan { defaults: in_dependency_order(declared) }
 }
 
@@ -68,6 +106,9 @@ fn check(rule: Rule) fails BadRules {
 // Each section on the way to a target is empty by default, unless it has a rule of its own. That
 // is what keeps an optional section absent: its own rule gives nothing.
 fn add_sections(edit declared: Map<Path, Default>, target: Path) {
+  claim every other, default in old declared { identical(declared.get(other), some(default)) }
+  claim every other, default in declared { (old declared).has(other) or is_empty_section(default) }
+
   for size in 1..target.size {
     if target[size - 1] is :field(_) and target[size] is :field(_) {
       _ = declared.get_or_insert(target[..size], :constant(:section(Map())))
@@ -76,17 +117,77 @@ fn add_sections(edit declared: Map<Path, Default>, target: Path) {
 }
 
 fn in_dependency_order(declared: Map<Path, Default>) -> Map<Path, Default> fails BadRules {
-  inside = rules_inside(declared)
-  needs = declared.map((target, default) => prerequisites(declared, inside, target, default))
-  order = Graph.of_lists(needs).reverse_toposort() catch cycle {
+  claim if succeeds { is_in_order(result) }
+  claim if succeeds {
+    every target: Path { identical(result.get(target), declared.get(target)) }
+  }
+
+  edges = dependencies(declared)
+  rule_graph =
+    Graph.from_edges(declared.size, edges) else panic("the rules have over 2^30 dependencies")
+  order = rule_graph.reverse_toposort() catch cycle {
     fail :cycle(cycle.nodes.map(node => path.format(declared.key_at(node))))
   }
 
-  Map.of(order, node => (declared.key_at(node), declared.value_at(node)))
+  prove every i in 0..order.size {
+    every edge in edges {
+      if edge.0 == order[i] {
+        any k in 0..i { order[k] == edge.1 }
+      }
+    }
+  }
+
+  prove every j in 0..declared.size {
+    any k in 0..order.size { order[k] == j }
+  }
+
+  var ordered = Map<Path, Default>()
+  for done, node in order {
+    invariant is_in_order(ordered)
+    invariant every target, default in ordered { identical(declared.get(target), default) }
+    invariant every earlier in order[..done] { ordered.has(declared.key_at(earlier)) }
+    invariant every target, default in ordered {
+      every other, _ in declared {
+        if waits_for(target, default, other) { ordered.has(other) }
+      }
+    }
+
+    prove every j in 0..declared.size {
+      if waits_for(declared.key_at(node), declared.value_at(node), declared.key_at(j)) {
+        ordered.has(declared.key_at(j))
+      }
+    }
+
+    ordered[declared.key_at(node)] = declared.value_at(node)
+  }
+
+  ordered
+}
+
+// Pairs each rule's position with those of the rules that have to be applied before it.
+fn dependencies(declared: Map<Path, Default>) -> List<(Int, Int)> {
+  claim every i in 0..declared.size {
+    every j in 0..declared.size {
+      if waits_for(declared.key_at(i), declared.value_at(i), declared.key_at(j)) {
+        result.has((i, j))
+      }
+    }
+  }
+
+  inside = rules_inside(declared)
+  var edges = List<(Int, Int)>()
+  for position in 0..declared.size {
+    needs = prerequisites(declared, inside, declared.key_at(position), declared.value_at(position))
+    edges.append(needs.map(need => (position, need)))
+  }
+
+  edges
 }
 
 // For each path, the positions of the rules for what's inside it.
 fn rules_inside(declared: Map<Path, Default>) -> Map<Path, List<Int>> {
+  claim is_index_of(result, declared, declared.size)
+
   var inside = Map<Path, List<Int>>()
   for position in 0..declared.size {
     target = declared.key_at(position)
@@ -103,8 +204,24 @@ fn prerequisites(
   target: [Step],
   default: Default,
 ) -> List<Int> {
+  proved require is_index_of(inside, declared, declared.size)
+  claim every j in 0..declared.size {
+    if waits_for(target, default, declared.key_at(j)) { result.has(j) }
+  }
+
   var needs = rules_around(declared, target)
-  for source in default.sources() {
+  sources = default.sources()
+  for done, source in sources {
+    invariant every j in 0..declared.size {
+      if is_around(declared.key_at(j), target) { needs.has(j) }
+    }
+
+    invariant every j in 0..declared.size {
+      every earlier in sources[..done] {
+        if is_changed_by(earlier, declared.key_at(j)) { needs.has(j) }
+      }
+    }
+
     pattern = path.pattern(source.path)
     needs.append(rules_around(declared, pattern))
     if declared.position(pattern) is some(position) { needs.push(position) }
@@ -116,10 +233,26 @@ fn prerequisites(
 
 // The positions of the rules for the sections and lists that a path goes through.
 fn rules_around(declared: Map<Path, Default>, pattern: [Step]) -> List<Int> {
+  claim every j in 0..declared.size {
+    if is_around(declared.key_at(j), pattern) { result.has(j) }
+  }
+
   var positions = List<Int>()
   for size in 0..pattern.size {
     if declared.position(pattern[..size]) is some(position) { positions.push(position) }
   }
 
   positions
+}
+
+spec fn is_index_of(
+  inside: Map<Path, List<Int>>,
+  declared: Map<Path, Default>,
+  count: Int,
+) -> Bool {
+  every j in 0..min(count, declared.size) {
+    every size in 0..declared.key_at(j).size {
+      inside.get(declared.key_at(j)[..size]) is some(positions) and positions.has(j)
+    }
+  }
 }

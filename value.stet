@@ -43,6 +43,7 @@ pub fn Value.get(self, text: Str) -> read Value? fails BadPath {
 
 pub fn find(root: Value, place: [Step]) -> read Value? {
   from root
+  claim identical(result, at(root, place))
 
   if place.is_empty() { return root }
   match (root, place[0]) {
@@ -80,4 +81,32 @@ pub fn Value.tree(self) -> Tree {
       json.from_members(members)
     }
   }
+}
+
+// Claims describe a record by what it has at each place.
+
+// All that there is to a value, apart from its items and fields.
+pub spec type Surface = absent | scalar(Scalar) | list(Int) | section
+
+pub spec fn surface(value: Value?) -> Surface {
+  match value {
+    none => :absent
+    some(:scalar(scalar)) => :scalar(scalar)
+    some(:list(items)) => :list(items.size)
+    some(:section(_)) => :section
+  }
+}
+
+pub spec fn child(value: Value?, step: Step) -> Value? {
+  match (value, step) {
+    (some(:section(fields)), :field(name)) => fields.get(name)
+    (some(:list(items)), :item(index)) => items.get(index)
+    else => none
+  }
+}
+
+pub spec fn at(value: Value?, place: [Step]) -> Value? {
+  claim if value is none { result is none }
+
+  if place.size == 0 { value } else { at(child(value, place[0]), place[1..]) }
 }
