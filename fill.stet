@@ -1,39 +1,112 @@
 // Filling, which applies one rule at a time to the whole record.
 
-import ./default { Default }
-import ./path { Path, Step }
-import ./plan { Plan }
-import ./value { Value }
+import ./default { Default, worked_out }
+import ./meaning { Place, lacks }
+import ./path { Path, Step, pattern_of }
+import ./plan { Plan, is_around }
+import ./value { Value, at, child, surface }
+
+part proofs/fill
 
 pub fn fill(plan: Plan, stated: Value) -> Value {
+  claim meaning.fills_to(plan, stated, result)
+
   var record = copy stated
-  for target, default in plan.defaults { apply(edit record, target, default) }
+  proof before_any_rule(plan, stated)
+  for count in 0..plan.defaults.size {
+    invariant meaning.grows_into(plan, count, record, [], stated, record)
+
+    spec before = record
+    apply(edit record, plan.defaults.key_at(count), plan.defaults.value_at(count))
+    proof after_one_rule(plan, count, stated, before, record)
+  }
+
   record
 }
 
 data Addition { place: Path, value: Value }
 
 fn apply(edit record: Value, target: [Step], default: Default) {
+  claim is_applied(old record, target, default, record)
+
+  additions = find_additions(record, target, default)
+  for done, addition in additions {
+    invariant every place: Place {
+      if is_added(additions[..done], target.size, place.steps) {
+        surface(at(record, place.steps))
+          == surface(inside_default(old record, target, default, place.steps))
+      } else {
+        surface(at(record, place.steps)) == surface(at(old record, place.steps))
+      }
+    }
+
+    add_field(edit record, addition.place, addition.value)
+  }
+
+  prove every place: Place {
+    surface(at(record, place.steps)) == surface(applied(old record, target, default, place.steps))
+  } by {
+    if is_in_gap(old record, target, place.steps) {
+      gap_is_empty(old record, place.steps, target.size)
+    }
+
+    if place.steps.size >= target.size {
+      start = Place { steps: place.steps[..target.size] }
+      prove if is_gap_for(old record, target, start.steps)
+          and worked_out(default, old record, start.steps) is not none {
+        is_added(additions, target.size, place.steps)
+      }
+    }
+  }
+}
+
+fn find_additions(record: Value, target: [Step], default: Default) -> List<Addition> {
+  claim every addition in result {
+    is_gap_for(record, target, addition.place)
+      and identical(worked_out(default, record, addition.place), some(addition.value))
+  }
+
+  claim every place: Place {
+    if is_gap_for(record, target, place.steps)
+        and worked_out(default, record, place.steps) is not none {
+      any addition in result { addition.place == place.steps }
+    }
+  }
+
   var additions = List<Addition>()
-  for place in take find_gaps(record, target) {
+  for place in find_gaps(record, target) {
     if default.evaluate(record, place) is some(value) { additions.push(Addition { place, value }) }
   }
 
-  for addition in take additions { add_field(edit record, addition.place, addition.value) }
+  additions
 }
 
 // Returns the places that match the target, at which a section lacks its field.
 fn find_gaps(record: Value, target: [Step]) -> List<Path> {
+  claim every gap in result { is_gap_for(record, target, gap) }
+  claim every place: Place {
+    if is_gap_for(record, target, place.steps) { result.has(place.steps) }
+  }
+
   if target.is_empty() { return [] }
   match (record, target[0]) {
-    (:section(fields), :field(name)) => {
-      field = fields.get(name) else return if target.size == 1 { [copy target] } else { [] }
-      find_gaps(field, target[1..]).map(rest => [target[0]] + rest)
+    (:section(fields), :field(name)) => match fields.get(name) {
+      some(field) => gaps_under(record, target, target[0], field)
+      none => if target.size == 1 { [copy target] } else { [] }
     }
     (:list(items), :each) => {
       var gaps = List<Path>()
       for index, item in items {
-        for rest in find_gaps(item, target[1..]) { gaps.push([Step.item(index)] + rest) }
+        invariant every gap in gaps { is_gap_for(record, target, gap) }
+        invariant every place: Place {
+          if is_gap_for(record, target, place.steps)
+              and place.steps[0] is :item(earlier)
+              and earlier < index {
+            gaps.has(place.steps)
+          }
+        }
+
+        gaps.append(gaps_under(record, target, :item(index), item))
       }
 
       gaps
@@ -42,7 +115,39 @@ fn find_gaps(record: Value, target: [Step]) -> List<Path> {
   }
 }
 
+// Returns the gaps inside `inner`, which is one step down from the record.
+fn gaps_under(record: Value, target: [Step], step: Step, inner: Value) -> List<Path> {
+  proved require target.size > 0 and pattern_of([step]) == [target[0]]
+  proved require identical(child(record, step), some(inner))
+
+  claim every gap in result { is_gap_for(record, target, gap) }
+  claim every place: Place {
+    if is_gap_for(record, target, place.steps) and place.steps[0] == step {
+      result.has(place.steps)
+    }
+  }
+
+  inner_gaps = find_gaps(inner, target[1..])
+  gaps = inner_gaps.map(rest => [step] + rest)
+  prove every i in 0..gaps.size { is_gap_for(record, target, gaps[i]) } by {
+    prove gaps[i][1..] == inner_gaps[i]
+  }
+
+  prove every place: Place {
+    if is_gap_for(record, target, place.steps) and place.steps[0] == step { gaps.has(place.steps) }
+  } by {
+    rest = Place { steps: place.steps[1..] }
+    prove is_gap_for(inner, target[1..], rest.steps)
+    prove inner_gaps.has(rest.steps)
+    prove [step] + rest.steps == place.steps
+  }
+
+  gaps
+}
+
 fn add_field(edit record: Value, place: [Step], take value: Value) {
+  claim every other: Place { is_put(old record, place, old value, record, other.steps) }
+
   match edit record {
     :section(fields) => {
       :field(name) = place[0] else panic("a gap's path names a field of each section")
@@ -58,4 +163,6 @@ fn add_field(edit record: Value, place: [Step], take value: Value) {
     }
     :scalar(_) => panic("a gap is never inside a scalar")
   }
+
+  proof put_in_child(old record, place, old value, record)
 }

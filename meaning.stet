@@ -305,3 +305,38 @@ proof fn agree_up_to(plan: Plan, count: Int, stated: Value, a: Value, b: Value) 
     }
   }
 }
+
+pub proof fn follow_one_more(
+  plan: Plan,
+  count: Int,
+  record: Value,
+  stated: Value,
+  place: [Step],
+  step: Step,
+) {
+  claim identical(
+    follow(plan, count, record, [], stated, place + [step]),
+    enter(plan, count, record, place, follow(plan, count, record, [], stated, place), step),
+  )
+
+  follow_joined(plan, count, record, [], stated, place, [step])
+}
+
+// Applies `grows_into` to one path.
+pub proof fn grows_at(
+  plan: Plan,
+  count: Int,
+  record: Value,
+  place: [Step],
+  start: Value?,
+  end: Value?,
+  rest: [Step],
+) {
+  require grows_into(plan, count, record, place, start, end)
+
+  claim surface(at(end, rest)) == surface(follow(plan, count, record, place, start, rest))
+
+  inner = Place { steps: rest }
+  prove surface(at(end, inner.steps))
+    == surface(follow(plan, count, record, place, start, inner.steps))
+}

@@ -1,0 +1,183 @@
+// Why applying the rules one at a time gives the filled form.
+
+part of fill
+
+// The place matches the target, and is that of a field which its section lacks.
+spec fn is_gap_for(here: Value?, target: [Step], place: [Step]) -> Bool {
+  claim if result { place.size > 0 and pattern_of(place) == target }
+
+  if place.size == 0 or target.size == 0 { return false }
+  if target[0] != (if place[0] is :item(_) { Step.each } else { place[0] }) { return false }
+  if place.size == 1 { return target.size == 1 and lacks(here, place[0]) }
+  child(here, place[0]) is not none and is_gap_for(child(here, place[0]), target[1..], place[1..])
+}
+
+spec fn is_in_gap(record: Value, target: [Step], place: [Step]) -> Bool {
+  place.size >= target.size and is_gap_for(record, target, place[..target.size])
+}
+
+spec fn is_added(additions: [Addition], size: Int, place: [Step]) -> Bool {
+  0 <= size <= place.size and any addition in additions { addition.place == place[..size] }
+}
+
+spec fn inside_default(record: Value, target: [Step], default: Default, place: [Step]) -> Value? {
+  if place.size < target.size { return none }
+  at(worked_out(default, record, place[..target.size]), place[target.size..])
+}
+
+// What's at a place once a rule has been applied to the record.
+spec fn applied(record: Value, target: [Step], default: Default, place: [Step]) -> Value? {
+  if is_in_gap(record, target, place) {
+    inside_default(record, target, default, place)
+  } else {
+    at(record, place)
+  }
+}
+
+spec fn is_applied(before: Value, target: [Step], default: Default, after: Value) -> Bool {
+  every place: Place {
+    surface(at(after, place.steps)) == surface(applied(before, target, default, place.steps))
+  }
+}
+
+proof fn gap_by_parent(here: Value?, place: [Step], last: Step) {
+  claim is_gap_for(here, pattern_of(place + [last]), place + [last]) == lacks(at(here, place), last)
+
+  if place.size > 0 {
+    gap_by_parent(child(here, place[0]), place[1..], last)
+    prove (place + [last])[1..] == place[1..] + [last]
+    prove pattern_of(place + [last])[1..] == pattern_of(place[1..] + [last])
+  }
+}
+
+proof fn gap_is_empty(record: Value, place: [Step], size: Int) {
+  require 0 < size <= place.size, is_gap_for(record, pattern_of(place[..size]), place[..size])
+
+  claim at(record, place) is none
+
+  prove place[..size - 1] + [place[size - 1]] == place[..size]
+
+  gap_by_parent(record, place[..size - 1], place[size - 1])
+  meaning.at_joined(record, place[..size - 1], place[size - 1..])
+  prove place[..size - 1] + place[size - 1..] == place
+}
+
+proof fn before_any_rule(plan: Plan, stated: Value) {
+  claim meaning.grows_into(plan, 0, stated, [], stated, stated)
+
+  prove every place: Place {
+    surface(at(stated, place.steps))
+      == surface(meaning.follow(plan, 0, stated, [], stated, place.steps))
+  } by {
+    meaning.no_rules(plan, stated, [], stated, place.steps)
+  }
+}
+
+proof fn after_one_rule(plan: Plan, count: Int, stated: Value, before: Value, after: Value) {
+  require 0 <= count < plan.defaults.size
+  require meaning.grows_into(plan, count, before, [], stated, before)
+  require is_applied(before, plan.defaults.key_at(count), plan.defaults.value_at(count), after)
+
+  claim meaning.grows_into(plan, count + 1, after, [], stated, after)
+
+  // The rule changes nothing that it, or an earlier rule, reads.
+  target = plan.defaults.key_at(count)
+  prove every place: Place {
+    if meaning.is_settled(plan, count, place.steps) {
+      surface(at(before, place.steps)) == surface(at(after, place.steps))
+    }
+  } by {
+    prove not target.is_prefix_of(pattern_of(place.steps))
+    prove not is_in_gap(before, target, place.steps)
+  }
+
+  prove every place: Place {
+    surface(at(after, place.steps))
+      == surface(meaning.follow(plan, count + 1, after, [], stated, place.steps))
+  } by {
+    one_rule_at(plan, count, stated, before, place.steps)
+    meaning.same_follow(plan, count, before, after, [], stated, stated, place.steps)
+  }
+}
+
+proof fn one_rule_at(plan: Plan, count: Int, stated: Value, record: Value, place: [Step]) {
+  require 0 <= count < plan.defaults.size
+  require meaning.grows_into(plan, count, record, [], stated, record)
+
+  claim surface(applied(record, plan.defaults.key_at(count), plan.defaults.value_at(count), place))
+    == surface(meaning.follow(plan, count + 1, record, [], stated, place))
+
+  target = plan.defaults.key_at(count)
+  meaning.grows_at(plan, count, record, [], stated, record, place)
+  if target.size > 0 and target.is_prefix_of(pattern_of(place)) {
+    outer = place[..target.size - 1]
+    step = place[target.size - 1]
+    gap = place[..target.size]
+    rest = place[target.size..]
+    prove outer + [step] == gap and gap + rest == place and pattern_of(gap) == target
+    prove plan.defaults.position(pattern_of(gap)) == count
+
+    // Up to the target's section, this rule makes no difference.
+    meaning.other_rules(plan, count, count + 1, record, [], stated, outer)
+    section = meaning.follow(plan, count, record, [], stated, outer)
+    meaning.follow_one_more(plan, count, record, stated, outer, step)
+    meaning.follow_one_more(plan, count + 1, record, stated, outer, step)
+    meaning.grows_at(plan, count, record, [], stated, record, outer)
+    meaning.grows_at(plan, count, record, [], stated, record, gap)
+    meaning.at_joined(record, outer, [step])
+    prove lacks(section, step) == lacks(at(record, outer), step)
+    gap_by_parent(record, outer, step)
+
+    // The rules for what's inside the target all come later.
+    field = meaning.follow(plan, count + 1, record, [], stated, gap)
+    prove every j in 0..=count { not is_around(target, plan.defaults.key_at(j)) }
+    prove every j in 0..=count {
+      plan.defaults.key_at(j).size <= gap.size
+        or not plan.defaults.key_at(j).is_prefix_of(pattern_of(place))
+    }
+
+    meaning.follow_joined(plan, count, record, [], stated, gap, rest)
+    meaning.follow_joined(plan, count + 1, record, [], stated, gap, rest)
+    meaning.other_rules(plan, 0, count, record, gap, field, rest)
+    meaning.other_rules(plan, 0, count + 1, record, gap, field, rest)
+    meaning.no_rules(plan, record, gap, field, rest)
+  } else {
+    prove not is_in_gap(record, target, place)
+    meaning.other_rules(plan, count, count + 1, record, [], stated, place)
+  }
+}
+
+// What `after` has at `other`, if it's `before` with `value` put at `place`.
+spec fn is_put(before: Value?, place: [Step], value: Value, after: Value?, other: [Step]) -> Bool {
+  expected = if place.is_prefix_of(other) {
+    at(value, other[place.size..])
+  } else {
+    at(before, other)
+  }
+
+  surface(at(after, other)) == surface(expected)
+}
+
+proof fn put_in_child(before: Value, place: [Step], value: Value, after: Value) {
+  require place.size > 0, surface(after) == surface(before)
+  require every step: Step {
+    step == place[0] or identical(child(after, step), child(before, step))
+  }
+
+  require every other: Place {
+    is_put(child(before, place[0]), place[1..], value, child(after, place[0]), other.steps)
+  }
+
+  claim every other: Place { is_put(before, place, value, after, other.steps) }
+
+  prove every other: Place { is_put(before, place, value, after, other.steps) } by {
+    if other.steps.size > 0 and other.steps[0] == place[0] {
+      rest = Place { steps: other.steps[1..] }
+      prove is_put(child(before, place[0]), place[1..], value, child(after, place[0]), rest.steps)
+      prove place.is_prefix_of(other.steps) == place[1..].is_prefix_of(rest.steps)
+      prove if place.is_prefix_of(other.steps) {
+        rest.steps[place.size - 1..] == other.steps[place.size..]
+      }
+    }
+  }
+}
