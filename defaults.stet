@@ -7,6 +7,7 @@ import json { Json }
 import ./default
 import ./fill
 import ./filled
+import ./meaning { fills_to }
 import ./path
 import ./plan { Plan }
 import ./strip
@@ -104,15 +105,32 @@ pub BadOperand is Shown {
 }
 
 // A set of rules that has been checked, and can be used on any number of records.
-pub type Rules { plan: Plan }
+pub type Rules { internal readonly plan: Plan }
 
 // The rules can be in any order.
-pub fn Rules.new(rules: [Rule]) -> Rules fails BadRules { Rules { plan: Plan.new(rules) } }
+pub fn Rules.new(rules: [Rule]) -> Rules fails BadRules {
+  claim if succeeds { plan.is_made_of(result.plan.defaults, rules) }
+
+  Rules { plan: Plan.new(rules) }
+}
 
 // Gives each absent field its default. The result has the complete record, and says which of its
 // values were supplied.
-pub fn Rules.fill(self, stated: Value) -> Filled { Filled.new(fill.fill(@plan, stated), stated) }
+pub fn Rules.fill(self, stated: Value) -> Filled {
+  claim fills_to(@plan, stated, result.record) and identical(result.stated, stated)
+
+  Filled.new(fill.fill(@plan, stated), stated)
+}
 
 // Removes each value that filling would put back. The record doesn't have to be complete: the
 // result fills to whatever the record itself does.
-pub fn Rules.strip(self, record: Value) -> Value { strip.strip(@plan, fill.fill(@plan, record)) }
+pub fn Rules.strip(self, record: Value) -> Value {
+  claim fills_to(@plan, result, @fill(record).record)
+  claim every other: Value {
+    if fills_to(@plan, other, @fill(record).record) { meaning.is_within(result, other) }
+  }
+
+  complete = @fill(record).record
+  proof meaning.filled_is_complete(@plan, record, complete)
+  strip.strip(@plan, complete)
+}

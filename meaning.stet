@@ -14,6 +14,13 @@ pub spec fn is_same(a: Value?, b: Value?) -> Bool {
   every place: Place { surface(at(a, place.steps)) == surface(at(b, place.steps)) }
 }
 
+// Wherever `a` has a value, so does `b`.
+pub spec fn is_within(a: Value?, b: Value?) -> Bool {
+  every place: Place {
+    if at(a, place.steps) is not none { at(b, place.steps) is not none }
+  }
+}
+
 // Each value in `record` is the one that was stated, or else its default as worked out from
 // `record` itself, and no field that has a default is missing.
 pub spec fn fills_to(plan: Plan, stated: Value, record: Value) -> Bool {
@@ -339,4 +346,71 @@ pub proof fn grows_at(
   inner = Place { steps: rest }
   prove surface(at(end, inner.steps))
     == surface(follow(plan, count, record, place, start, inner.steps))
+}
+
+// What filling gives is complete.
+pub proof fn filled_is_complete(plan: Plan, stated: Value, record: Value) {
+  require fills_to(plan, stated, record)
+
+  claim fills_to(plan, record, record)
+
+  prove every place: Place {
+    surface(at(record, place.steps))
+      == surface(follow(plan, plan.defaults.size, record, [], record, place.steps))
+  } by {
+    adds_nothing(plan, record, [], stated, record, place.steps)
+  }
+}
+
+proof fn adds_nothing(
+  plan: Plan,
+  record: Value,
+  place: [Step],
+  start: Value?,
+  end: Value?,
+  rest: [Step],
+) {
+  require grows_into(plan, plan.defaults.size, record, place, start, end)
+
+  claim identical(follow(plan, plan.defaults.size, record, place, end, rest), at(end, rest))
+
+  if rest.size > 0 {
+    count = plan.defaults.size
+    next = enter(plan, count, record, place, start, rest[0])
+    grows_at(plan, count, record, place, start, end, [])
+    grows_at(plan, count, record, place, start, end, [rest[0]])
+    prove identical(enter(plan, count, record, place, end, rest[0]), child(end, rest[0]))
+    grows_inside(plan, count, record, place, start, end, rest[0])
+    adds_nothing(plan, record, place + [rest[0]], next, child(end, rest[0]), rest[1..])
+  }
+}
+
+pub proof fn grows_inside(
+  plan: Plan,
+  count: Int,
+  record: Value,
+  place: [Step],
+  start: Value?,
+  end: Value?,
+  step: Step,
+) {
+  require grows_into(plan, count, record, place, start, end)
+
+  claim grows_into(
+    plan,
+    count,
+    record,
+    place + [step],
+    enter(plan, count, record, place, start, step),
+    child(end, step),
+  )
+
+  next = enter(plan, count, record, place, start, step)
+  prove every rest: Place {
+    surface(at(child(end, step), rest.steps))
+      == surface(follow(plan, count, record, place + [step], next, rest.steps))
+  } by {
+    grows_at(plan, count, record, place, start, end, [step] + rest.steps)
+    prove ([step] + rest.steps)[1..] == rest.steps
+  }
 }

@@ -2,6 +2,7 @@
 
 import graph { Graph }
 import ./default { Default, depends_on, is_changed_by }
+import ./meaning
 import ./path { Path, Step }
 import ./value { Value }
 
@@ -83,6 +84,7 @@ pub fn Plan.new(rules: [Rule]) -> Plan fails BadRules {
 // Returns what the field at `place` would get if it were absent.
 pub fn Plan.default_at(self, record: Value, place: [Step]) -> read Value? {
   from self, record
+  claim identical(result, meaning.default_for(self, @defaults.size, record, place))
 
   (try @defaults.get(path.pattern(place))).evaluate(record, place)
 }

@@ -1,29 +1,68 @@
 // Stripping. Every default is worked out against the complete record, which is what it would see
 // during a fill, so the fields can be considered one at a time and in any order.
 
+import ./meaning { Place, enter, fills_to }
 import ./path { Step }
 import ./plan { Plan }
-import ./value { Value }
+import ./value { Value, at, child, surface }
 
-// The record has to be complete.
-pub fn strip(plan: Plan, record: Value) -> Value { strip_at(plan, record, [], record) }
+part proofs/strip
+
+pub fn strip(plan: Plan, record: Value) -> Value {
+  proved require fills_to(plan, record, record)  // The record is complete.
+
+  claim fills_to(plan, result, record)
+  claim every other: Value {
+    if fills_to(plan, other, record) { meaning.is_within(result, other) }
+  }
+
+  strip_at(plan, record, [], record)
+}
 
 // Returns `here`, the record's value at `place`, without the fields that filling would put back.
 fn strip_at(plan: Plan, record: Value, place: [Step], here: Value) -> Value {
+  proved require becomes(plan, record, place, here, here)
+
+  claim is_shortest(plan, record, place, result, here)
+
+  proof by_parts(plan, record, place, here, here)
   match here {
-    :scalar(_) => here
-    :list(items) => :list(List.filled_by(items.size, index => {
-      strip_at(plan, record, place + [:item(index)], items[index])
-    }))
+    :scalar(_) => {
+      proof shortest_by_parts(plan, record, place, here, here)
+      here
+    }
+    :list(items) => {
+      var kept = List<Value>()
+      for index, item in items {
+        invariant kept.size == index
+        invariant every i in 0..index {
+          is_shortest(plan, record, place + [:item(i)], kept[i], items[i])
+        }
+
+        kept.push(strip_at(plan, record, place + [:item(index)], item))
+      }
+
+      proof shortest_by_parts(plan, record, place, :list(kept), here)
+      :list(kept)
+    }
     :section(fields) => {
       var kept = Map<Text, Value>()
       for name, field in fields {
+        invariant every other: Text {
+          if fields.has(other) and not _rest.has(other) {
+            is_stripped(plan, record, place + [:field(other)], kept.get(other), fields[other])
+          } else {
+            not kept.has(other)
+          }
+        }
+
         inner = place + [:field(name)]
         if not is_restored(plan, record, inner, field) {
           kept[name] = strip_at(plan, record, inner, field)
         }
       }
 
+      proof shortest_by_parts(plan, record, place, :section(kept), here)
       :section(kept)
     }
   }
@@ -31,12 +70,29 @@ fn strip_at(plan: Plan, record: Value, place: [Step], here: Value) -> Value {
 
 // Says whether filling would put `wanted` at `place`, if that field were left out.
 fn is_restored(plan: Plan, record: Value, place: [Step], wanted: Value) -> Bool {
+  proved require becomes(plan, record, place, wanted, wanted)
+
+  claim result == comes_back(plan, record, place, wanted)
+
+  proof by_parts(
+    plan,
+    record,
+    place,
+    meaning.default_for(plan, plan.defaults.size, record, place),
+    wanted,
+  )
   plan.default_at(record, place) is some(start) and grows_into(plan, record, place, start, wanted)
 }
 
 // Says whether filling would turn `start` into `wanted`. Comparing the two isn't enough, since a
 // default that's a section or a list may have fields with defaults of their own.
 fn grows_into(plan: Plan, record: Value, place: [Step], start: Value, wanted: Value) -> Bool {
+  proved require becomes(plan, record, place, wanted, wanted)
+
+  claim result == becomes(plan, record, place, start, wanted)
+
+  proof by_parts(plan, record, place, wanted, wanted)
+  proof by_parts(plan, record, place, start, wanted)
   match (start, wanted) {
     (:scalar(given), :scalar(scalar)) => given == scalar
     (:list(given), :list(items)) => {
@@ -48,7 +104,11 @@ fn grows_into(plan: Plan, record: Value, place: [Step], start: Value, wanted: Va
       true
     }
     (:section(given), :section(fields)) => {
-      if given.any((name, _) => not fields.has(name)) { return false }
+      for name, _ in given {
+        prove fields.has(name) or not part_becomes(plan, record, place, start, wanted, :field(name))
+        if not fields.has(name) { return false }
+      }
+
       for name, field in fields {
         inner = place + [:field(name)]
         inner_start = given.get(name) else plan.default_at(record, inner) else return false

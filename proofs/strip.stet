@@ -1,0 +1,139 @@
+// Why stripping gives the shortest record that fills to the original.
+
+part of strip
+
+// Filling turns `start`, at this place in the record, into `end`.
+spec fn becomes(plan: Plan, record: Value, place: [Step], start: Value?, end: Value?) -> Bool {
+  opaque
+
+  claim if start is none or end is none { result == (start is none and end is none) } by {
+    root = Place { steps: [] }
+    prove surface(at(end, root.steps)) == surface(end)
+    prove identical(
+      meaning.follow(plan, plan.defaults.size, record, place, start, root.steps),
+      start,
+    )
+  }
+
+  meaning.grows_into(plan, plan.defaults.size, record, place, start, end)
+}
+
+spec fn comes_back(plan: Plan, record: Value, place: [Step], wanted: Value) -> Bool {
+  becomes(plan, record, place, meaning.default_for(plan, plan.defaults.size, record, place), wanted)
+}
+
+spec fn is_shortest(plan: Plan, record: Value, place: [Step], short: Value, whole: Value) -> Bool {
+  becomes(plan, record, place, short, whole) and every other: Value {
+    if becomes(plan, record, place, other, whole) { meaning.is_within(short, other) }
+  }
+}
+
+// What stripping leaves of a field.
+spec fn is_stripped(plan: Plan, record: Value, place: [Step], kept: Value?, field: Value) -> Bool {
+  match kept {
+    none => comes_back(plan, record, place, field)
+    some(short) =>
+      not comes_back(plan, record, place, field) and is_shortest(plan, record, place, short, field)
+  }
+}
+
+spec fn part_becomes(
+  plan: Plan,
+  record: Value,
+  place: [Step],
+  start: Value?,
+  end: Value?,
+  step: Step,
+) -> Bool {
+  next = enter(plan, plan.defaults.size, record, place, start, step)
+  becomes(plan, record, place + [step], next, child(end, step))
+}
+
+proof fn by_parts(plan: Plan, record: Value, place: [Step], start: Value?, end: Value?) {
+  claim becomes(plan, record, place, start, end)
+    == (surface(start) == surface(end)
+      and every step: Step { part_becomes(plan, record, place, start, end, step) })
+
+  count = plan.defaults.size
+  if becomes(plan, record, place, start, end) {
+    meaning.grows_at(plan, count, record, place, start, end, [])
+    prove every step: Step { part_becomes(plan, record, place, start, end, step) } by {
+      meaning.grows_inside(plan, count, record, place, start, end, step)
+    }
+  } else if surface(start) == surface(end)
+      and every step: Step { part_becomes(plan, record, place, start, end, step) } {
+    prove every rest: Place {
+      surface(at(end, rest.steps))
+        == surface(meaning.follow(plan, count, record, place, start, rest.steps))
+    } by {
+      if rest.steps.size > 0 {
+        step = rest.steps[0]
+        prove part_becomes(plan, record, place, start, end, step)
+        next = enter(plan, count, record, place, start, step)
+        meaning.grows_at(
+          plan,
+          count,
+          record,
+          place + [step],
+          next,
+          child(end, step),
+          rest.steps[1..],
+        )
+      }
+    }
+  }
+}
+
+spec fn has_shortest_parts(
+  plan: Plan,
+  record: Value,
+  place: [Step],
+  short: Value,
+  whole: Value,
+) -> Bool {
+  match (short, whole) {
+    (:scalar(a), :scalar(b)) => a == b
+    (:list(kept), :list(items)) => kept.size == items.size and every i in 0..items.size {
+      is_shortest(plan, record, place + [:item(i)], kept[i], items[i])
+    }
+    (:section(kept), :section(fields)) => every name: Text {
+      match fields.get(name) {
+        some(field) => is_stripped(plan, record, place + [:field(name)], kept.get(name), field)
+        none => not kept.has(name)
+      }
+    }
+    else => false
+  }
+}
+
+proof fn shortest_by_parts(plan: Plan, record: Value, place: [Step], short: Value, whole: Value) {
+  require becomes(plan, record, place, whole, whole),
+    has_shortest_parts(plan, record, place, short, whole)
+
+  claim is_shortest(plan, record, place, short, whole)
+
+  by_parts(plan, record, place, whole, whole)
+  prove every step: Step { part_becomes(plan, record, place, short, whole, step) } by {
+    prove part_becomes(plan, record, place, whole, whole, step)
+  }
+
+  by_parts(plan, record, place, short, whole)
+  prove every other: Value {
+    if becomes(plan, record, place, other, whole) { meaning.is_within(short, other) }
+  } by {
+    by_parts(plan, record, place, other, whole)
+    prove every rest: Place {
+      if at(short, rest.steps) is not none { at(other, rest.steps) is not none }
+    } by {
+      if rest.steps.size > 0 {
+        step = rest.steps[0]
+        prove part_becomes(plan, record, place, other, whole, step)
+        prove child(short, step) is not none
+        prove child(other, step) is not none
+        prove meaning.is_within(child(short, step), child(other, step))
+        inner = Place { steps: rest.steps[1..] }
+        prove at(child(other, step), inner.steps) is not none
+      }
+    }
+  }
+}
