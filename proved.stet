@@ -1,0 +1,130 @@
+// The rules in NOTES.md, as claims on functions that make the calls that a user would. This file is
+// only here for its proofs.
+
+import ./default { Default, worked_out }
+import ./defaults { Origin, Rule, Rules }
+import ./meaning { fills_to, follow, is_same, is_within }
+import ./path { Step, pattern_of }
+import ./plan { Plan, is_around, is_empty_section, is_made_of }
+import ./value { Value, at, surface }
+
+part proofs/laws
+
+pub data RoundTrip { filled: Value, refilled: Value }
+
+pub fn stripping_loses_nothing(rules: Rules, record: Value) -> RoundTrip {
+  claim is_same(result.refilled, result.filled)
+
+  // So a complete record comes back as it was.
+  claim if is_same(result.filled, record) { is_same(result.refilled, record) }
+
+  short = rules.strip(record)
+  filled = rules.fill(record).record
+  refilled = rules.fill(short).record
+  proof meaning.filled_form_is_unique(rules.plan, short, refilled, filled)
+  RoundTrip { filled, refilled }
+}
+
+pub fn filled_record_is_complete(rules: Rules, stated: Value) -> RoundTrip {
+  claim is_same(result.refilled, result.filled)
+
+  filled = rules.fill(stated).record
+  refilled = rules.fill(filled).record
+  proof meaning.filled_is_complete(rules.plan, stated, filled)
+  proof meaning.filled_form_is_unique(rules.plan, filled, refilled, filled)
+  RoundTrip { filled, refilled }
+}
+
+pub data Rivals { filled: Value, other_filled: Value, stripped: Value }
+
+// Any record that fills the same way has to state all that the stripped one does.
+pub fn stripping_keeps_only_what_is_needed(rules: Rules, record: Value, other: Value) -> Rivals {
+  claim if is_same(result.other_filled, result.filled) { is_within(result.stripped, other) }
+
+  filled = rules.fill(record).record
+  other_filled = rules.fill(other).record
+  proof fills_to_same(rules.plan, other, other_filled, filled)
+  Rivals { filled, other_filled, stripped: rules.strip(record) }
+}
+
+// A scalar is unchanged, a list keeps its size, and a section is still a section.
+pub fn stated_value_is_never_replaced(rules: Rules, stated: Value, place: [Step]) -> Value {
+  claim if at(stated, place) is not none {
+    surface(at(result, place)) == surface(at(stated, place))
+  }
+
+  record = rules.fill(stated).record
+  proof keeps_stated(rules.plan, stated, record, place)
+  record
+}
+
+// This leaves out just the case in which something around the section has a default with contents,
+// which may spell the section out.
+pub fn absent_optional_section_stays_absent(
+  declared: [Rule],
+  stated: Value,
+  place: [Step],
+) -> Value {
+  proved require at(stated, place) is none
+  proved require any rule in declared {
+    rule.target == pattern_of(place) and rule.default is :nothing
+  }
+
+  proved require every rule in declared {
+    if is_around(rule.target, pattern_of(place)) { gives_no_fields(rule.default) }
+  }
+
+  claim if succeeds { at(result, place) is none }
+
+  rules = Rules.new(declared)
+  record = rules.fill(stated).record
+  proof meaning.grows_at(rules.plan, rules.plan.defaults.size, record, [], stated, record, place)
+  prove rules.plan.defaults.get(pattern_of(place)) is some(:nothing)
+  prove every target, default in rules.plan.defaults {
+    if target.is_prefix_of(pattern_of(place)) { gives_no_fields(default) }
+  }
+
+  proof adds_only_sections(rules.plan, record, stated, place)
+  record
+}
+
+pub spec fn gives_no_fields(default: Default) -> Bool {
+  default is :nothing or is_empty_section(default)
+}
+
+// The default is worked out from the filled record, and so from its sources' final values.
+pub fn absent_field_gets_its_default(
+  declared: [Rule],
+  index: Size,
+  stated: Value,
+  section: [Step],
+  name: Text,
+) -> Value {
+  spec place = section + [Step.field(name)]
+
+  proved require index < declared.size and declared[index].target == pattern_of(place)
+  proved require meaning.lacks(at(stated, section), :field(name))
+
+  claim if succeeds {
+    surface(at(result, place)) == surface(worked_out(declared[index].default, result, place))
+  }
+
+  rules = Rules.new(declared)
+  record = rules.fill(stated).record
+  spec count = rules.plan.defaults.size
+  proof meaning.grows_at(rules.plan, count, record, [], stated, record, place)
+  proof follows_stated(rules.plan, record, [], stated, section)
+  proof meaning.follow_one_more(rules.plan, count, record, stated, section, :field(name))
+  record
+}
+
+pub data Marked { record: Value, origin: Origin }
+
+pub fn marks_are_exact(rules: Rules, stated: Value, place: [Step]) -> Marked {
+  claim (result.origin is :stated) == (at(stated, place) is not none)
+  claim (result.origin is :absent) == (at(result.record, place) is none)
+
+  filled = rules.fill(stated)
+  proof keeps_stated(rules.plan, stated, filled.record, place)
+  Marked { record: filled.record, origin: filled.origin_at(place) }
+}
