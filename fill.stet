@@ -40,6 +40,9 @@ fn apply(edit record: Value, target: [Step], default: Default) {
       }
     }
 
+    spec outer = Place { steps: addition.place[..addition.place.size - 1] }
+    proof gap_has_room(old record, target, addition.place)
+    prove surface(at(record, outer.steps)) == surface(at(old record, outer.steps))
     add_field(edit record, addition.place, addition.value)
   }
 
@@ -146,8 +149,11 @@ fn gaps_under(record: Value, target: [Step], step: Step, inner: Value) -> List<P
 }
 
 fn add_field(edit record: Value, place: [Step], take value: Value) {
+  proved require has_room(record, place)
+
   claim every other: Place { is_put(old record, place, old value, record, other.steps) }
 
+  prove if place.size > 1 { place[1..][..place.size - 2] == place[..place.size - 1][1..] }
   match edit record {
     :section(fields) => {
       :field(name) = place[0] else panic("a gap's path names a field of each section")

@@ -128,7 +128,10 @@ fn in_dependency_order(declared: Map<Path, Default>) -> Map<Path, Default> fails
   rule_graph =
     Graph.from_edges(declared.size, edges) else panic("the rules have over 2^30 dependencies")
   order = rule_graph.reverse_toposort() catch cycle {
-    fail :cycle(cycle.nodes.map(node => path.format(declared.key_at(node))))
+    targets = declared.keys()
+    fail :cycle(
+      cycle.nodes.map(node => path.format(targets.get(node) else panic("a node is a rule")))
+    )
   }
 
   prove every i in 0..order.size {

@@ -181,3 +181,18 @@ proof fn put_in_child(before: Value, place: [Step], value: Value, after: Value) 
     }
   }
 }
+
+// The place is that of a field, in a section that's there.
+spec fn has_room(record: Value, place: [Step]) -> Bool {
+  place.last() is some(:field(_)) and surface(at(record, place[..place.size - 1])) is :section
+}
+
+proof fn gap_has_room(record: Value, target: [Step], place: [Step]) {
+  require is_gap_for(record, target, place)
+
+  claim has_room(record, place)
+
+  prove place[..place.size - 1] + [place[place.size - 1]] == place
+
+  gap_by_parent(record, place[..place.size - 1], place[place.size - 1])
+}
