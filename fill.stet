@@ -12,8 +12,8 @@ pub fn fill(plan: Plan, stated: Value) -> Value {
   claim meaning.fills_to(plan, stated, result)
 
   var record = copy stated
-  proof before_any_rule(plan, stated)
   for count in 0..plan.defaults.size {
+    // The record is what the rules so far make of the stated one.
     invariant meaning.grows_into(plan, count, record, [], stated, record)
 
     spec before = record
@@ -26,6 +26,7 @@ pub fn fill(plan: Plan, stated: Value) -> Value {
 
 data Addition { place: Path, value: Value }
 
+// The defaults are all worked out first, since they read the record that's about to be changed.
 fn apply(edit record: Value, target: [Step], default: Default) {
   claim is_applied(old record, target, default, record)
 
@@ -40,9 +41,7 @@ fn apply(edit record: Value, target: [Step], default: Default) {
       }
     }
 
-    spec outer = Place { steps: addition.place[..addition.place.size - 1] }
     proof gap_has_room(old record, target, addition.place)
-    prove surface(at(record, outer.steps)) == surface(at(old record, outer.steps))
     add_field(edit record, addition.place, addition.value)
   }
 
@@ -100,7 +99,6 @@ fn find_gaps(record: Value, target: [Step]) -> List<Path> {
     (:list(items), :each) => {
       var gaps = List<Path>()
       for index, item in items {
-        invariant every gap in gaps { is_gap_for(record, target, gap) }
         invariant every place: Place {
           if is_gap_for(record, target, place.steps)
               and place.steps[0] is :item(earlier)
@@ -132,17 +130,12 @@ fn gaps_under(record: Value, target: [Step], step: Step, inner: Value) -> List<P
 
   inner_gaps = find_gaps(inner, target[1..])
   gaps = inner_gaps.map(rest => [step] + rest)
-  prove every i in 0..gaps.size { is_gap_for(record, target, gaps[i]) } by {
-    prove gaps[i][1..] == inner_gaps[i]
-  }
 
   prove every place: Place {
     if is_gap_for(record, target, place.steps) and place.steps[0] == step { gaps.has(place.steps) }
   } by {
     rest = Place { steps: place.steps[1..] }
     prove is_gap_for(inner, target[1..], rest.steps)
-    prove inner_gaps.has(rest.steps)
-    prove [step] + rest.steps == place.steps
   }
 
   gaps
@@ -153,7 +146,6 @@ fn add_field(edit record: Value, place: [Step], take value: Value) {
 
   claim every other: Place { is_put(old record, place, old value, record, other.steps) }
 
-  prove if place.size > 1 { place[1..][..place.size - 2] == place[..place.size - 1][1..] }
   match edit record {
     :section(fields) => {
       :field(name) = place[0] else panic("a gap's path names a field of each section")

@@ -99,10 +99,7 @@ pub spec fn agree_where_settled(plan: Plan, first: Int, a: Value, b: Value) -> B
 pub proof fn at_joined(value: Value?, place: [Step], rest: [Step]) {
   claim identical(at(value, place + rest), at(at(value, place), rest))
 
-  if place.size > 0 {
-    at_joined(child(value, place[0]), place[1..], rest)
-    prove (place + rest)[1..] == place[1..] + rest
-  }
+  if place.size > 0 { at_joined(child(value, place[0]), place[1..], rest) }
 }
 
 pub proof fn follow_joined(
@@ -129,8 +126,6 @@ pub proof fn follow_joined(
   if first.size > 0 {
     next = enter(plan, count, record, place, here, first[0])
     follow_joined(plan, count, record, place + [first[0]], next, first[1..], rest)
-    prove (first + rest)[1..] == first[1..] + rest
-    prove place + [first[0]] + first[1..] == place + first
   }
 }
 
@@ -144,11 +139,8 @@ pub proof fn same_children(a: Value?, b: Value?, step: Step) {
     surface(at(child(a, step), rest.steps)) == surface(at(child(b, step), rest.steps))
   } by {
     at_joined(a, [step], rest.steps)
-    at_joined(b, [step], rest.steps)
-    prove surface(at(a, [step] + rest.steps)) == surface(at(b, [step] + rest.steps))
   }
 
-  prove surface(at(a, [])) == surface(at(b, []))
   prove surface(at(a, [step])) == surface(at(b, [step]))
 }
 
@@ -171,18 +163,14 @@ proof fn same_default(plan: Plan, first: Int, default: Default, a: Value, b: Val
         prove pattern_of(from_place + rest.steps) == pattern_of(source) + pattern_of(rest.steps)
         prove is_settled(plan, first, from_place + rest.steps)
         at_joined(a, from_place, rest.steps)
-        at_joined(b, from_place, rest.steps)
       }
     }
     :choice(cases, otherwise) => {
       prove every case in cases {
         is_met(case.condition, a, place) == is_met(case.condition, b, place)
-      } by {
-        prove is_settled(plan, first, resolved(case.condition.source, place))
       }
 
       taken = cases.find_where(case => is_met(case.condition, a, place))
-      prove taken == cases.find_where(case => is_met(case.condition, b, place))
       if taken is some(index) {
         same_default(plan, first, cases[index].default, a, b, place)
       } else {
@@ -217,7 +205,6 @@ pub proof fn same_follow(
       same_default(plan, count, plan.defaults.value_at(position), a, b, inner)
     }
 
-    prove is_same(default_for(plan, count + 1, a, inner), default_for(plan, count + 1, b, inner))
     same_follow(
       plan,
       count,
@@ -256,9 +243,6 @@ pub proof fn other_rules(
 
   if rest.size > 0 {
     inner = place + [rest[0]]
-    prove inner + rest[1..] == place + rest
-    prove pattern_of(inner).is_prefix_of(pattern_of(place + rest))
-    prove identical(default_for(plan, fewer, record, inner), default_for(plan, more, record, inner))
     other_rules(
       plan,
       fewer,
@@ -286,9 +270,6 @@ pub proof fn filled_form_is_unique(plan: Plan, stated: Value, a: Value, b: Value
   claim is_same(a, b)
 
   agree_up_to(plan, plan.defaults.size, stated, a, b)
-  prove every place: Place { surface(at(a, place.steps)) == surface(at(b, place.steps)) } by {
-    prove is_settled(plan, plan.defaults.size, place.steps)
-  }
 }
 
 proof fn agree_up_to(plan: Plan, count: Int, stated: Value, a: Value, b: Value) {
@@ -342,10 +323,6 @@ pub proof fn grows_at(
   require grows_into(plan, count, record, place, start, end)
 
   claim surface(at(end, rest)) == surface(follow(plan, count, record, place, start, rest))
-
-  inner = Place { steps: rest }
-  prove surface(at(end, inner.steps))
-    == surface(follow(plan, count, record, place, start, inner.steps))
 }
 
 // What filling gives is complete.
@@ -379,7 +356,6 @@ proof fn adds_nothing(
     next = enter(plan, count, record, place, start, rest[0])
     grows_at(plan, count, record, place, start, end, [])
     grows_at(plan, count, record, place, start, end, [rest[0]])
-    prove identical(enter(plan, count, record, place, end, rest[0]), child(end, rest[0]))
     grows_inside(plan, count, record, place, start, end, rest[0])
     adds_nothing(plan, record, place + [rest[0]], next, child(end, rest[0]), rest[1..])
   }
@@ -411,6 +387,5 @@ pub proof fn grows_inside(
       == surface(follow(plan, count, record, place + [step], next, rest.steps))
   } by {
     grows_at(plan, count, record, place, start, end, [step] + rest.steps)
-    prove ([step] + rest.steps)[1..] == rest.steps
   }
 }

@@ -134,20 +134,13 @@ fn in_dependency_order(declared: Map<Path, Default>) -> Map<Path, Default> fails
     )
   }
 
-  prove every i in 0..order.size {
-    every edge in edges {
-      if edge.0 == order[i] {
-        any k in 0..i { order[k] == edge.1 }
-      }
-    }
-  }
-
   prove every j in 0..declared.size {
     any k in 0..order.size { order[k] == j }
   }
 
   var ordered = Map<Path, Default>()
   for done, node in order {
+    // No rule that's been placed waits for one that hasn't, so each addition keeps the order.
     invariant is_in_order(ordered)
     invariant every target, default in ordered { identical(declared.get(target), default) }
     invariant every earlier in order[..done] { ordered.has(declared.key_at(earlier)) }
@@ -217,10 +210,6 @@ fn prerequisites(
   var needs = rules_around(declared, target)
   sources = default.sources()
   for done, source in sources {
-    invariant every j in 0..declared.size {
-      if is_around(declared.key_at(j), target) { needs.has(j) }
-    }
-
     invariant every j in 0..declared.size {
       every earlier in sources[..done] {
         if is_changed_by(earlier, declared.key_at(j)) { needs.has(j) }

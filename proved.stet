@@ -78,11 +78,6 @@ pub fn absent_optional_section_stays_absent(
 
   rules = Rules.new(declared)
   record = rules.fill(stated).record
-  proof meaning.grows_at(rules.plan, rules.plan.defaults.size, record, [], stated, record, place)
-  prove rules.plan.defaults.get(pattern_of(place)) is some(:nothing)
-  prove every target, default in rules.plan.defaults {
-    if target.is_prefix_of(pattern_of(place)) { gives_no_fields(default) }
-  }
 
   proof adds_only_sections(rules.plan, record, stated, place)
   record
@@ -112,7 +107,6 @@ pub fn absent_field_gets_its_default(
   rules = Rules.new(declared)
   record = rules.fill(stated).record
   spec count = rules.plan.defaults.size
-  proof meaning.grows_at(rules.plan, count, record, [], stated, record, place)
   proof follows_stated(rules.plan, record, [], stated, section)
   proof meaning.follow_one_more(rules.plan, count, record, stated, section, :field(name))
   record

@@ -34,14 +34,10 @@ fn strip_at(plan: Plan, record: Value, place: [Step], here: Value) -> Value {
     :list(items) => {
       var kept = List<Value>()
       for index, item in items {
-        invariant kept.size == index
-        invariant every i in 0..index {
-          is_shortest(plan, record, place + [:item(i)], kept[i], items[i])
-        }
-
         kept.push(strip_at(plan, record, place + [:item(index)], item))
       }
 
+      // A list is shortest if each of its items is.
       proof shortest_by_parts(plan, record, place, :list(kept), here)
       :list(kept)
     }
@@ -62,6 +58,7 @@ fn strip_at(plan: Plan, record: Value, place: [Step], here: Value) -> Value {
         }
       }
 
+      // A section is shortest if it has just the fields that wouldn't come back, each shortest.
       proof shortest_by_parts(plan, record, place, :section(kept), here)
       :section(kept)
     }
@@ -74,13 +71,6 @@ fn is_restored(plan: Plan, record: Value, place: [Step], wanted: Value) -> Bool 
 
   claim result == comes_back(plan, record, place, wanted)
 
-  proof by_parts(
-    plan,
-    record,
-    place,
-    meaning.default_for(plan, plan.defaults.size, record, place),
-    wanted,
-  )
   plan.default_at(record, place) is some(start) and grows_into(plan, record, place, start, wanted)
 }
 

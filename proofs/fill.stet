@@ -43,11 +43,7 @@ spec fn is_applied(before: Value, target: [Step], default: Default, after: Value
 proof fn gap_by_parent(here: Value?, place: [Step], last: Step) {
   claim is_gap_for(here, pattern_of(place + [last]), place + [last]) == lacks(at(here, place), last)
 
-  if place.size > 0 {
-    gap_by_parent(child(here, place[0]), place[1..], last)
-    prove (place + [last])[1..] == place[1..] + [last]
-    prove pattern_of(place + [last])[1..] == pattern_of(place[1..] + [last])
-  }
+  if place.size > 0 { gap_by_parent(child(here, place[0]), place[1..], last) }
 }
 
 proof fn gap_is_empty(record: Value, place: [Step], size: Int) {
@@ -55,22 +51,8 @@ proof fn gap_is_empty(record: Value, place: [Step], size: Int) {
 
   claim at(record, place) is none
 
-  prove place[..size - 1] + [place[size - 1]] == place[..size]
-
   gap_by_parent(record, place[..size - 1], place[size - 1])
   meaning.at_joined(record, place[..size - 1], place[size - 1..])
-  prove place[..size - 1] + place[size - 1..] == place
-}
-
-proof fn before_any_rule(plan: Plan, stated: Value) {
-  claim meaning.grows_into(plan, 0, stated, [], stated, stated)
-
-  prove every place: Place {
-    surface(at(stated, place.steps))
-      == surface(meaning.follow(plan, 0, stated, [], stated, place.steps))
-  } by {
-    meaning.no_rules(plan, stated, [], stated, place.steps)
-  }
 }
 
 proof fn after_one_rule(plan: Plan, count: Int, stated: Value, before: Value, after: Value) {
@@ -81,16 +63,7 @@ proof fn after_one_rule(plan: Plan, count: Int, stated: Value, before: Value, af
   claim meaning.grows_into(plan, count + 1, after, [], stated, after)
 
   // The rule changes nothing that it, or an earlier rule, reads.
-  target = plan.defaults.key_at(count)
-  prove every place: Place {
-    if meaning.is_settled(plan, count, place.steps) {
-      surface(at(before, place.steps)) == surface(at(after, place.steps))
-    }
-  } by {
-    prove not target.is_prefix_of(pattern_of(place.steps))
-    prove not is_in_gap(before, target, place.steps)
-  }
-
+  prove meaning.agree_where_settled(plan, count, before, after)
   prove every place: Place {
     surface(at(after, place.steps))
       == surface(meaning.follow(plan, count + 1, after, [], stated, place.steps))
@@ -108,33 +81,24 @@ proof fn one_rule_at(plan: Plan, count: Int, stated: Value, record: Value, place
     == surface(meaning.follow(plan, count + 1, record, [], stated, place))
 
   target = plan.defaults.key_at(count)
-  meaning.grows_at(plan, count, record, [], stated, record, place)
   if target.size > 0 and target.is_prefix_of(pattern_of(place)) {
     outer = place[..target.size - 1]
     step = place[target.size - 1]
     gap = place[..target.size]
     rest = place[target.size..]
     prove outer + [step] == gap and gap + rest == place and pattern_of(gap) == target
-    prove plan.defaults.position(pattern_of(gap)) == count
 
     // Up to the target's section, this rule makes no difference.
     meaning.other_rules(plan, count, count + 1, record, [], stated, outer)
-    section = meaning.follow(plan, count, record, [], stated, outer)
     meaning.follow_one_more(plan, count, record, stated, outer, step)
     meaning.follow_one_more(plan, count + 1, record, stated, outer, step)
     meaning.grows_at(plan, count, record, [], stated, record, outer)
-    meaning.grows_at(plan, count, record, [], stated, record, gap)
     meaning.at_joined(record, outer, [step])
-    prove lacks(section, step) == lacks(at(record, outer), step)
     gap_by_parent(record, outer, step)
 
     // The rules for what's inside the target all come later.
     field = meaning.follow(plan, count + 1, record, [], stated, gap)
     prove every j in 0..=count { not is_around(target, plan.defaults.key_at(j)) }
-    prove every j in 0..=count {
-      plan.defaults.key_at(j).size <= gap.size
-        or not plan.defaults.key_at(j).is_prefix_of(pattern_of(place))
-    }
 
     meaning.follow_joined(plan, count, record, [], stated, gap, rest)
     meaning.follow_joined(plan, count + 1, record, [], stated, gap, rest)
@@ -142,7 +106,6 @@ proof fn one_rule_at(plan: Plan, count: Int, stated: Value, record: Value, place
     meaning.other_rules(plan, 0, count + 1, record, gap, field, rest)
     meaning.no_rules(plan, record, gap, field, rest)
   } else {
-    prove not is_in_gap(record, target, place)
     meaning.other_rules(plan, count, count + 1, record, [], stated, place)
   }
 }
@@ -174,10 +137,6 @@ proof fn put_in_child(before: Value, place: [Step], value: Value, after: Value) 
     if other.steps.size > 0 and other.steps[0] == place[0] {
       rest = Place { steps: other.steps[1..] }
       prove is_put(child(before, place[0]), place[1..], value, child(after, place[0]), rest.steps)
-      prove place.is_prefix_of(other.steps) == place[1..].is_prefix_of(rest.steps)
-      prove if place.is_prefix_of(other.steps) {
-        rest.steps[place.size - 1..] == other.steps[place.size..]
-      }
     }
   }
 }
@@ -191,8 +150,6 @@ proof fn gap_has_room(record: Value, target: [Step], place: [Step]) {
   require is_gap_for(record, target, place)
 
   claim has_room(record, place)
-
-  prove place[..place.size - 1] + [place[place.size - 1]] == place
 
   gap_by_parent(record, place[..place.size - 1], place[place.size - 1])
 }

@@ -23,7 +23,6 @@ proof fn keeps_stated(plan: Plan, stated: Value, record: Value, place: [Step]) {
     surface(at(record, place)) == surface(at(stated, place))
   }
 
-  meaning.grows_at(plan, plan.defaults.size, record, [], stated, record, place)
   if at(stated, place) is not none { follows_stated(plan, record, [], stated, place) }
 }
 

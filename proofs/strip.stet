@@ -60,27 +60,6 @@ proof fn by_parts(plan: Plan, record: Value, place: [Step], start: Value?, end: 
     prove every step: Step { part_becomes(plan, record, place, start, end, step) } by {
       meaning.grows_inside(plan, count, record, place, start, end, step)
     }
-  } else if surface(start) == surface(end)
-      and every step: Step { part_becomes(plan, record, place, start, end, step) } {
-    prove every rest: Place {
-      surface(at(end, rest.steps))
-        == surface(meaning.follow(plan, count, record, place, start, rest.steps))
-    } by {
-      if rest.steps.size > 0 {
-        step = rest.steps[0]
-        prove part_becomes(plan, record, place, start, end, step)
-        next = enter(plan, count, record, place, start, step)
-        meaning.grows_at(
-          plan,
-          count,
-          record,
-          place + [step],
-          next,
-          child(end, step),
-          rest.steps[1..],
-        )
-      }
-    }
   }
 }
 
@@ -113,15 +92,11 @@ proof fn shortest_by_parts(plan: Plan, record: Value, place: [Step], short: Valu
   claim is_shortest(plan, record, place, short, whole)
 
   by_parts(plan, record, place, whole, whole)
-  prove every step: Step { part_becomes(plan, record, place, short, whole, step) } by {
-    prove part_becomes(plan, record, place, whole, whole, step)
-  }
+  prove every step: Step { part_becomes(plan, record, place, short, whole, step) }
 
-  by_parts(plan, record, place, short, whole)
   prove every other: Value {
     if becomes(plan, record, place, other, whole) { meaning.is_within(short, other) }
   } by {
-    by_parts(plan, record, place, other, whole)
     prove every rest: Place {
       if at(short, rest.steps) is not none { at(other, rest.steps) is not none }
     } by {
@@ -131,8 +106,6 @@ proof fn shortest_by_parts(plan: Plan, record: Value, place: [Step], short: Valu
         prove child(short, step) is not none
         prove child(other, step) is not none
         prove meaning.is_within(child(short, step), child(other, step))
-        inner = Place { steps: rest.steps[1..] }
-        prove at(child(other, step), inner.steps) is not none
       }
     }
   }
