@@ -1,6 +1,6 @@
 // A filled record, and which of its values were supplied.
 
-import ./path { BadPath, Step }
+import ./path { BadPath, Path, Step }
 import ./value { Value }
 
 // The marks are worked out from the record as it was stated, so they can't disagree with it.
@@ -24,20 +24,31 @@ internal fn Filled.origin_at(self, place: [Step]) -> Origin {
 // Returns the path of every value that was supplied, in the record's order. A section or a list
 // that was supplied is followed by all that's in it.
 pub fn Filled.supplied(self) -> List<Text> {
-  var paths = List<Text>()
-  @collect_supplied(@record, [], edit paths)
+  var paths = List<Text>(), place = Path()
+  collect_supplied(@record, @stated, edit place, edit paths)
   paths
 }
 
-fn Filled.collect_supplied(self, here: Value, place: [Step], edit paths: List<Text>) {
-  if @origin_at(place) is :supplied { paths.push(path.format(place)) }
+// `here` is the value at `place`, and `stated` is what was stated there, if anything.
+fn collect_supplied(here: Value, stated: read Value?, edit place: Path, edit paths: List<Text>) {
+  if stated is none { paths.push(path.format(place)) }
   match here {
     :scalar(_) => {}
     :list(items) => for index, item in items {
-      @collect_supplied(item, place + [:item(index)], edit paths)
+      place.push(:item(index))
+      collect_supplied(item, find_inside(stated, :item(index)), edit place, edit paths)
+      _ = place.pop()
     }
     :section(fields) => for name, field in fields {
-      @collect_supplied(field, place + [:field(name)], edit paths)
+      place.push(:field(name))
+      collect_supplied(field, find_inside(stated, :field(name)), edit place, edit paths)
+      _ = place.pop()
     }
   }
+}
+
+fn find_inside(outer: read Value?, step: Step) -> read Value? {
+  from outer
+
+  value.find(try outer, [step])
 }

@@ -29,8 +29,9 @@ pub BadRules is Shown {
 
 // The default for each target. A rule comes after those for the sections around it, and after any
 // that could change what it reads.
-pub type Plan { pub readonly defaults: Map<Path, Default> }
+pub type Plan { pub readonly defaults: Map<Path, Default>, inside: Map<Path, List<Int>> }
   claim is_in_order(@defaults)
+  claim is_index_of(@inside, @defaults)
 
 // Every rule is there as it was declared, and any other rule only gives an empty section.
 pub spec fn is_made_of(defaults: Map<Path, Default>, rules: [Rule]) -> Bool {
@@ -78,7 +79,8 @@ pub fn Plan.new(rules: [Rule]) -> Plan fails BadRules {
     add_sections(edit declared, rule.target)
   }
 
-  Plan { defaults: in_dependency_order(declared) }
+  defaults = in_dependency_order(declared)
+  Plan { defaults, inside: rules_inside(defaults) }
 }
 
 // Returns what the field at `place` would get if it were absent.
@@ -87,6 +89,19 @@ pub fn Plan.default_at(self, record: Value, place: [Step]) -> read Value? {
   claim identical(result, meaning.default_for(self, @defaults.size, record, place))
 
   (try @defaults.get(path.pattern(place))).evaluate(record, place)
+}
+
+// Says whether any rule is for a field inside the value at `place`.
+pub fn Plan.reaches_inside(self, place: [Step]) -> Bool {
+  claim result or has_no_rules_inside(self, place)
+
+  @inside.has(path.pattern(place))
+}
+
+pub spec fn has_no_rules_inside(plan: Plan, place: [Step]) -> Bool {
+  every j in 0..plan.defaults.size {
+    not is_around(path.pattern_of(place), plan.defaults.key_at(j))
+  }
 }
 
 fn check(rule: Rule) fails BadRules {
@@ -184,7 +199,7 @@ fn dependencies(declared: Map<Path, Default>) -> List<(Int, Int)> {
 
 // For each path, the positions of the rules for what's inside it.
 fn rules_inside(declared: Map<Path, Default>) -> Map<Path, List<Int>> {
-  claim is_index_of(result, declared, declared.size)
+  claim is_index_of(result, declared)
 
   var inside = Map<Path, List<Int>>()
   for position in 0..declared.size {
@@ -202,7 +217,7 @@ fn prerequisites(
   target: [Step],
   default: Default,
 ) -> List<Int> {
-  proved require is_index_of(inside, declared, declared.size)
+  proved require is_index_of(inside, declared)
   claim every j in 0..declared.size {
     if waits_for(target, default, declared.key_at(j)) { result.has(j) }
   }
@@ -239,12 +254,8 @@ fn rules_around(declared: Map<Path, Default>, pattern: [Step]) -> List<Int> {
   positions
 }
 
-spec fn is_index_of(
-  inside: Map<Path, List<Int>>,
-  declared: Map<Path, Default>,
-  count: Int,
-) -> Bool {
-  every j in 0..min(count, declared.size) {
+spec fn is_index_of(inside: Map<Path, List<Int>>, declared: Map<Path, Default>) -> Bool {
+  every j in 0..declared.size {
     every size in 0..declared.key_at(j).size {
       inside.get(declared.key_at(j)[..size]) is some(positions) and positions.has(j)
     }

@@ -3,7 +3,7 @@
 
 import ./meaning { Place, enter, fills_to }
 import ./path { Step }
-import ./plan { Plan }
+import ./plan { Plan, has_no_rules_inside }
 import ./value { Value, at, child, surface }
 
 part proofs/strip
@@ -24,6 +24,12 @@ fn strip_at(plan: Plan, record: Value, place: [Step], here: Value) -> Value {
   proved require becomes(plan, record, place, here, here)
 
   claim is_shortest(plan, record, place, result, here)
+
+  // Stopping where the rules do keeps `place` as short as they are, whatever the record holds.
+  if not plan.reaches_inside(place) {
+    proof shortest_without_rules(plan, record, place, here)
+    return here
+  }
 
   proof by_parts(plan, record, place, here, here)
   match here {
@@ -81,6 +87,11 @@ fn grows_into(plan: Plan, record: Value, place: [Step], start: Value, wanted: Va
 
   claim result == becomes(plan, record, place, start, wanted)
 
+  if not plan.reaches_inside(place) {
+    proof without_rules(plan, record, place, start, wanted)
+    return are_same(start, wanted)
+  }
+
   proof by_parts(plan, record, place, wanted, wanted)
   proof by_parts(plan, record, place, start, wanted)
   match (start, wanted) {
@@ -103,6 +114,39 @@ fn grows_into(plan: Plan, record: Value, place: [Step], start: Value, wanted: Va
         inner = place + [:field(name)]
         inner_start = given.get(name) else plan.default_at(record, inner) else return false
         if not grows_into(plan, record, inner, inner_start, field) { return false }
+      }
+
+      true
+    }
+    else => false
+  }
+}
+
+// This is `==`, which is written out because a proof can't see into `==` on a recursive Map.
+fn are_same(a: Value, b: Value) -> Bool {
+  claim result == meaning.is_same(a, b)
+
+  proof same_by_parts(a, b)
+  match (a, b) {
+    (:scalar(left), :scalar(right)) => left == right
+    (:list(left), :list(right)) => {
+      if left.size != right.size { return false }
+      for index, item in left {
+        prove meaning.is_same(item, right[index]) == have_same(a, b, :item(index))
+        if not are_same(item, right[index]) { return false }
+      }
+
+      true
+    }
+    (:section(left), :section(right)) => {
+      for name, _ in right {
+        prove left.has(name) or not have_same(a, b, :field(name))
+        if not left.has(name) { return false }
+      }
+
+      for name, field in left {
+        prove meaning.is_same(field, right.get(name)) == have_same(a, b, :field(name))
+        if not are_same(field, right.get(name) else return false) { return false }
       }
 
       true

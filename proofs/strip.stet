@@ -110,3 +110,63 @@ proof fn shortest_by_parts(plan: Plan, record: Value, place: [Step], short: Valu
     }
   }
 }
+
+// Where no rule reaches, filling changes nothing.
+proof fn without_rules(plan: Plan, record: Value, place: [Step], start: Value, end: Value) {
+  require has_no_rules_inside(plan, place)
+
+  claim becomes(plan, record, place, start, end) == meaning.is_same(start, end)
+
+  prove every rest: Place {
+    identical(
+      meaning.follow(plan, plan.defaults.size, record, place, start, rest.steps),
+      at(start, rest.steps),
+    )
+  } by {
+    prove path.pattern_of(place).is_prefix_of(path.pattern_of(place + rest.steps))
+    meaning.other_rules(plan, 0, plan.defaults.size, record, place, start, rest.steps)
+    meaning.no_rules(plan, record, place, start, rest.steps)
+  }
+}
+
+proof fn shortest_without_rules(plan: Plan, record: Value, place: [Step], here: Value) {
+  require has_no_rules_inside(plan, place)
+
+  claim is_shortest(plan, record, place, here, here)
+
+  without_rules(plan, record, place, here, here)
+  prove every other: Value {
+    if becomes(plan, record, place, other, here) { meaning.is_within(here, other) }
+  } by {
+    without_rules(plan, record, place, other, here)
+  }
+}
+
+spec fn have_same(a: Value, b: Value, step: Step) -> Bool {
+  claim if result { surface(child(a, step)) == surface(child(b, step)) } by {
+    root = Place { steps: [] }
+    prove surface(at(child(a, step), root.steps)) == surface(child(a, step))
+    prove surface(at(child(b, step), root.steps)) == surface(child(b, step))
+  }
+
+  meaning.is_same(child(a, step), child(b, step))
+}
+
+proof fn same_by_parts(a: Value, b: Value) {
+  claim meaning.is_same(a, b)
+    == (surface(a) == surface(b) and every step: Step { have_same(a, b, step) })
+
+  if meaning.is_same(a, b) {
+    prove surface(at(a, [])) == surface(at(b, []))
+    prove every step: Step { have_same(a, b, step) } by { meaning.same_children(a, b, step) }
+  } else if surface(a) == surface(b) and every step: Step { have_same(a, b, step) } {
+    prove every place: Place { surface(at(a, place.steps)) == surface(at(b, place.steps)) } by {
+      if place.steps.size > 0 {
+        step = place.steps[0]
+        rest = Place { steps: place.steps[1..] }
+        prove have_same(a, b, step)
+        prove surface(at(child(a, step), rest.steps)) == surface(at(child(b, step), rest.steps))
+      }
+    }
+  }
+}

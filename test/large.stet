@@ -43,4 +43,11 @@ fn main() {
   // This is as deep as JSON is read.
   deep = rule("a.".repeat(99) + "b", constant(1))
   round_trip("a deep section", [deep], Value.parse(`{}`), 100)
+
+  // No rule reaches inside this field, so its name mustn't be handled again for each of its items.
+  long_name = Value.section(Map.of_pairs([("n".repeat(1 << 20), :list(routes))]))
+  stated = Value.section(Map.of_pairs([("a", long_name)]))
+  round_trip("a long name", [rule("b", constant(1))], stated, 1)
+  twice = Value.section(Map.of_pairs([("a", long_name), ("b", long_name)]))
+  if Rules.new([rule("b", copy_of("a"))]).strip(twice) != stated { fail Wrong { job: "a copy" } }
 }
