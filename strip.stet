@@ -33,10 +33,7 @@ fn strip_at(plan: Plan, record: Value, place: [Step], here: Value) -> Value {
 
   proof by_parts(plan, record, place, here, here)
   match here {
-    :scalar(_) => {
-      proof shortest_by_parts(plan, record, place, here, here)
-      here
-    }
+    :scalar(_) => here
     :list(items) => {
       var kept = List<Value>()
       for index, item in items {

@@ -97,9 +97,9 @@ proof fn one_rule_at(plan: Plan, count: Int, stated: Value, record: Value, place
     gap_by_parent(record, outer, step)
 
     // The rules for what's inside the target all come later.
-    field = meaning.follow(plan, count + 1, record, [], stated, gap)
     prove every j in 0..=count { not is_around(target, plan.defaults.key_at(j)) }
 
+    field = meaning.follow(plan, count + 1, record, [], stated, gap)
     meaning.follow_joined(plan, count, record, [], stated, gap, rest)
     meaning.follow_joined(plan, count + 1, record, [], stated, gap, rest)
     meaning.other_rules(plan, 0, count, record, gap, field, rest)

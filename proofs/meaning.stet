@@ -61,8 +61,6 @@ pub proof fn same_children(a: Value?, b: Value?, step: Step) {
   } by {
     at_joined(a, [step], rest.steps)
   }
-
-  prove surface(at(a, [step])) == surface(at(b, [step]))
 }
 
 // A default reads only what the rules that it doesn't depend on can't change.

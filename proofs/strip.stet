@@ -123,7 +123,6 @@ proof fn without_rules(plan: Plan, record: Value, place: [Step], start: Value, e
       at(start, rest.steps),
     )
   } by {
-    prove path.pattern_of(place).is_prefix_of(path.pattern_of(place + rest.steps))
     meaning.other_rules(plan, 0, plan.defaults.size, record, place, start, rest.steps)
     meaning.no_rules(plan, record, place, start, rest.steps)
   }
@@ -134,7 +133,6 @@ proof fn shortest_without_rules(plan: Plan, record: Value, place: [Step], here: 
 
   claim is_shortest(plan, record, place, here, here)
 
-  without_rules(plan, record, place, here, here)
   prove every other: Value {
     if becomes(plan, record, place, other, here) { meaning.is_within(here, other) }
   } by {
@@ -159,14 +157,5 @@ proof fn same_by_parts(a: Value, b: Value) {
   if meaning.is_same(a, b) {
     prove surface(at(a, [])) == surface(at(b, []))
     prove every step: Step { have_same(a, b, step) } by { meaning.same_children(a, b, step) }
-  } else if surface(a) == surface(b) and every step: Step { have_same(a, b, step) } {
-    prove every place: Place { surface(at(a, place.steps)) == surface(at(b, place.steps)) } by {
-      if place.steps.size > 0 {
-        step = place.steps[0]
-        rest = Place { steps: place.steps[1..] }
-        prove have_same(a, b, step)
-        prove surface(at(child(a, step), rest.steps)) == surface(at(child(b, step), rest.steps))
-      }
-    }
   }
 }
