@@ -20,3 +20,20 @@ The spec leaves these open. Each has the answer that the package gives today.
    them. Defaults that depend on each other in a circle are refused.
 5. A value is marked as supplied exactly when I didn't write it.
 6. Stripping leaves no value that filling would put back.
+
+## Other rules
+- A value of another shape than the rules expect, such as `"log": false` beside a rule for
+  `log.level`, is left alone.
+- A section's own default is used only if the section is absent. It isn't merged into a stated one.
+- What a default supplies is filled in its turn, so a copied section gets the defaults of both
+  places.
+- An ordinary section is created even if none of its fields turns out to get a value.
+- Cycles are judged on the rules alone. Every case of a choice counts, and `a[0].b` counts as
+  `a[].b`. A copy depends on all that's inside its source, and a condition doesn't.
+- A case of a choice that gives nothing doesn't fall through to the next.
+- Stripping keeps the order of the fields that remain, and never removes an item from a list.
+- Stripping compares numbers as they're written, so it keeps 1.0 where the default is 1.
+- A number whose exponent has over 15 digits can't be compared by value. It meets no `at_least`,
+  and `equals` only its own spelling.
+- `Value.parse`, `Value.of` and `decode` have the JSON reader's limits, such as 100 levels of
+  nesting, and fail beyond them.

@@ -1,4 +1,119 @@
 # defaults
 
-Fills in nested defaults that depend on other fields, and strips a complete record back to the
-values that its author needs to state.
+Programs want complete settings, and people want short files. You declare defaults, which may be
+constants, copies of other fields or choices that depend on them. `fill` completes a sparse record
+and marks what it supplied. `strip` removes each value that filling would put back.
+
+Add the package with `stet add DIR local/defaults`, where DIR is this folder.
+
+```stet
+import local/defaults { Rules, Value, constant, copy_of, is_set, optional, rule, when }
+
+fn main() {
+  rules = Rules.new([
+    rule("port", when(is_set("tls"), constant(443), otherwise: constant(80))),
+    rule("timeout", constant(30)),
+    rule("routes[].timeout", copy_of("timeout")),
+    optional("tls"),
+    rule("tls.version", constant("1.3")),
+  ])
+
+  filled = rules.fill(Value.parse(`{"routes":[{},{"timeout":0}]}`))
+  Console.print(filled.record.json())
+  Console.print(filled.supplied().join(", "))
+  Console.print(rules.strip(filled.record).json())
+}
+```
+```text
+{"routes":[{"timeout":30},{"timeout":0}],"port":80,"timeout":30}
+routes[0].timeout, port, timeout
+{"routes":[{},{"timeout":0}]}
+```
+
+demo/main.stet goes on to read the filled record into its own type, change it and strip it again.
+
+## Declaring defaults
+
+Pass the rules to `Rules.new` in any order. It refuses two rules for one field, and defaults that
+depend on themselves, and names the paths at fault.
+
+| Rule | What it does |
+|-|-|
+| `rule(path, default)` | Gives a field a default. The sections on the way to it are created if they're absent, but lists never are. |
+| `optional(path)` | Keeps a section absent if it's left out. If it's there, even as `{}`, it's filled. |
+
+| Default | What the field gets |
+|-|-|
+| `constant(value)` | Anything that can be written as JSON. |
+| `copy_of(path)` | The other field's value once that's filled, or nothing if it's absent. |
+| `when(condition, a, otherwise: b)` | One of two defaults. Without `otherwise`, nothing if the condition fails. |
+| `choose(path, [(value, a), …], otherwise: b)` | The default of the first case that the other field equals. |
+
+| Condition | It holds if the field |
+|-|-|
+| `is_set(path)` | is there, and isn't null. Zero and false are set. |
+| `equals(path, value)` | is this text, number, Bool or null. 1 equals 1.0. |
+| `at_least(path, number)` | is a number that's no less than this. |
+| `has_items(path)` | is a list that isn't empty. |
+
+To fall back when a source is absent, write `when(is_set("a"), copy_of("a"), otherwise: constant(1))`.
+
+A path always starts from the top of the record.
+
+| Path | Meaning |
+|-|-|
+| `log.level` | A field in a section. |
+| `routes[].timeout` | In a rule, that field of every item. In its default, that field of the item being filled. |
+| `routes[0].timeout` | That field of one item. A default can read it, but it can't have a rule. |
+| `labels."app.kind"` | A name in JSON quotes, which it needs if it's empty or has a space or any of `.[]"*`. |
+
+## Filling and stripping
+
+| Call | What it returns |
+|-|-|
+| `rules.fill(record)` | A `Filled`, whose `record` is complete. |
+| `filled.origin(path)` | `:stated`, `:supplied` or `:absent`. |
+| `filled.supplied()` | The path of each value that was supplied. |
+| `rules.strip(record)` | The shortest record that fills as this one does. It needn't be complete. |
+
+Neither `fill` nor `strip` can fail, and neither validates. Fields that have no rule pass through.
+
+A record is a `Value`, which holds any JSON. Its `==` ignores the order of a section's fields.
+
+| To convert | In | Out |
+|-|-|-|
+| JSON text | `Value.parse(text)` | `value.json()` |
+| Your own type | `Value.of(settings)` | `value.decode<Settings>()`, which refuses an unknown field |
+| A `json.Tree` | `Value.from_tree(tree)` | `value.tree()` |
+
+`value.get(path)` looks up one value.
+
+JSON leaves out a field that's none, so filling would give it its default. If none means "off" in
+your type, declare it with `is Json { writes_null = true }`, since a null is kept.
+
+## What's proved
+
+These hold for all rules and records (proved.stet). "The same" means that every path has the same
+value.
+
+- Stripping a complete record and filling it again gives the same record. Stripping any other
+  record doesn't change what it fills to.
+- Stripping keeps a value only if every record that fills the same way has to state one there.
+- Filling never replaces a stated value. A scalar is unchanged, a list keeps its size, and a section
+  keeps its fields.
+- An optional section that's left out stays absent. This excepts a section or list around it whose
+  own default is a constant with contents, a copy or a choice, since that may spell the section out.
+- An absent field gets its default as worked out from the filled record, so from the final values
+  of the fields that it depends on. Filling a second time adds nothing.
+- `origin` says `:stated` exactly for what was stated, and `:supplied` for the rest of the record.
+- Every index is in range, and every loop ends.
+
+## What's only tested
+
+- Reading and writing paths, converting to and from JSON, and the functions that build rules.
+- How a condition compares scalars, and that `==` agrees with "the same" above.
+- That ordinary sections are created, and that `Rules.new` refuses just the rules that it should.
+- The list that `supplied` returns.
+
+Random rules and records are compared with a plain model (tests/model.tests). test/large.stet runs
+a list of 100,000 items and a chain of 100,000 copies, each of which takes under a second.

@@ -41,6 +41,10 @@ test "large numbers are compared exactly" {
   expect accepted(at_least("x", 9007199254740993), values) == "9007199254740993 1e400"
 }
 
+test "a number that's too large to compare meets no bound" {
+  expect accepted(at_least("x", 1), ["1e1000000000000000"]) == ""
+}
+
 test "a choice takes its first matching case, and sees defaults as well as stated values" {
   cases = [("dev", constant("debug")), ("test", copy_of("mode")), ("dev", constant("never"))]
   rules = Rules.new([
