@@ -106,7 +106,7 @@ value.
 - An absent field gets its default as worked out from the filled record, so from the final values
   of the fields that it depends on. Filling a second time adds nothing.
 - `origin` says `:stated` exactly for what was stated, and `:supplied` for the rest of the record.
-- Every index is in range, and every loop ends.
+- In the package's own code, every index is in range and every loop ends.
 
 ## What's only tested
 
