@@ -78,3 +78,9 @@ test "each refusal names the paths at fault" {
   expect "{defaults.BadRules.bad_target("a[]")}".starts_with("a[] can't have a rule")
   expect "{defaults.BadRules.unrelated_list("a", "b[]")}".starts_with("a reads b[], but")
 }
+
+test "in a list of lists, each [] means the item that's being filled at that level" {
+  rules = Rules.new([rule("grid[][].x", copy_of("grid[][1].y")), rule("z", copy_of("grid[1][2]"))])
+  expect filled(rules, `{"grid":[[{},{"y":1}],[{},{"y":2},3],{}]}`)
+    == `{"grid":[[{"x":1},{"y":1,"x":1}],[{"x":2},{"y":2,"x":2},3],{}],"z":3}`
+}

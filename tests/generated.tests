@@ -1,100 +1,9 @@
-// Random rules and records, over so few names and values that they often meet.
+// What has to hold of any rules and records, tried on random ones.
 
-import defaults { Default, Rules, Value }
-import random { Rng }
-import ./model { ModelDefault, ModelRule, Question }
-
-const names: List<Text> = ["a", "b", "c"]
-const scalars: List<Text> = ["0", "0", "1", "1", "0.0", "false", "null", `""`]
-
-fn pick(edit rng: Rng, choices: [Text]) -> Text { choices[rng.below(choices.size)] }
-
-fn random_value(edit rng: Rng, depth: Int) -> Value {
-  match if depth == 0 { 0 } else { rng.below(4) } {
-    0 => Value.parse(pick(edit rng, scalars))
-    1 => :list(List.filled_by(rng.below(3), _ => random_section(edit rng, depth - 1)))
-    else => random_section(edit rng, depth - 1)
-  }
-}
-
-fn random_section(edit rng: Rng, depth: Int) -> Value {
-  var fields = Map<Text, Value>()
-  for _ in 0..rng.below(4) {
-    fields[pick(edit rng, names)] = random_value(edit rng, depth)
-  }
-
-  :section(fields)
-}
-
-fn random_path(edit rng: Rng, list_step: Str) -> List<Text> {
-  var path: List<Text> = [pick(edit rng, names)]
-  for _ in 0..rng.below(3) {
-    if rng.below(3) == 0 { path.push(list_step) }
-    path.push(pick(edit rng, names))
-  }
-
-  path
-}
-
-// A source starts from the top, or from one of the sections or items around the target.
-fn random_source(edit rng: Rng, target: [Text]) -> List<Text> {
-  target[..rng.below(target.size)] + random_path(edit rng, "[0]").first_items(1 + rng.below(3))
-}
-
-fn random_default(edit rng: Rng, target: [Text]) -> ModelDefault {
-  match rng.below(8) {
-    0 => :optional
-    1..=3 => :constant(random_value(edit rng, rng.below(3)))
-    4..=5 => :copy_of(random_source(edit rng, target))
-    else => :when(
-      random_source(edit rng, target),
-      Question.all[rng.below(Question.all.size)],
-      random_default(edit rng, target),
-      random_default(edit rng, target),
-    )
-  }
-}
-
-// Also checks that a rule is refused exactly when it would make a cycle.
-fn random_rules(edit rng: Rng) -> List<ModelRule> {
-  var rules = List<ModelRule>()
-  for _ in 0..12 {
-    target = random_path(edit rng, "[]")
-    if rules.any(rule => rule.target == target) { continue }
-    longer = rules + [ModelRule { target, default: random_default(edit rng, target) }]
-    if model.has_cycle(longer) {
-      expect declare(longer) fails defaults.BadRules.cycle(_)
-    } else {
-      rules = longer
-    }
-  }
-
-  rules
-}
-
-fn written(path: [Text]) -> Text { path.join(".").replace(".[", "[") }
-
-fn declare(rules: [ModelRule]) -> Rules {
-  Rules.new(rules.map(rule => defaults.rule(written(rule.target), declare_default(rule.default))))
-}
-
-fn declare_default(default: ModelDefault) -> Default {
-  match default {
-    :optional => :nothing
-    :constant(value) => defaults.constant(value)
-    :copy_of(source) => defaults.copy_of(written(source))
-    :when(source, question, then, otherwise) => {
-      condition = match question {
-        :is_set => defaults.is_set(written(source))
-        :is_zero => defaults.equals(written(source), 0)
-        :is_positive => defaults.at_least(written(source), 1)
-        :has_items => defaults.has_items(written(source))
-      }
-
-      defaults.when(condition, declare_default(then), declare_default(otherwise))
-    }
-  }
-}
+import defaults { Value }
+import random
+import ./model { ModelDefault, ModelRule }
+import ./samples { declare, random_record, random_rules, written }
 
 // The path of every value inside this one.
 fn places(value: Value) -> List<List<Text>> {
@@ -133,17 +42,18 @@ fn with_one_less(value: Value) -> List<Value> {
 test "filling agrees with the model, whatever the order of the rules" (seed: u64) {
   var rng = random.new(seed)
   var declared = random_rules(edit rng)
-  for _ in 0..4 {
+  for _ in 0..12 {
     rng.shuffle(edit declared)
-    stated = random_section(edit rng, 3)
+    stated = random_record(edit rng, declared)
     expect declare(declared).fill(stated).record == model.fill(declared, stated)
   }
 }
 
 test "a value is marked exactly when it wasn't stated" (seed: u64) {
   var rng = random.new(seed)
-  stated = random_section(edit rng, 3)
-  filled = declare(random_rules(edit rng)).fill(stated)
+  declared = random_rules(edit rng)
+  stated = random_record(edit rng, declared)
+  filled = declare(declared).fill(stated)
   added = places(filled.record).filter(place => model.look_up(stated, place) is none)
   expect filled.supplied() == added.map(written)
   expect added.all(place => filled.origin(written(place)) == :supplied)
@@ -152,9 +62,10 @@ test "a value is marked exactly when it wasn't stated" (seed: u64) {
 
 test "stripping loses nothing, invents nothing and keeps nothing that it could drop" (seed: u64) {
   var rng = random.new(seed)
-  rules = declare(random_rules(edit rng))
+  declared = random_rules(edit rng)
+  rules = declare(declared)
   for _ in 0..4 {
-    stated = random_section(edit rng, 3)
+    stated = random_record(edit rng, declared)
     complete = rules.fill(stated).record
     short = rules.strip(complete)
     expect rules.fill(complete).record == complete
@@ -163,4 +74,34 @@ test "stripping loses nothing, invents nothing and keeps nothing that it could d
     expect places(short).all(place => model.look_up(stated, place) is not none)
     expect with_one_less(short).all(shorter => rules.fill(shorter).record != complete)
   }
+}
+
+// What the package could get wrong unnoticed, if the samples stopped depending on it.
+type Feature = later_case | equals_other_than_zero | later_index | list_in_list
+
+fn without(feature: Feature, default: ModelDefault) -> ModelDefault {
+  match (feature, default) {
+    (:later_case, :choose(source, cases, otherwise)) =>
+      :choose(source, cases.first_items(1), otherwise)
+    (:equals_other_than_zero, :when(source, :equals(_), then, otherwise)) =>
+      :when(source, :equals("0"), then, otherwise)
+    (:later_index, :copy_of(source)) =>
+      :copy_of(source.map(step => if step is "[1]" | "[2]" { "[0]" } else { step }))
+    else => default
+  }
+}
+
+test "at least one sample in 100 depends on each rare feature" {
+  feature = each(Feature.all)
+  var rng = random.new(1), changed = 0
+  for _ in 0..1000 {
+    declared = random_rules(edit rng)
+    stated = random_record(edit rng, declared)
+    simpler = declared
+      .filter(rule => feature != :list_in_list or not written(rule.target).contains("[][]"))
+      .map(rule => ModelRule { ..rule, default: without(feature, rule.default) })
+    if model.fill(simpler, stated) != model.fill(declared, stated) { changed += 1 }
+  }
+
+  expect changed >= 10
 }

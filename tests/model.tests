@@ -3,7 +3,7 @@
 
 import defaults { Value }
 
-// A path is a list of names, with "[]" for each item and "[0]" for one of them.
+// A path is a list of names, with "[]" for each item and an index such as "[2]" for one of them.
 pub data ModelRule { target: List<Text>, default: ModelDefault }
 
 pub type ModelDefault =
@@ -11,8 +11,11 @@ pub type ModelDefault =
   | constant(Value)
   | copy_of(List<Text>)
   | when(List<Text>, Question, ModelDefault, ModelDefault)
+  | choose(List<Text>, List<ModelCase>, ModelDefault)
 
-pub type Question = is_set | is_zero | is_positive | has_items
+// What a field is compared with is held as JSON text.
+pub data ModelCase { key: Text, default: ModelDefault }
+pub type Question = is_set | equals(Text) | at_least(Text) | has_items
 
 pub fn fill(rules: [ModelRule], stated: Value) -> Value {
   all_rules = with_sections(rules)
@@ -75,16 +78,30 @@ fn work_out(default: ModelDefault, attempt: Value, place: [Text]) -> Value? {
     :constant(value) => value
     :copy_of(source) => look_up(attempt, source, place)
     :when(source, question, then, otherwise) => {
-      text = look_up(attempt, source, place)?.json() else "null"
-      is_yes = match question {
-        :is_set => text != "null"
-        :is_zero => text.to_float() == 0.0
-        :is_positive => text.to_float() is some(number) and number >= 1.0
-        :has_items => text.starts_with("[") and text != "[]"
-      }
-
+      is_yes = answer(question, look_up(attempt, source, place))
       work_out(if is_yes { then } else { otherwise }, attempt, place)
     }
+    :choose(source, cases, otherwise) => {
+      for case in cases {
+        if answer(:equals(case.key), look_up(attempt, source, place)) {
+          return work_out(case.default, attempt, place)
+        }
+      }
+
+      work_out(otherwise, attempt, place)
+    }
+  }
+}
+
+// The tests' numbers are all small enough to compare as floats.
+fn answer(question: Question, found: Value?) -> Bool {
+  text = found?.json() else return false
+  match question {
+    :is_set => text != "null"
+    :equals(key) => text == key or text.to_float() is some(number) and key.to_float() == number
+    :at_least(bound) =>
+      text.to_float() is some(number) and bound.to_float() is some(least) and number >= least
+    :has_items => text.starts_with("[") and text != "[]"
   }
 }
 
@@ -126,6 +143,8 @@ fn reads(default: ModelDefault, target: [Text]) -> Bool {
     :when(source, _, then, otherwise) => {
       begins_with(general(source), target) or reads(then, target) or reads(otherwise, target)
     }
+    :choose(source, cases, otherwise) => reads(otherwise, target)
+      or cases.any(case => begins_with(general(source), target) or reads(case.default, target))
   }
 }
 

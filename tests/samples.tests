@@ -1,0 +1,165 @@
+// Random rules and records, over so few names and values that they often meet.
+
+import defaults { Default, Rules, Value }
+import random { Rng }
+import ./model { ModelCase, ModelDefault, ModelRule, Question }
+
+const names: List<Text> = ["a", "b", "c.d"]
+const indexes: List<Text> = ["[0]", "[1]", "[2]"]
+const numbers: List<Text> = ["0", "1", "0.0", "1e0", "-1", "2.5"]
+const scalars: List<Text> = ["0", "1", "0.0", "1e0", "-1", "false", "true", "null", `""`, `"0"`]
+
+fn pick(edit rng: Rng, choices: [Text]) -> Text { choices[rng.below(choices.size)] }
+
+fn random_value(edit rng: Rng, depth: Int) -> Value {
+  match if depth == 0 { 0 } else { rng.below(4) } {
+    0 => Value.parse(pick(edit rng, scalars))
+    1 => :list(List.filled_by(rng.below(4), _ => random_value(edit rng, depth - 1)))
+    else => random_section(edit rng, depth - 1)
+  }
+}
+
+fn random_section(edit rng: Rng, depth: Int) -> Value {
+  var fields = Map<Text, Value>()
+  for _ in 0..rng.below(4) {
+    fields[pick(edit rng, names)] = random_value(edit rng, depth)
+  }
+
+  :section(fields)
+}
+
+// A record that's drawn blindly seldom has the lists that a rule goes through, or a value that a
+// case asks for. So most records are then shaped to suit a few of the rules.
+pub fn random_record(edit rng: Rng, rules: [ModelRule]) -> Value {
+  var record = if rng.below(2) == 0 { random_section(edit rng, 3) } else { Value.section(Map()) }
+  for _ in 0..min(rng.below(5), rules.size) {
+    rule = rules[rng.below(rules.size)]
+    put(edit rng, edit record, rule.target[..rule.target.size - 1], [`{}`])
+    match rule.default {
+      :copy_of(source) | :when(source, :is_set | :has_items, _, _) =>
+        put(edit rng, edit record, source, ["0", "null", "[]", "[1]", `{}`])
+      :when(source, :equals(key), _, _) => put(edit rng, edit record, source, [key, "0", "1"])
+      :when(source, :at_least(_), _, _) => put(edit rng, edit record, source, numbers)
+      :choose(source, cases, _) =>
+        put(edit rng, edit record, source, cases.map(case => case.key) + ["0"])
+      :optional | :constant(_) => {}
+    }
+  }
+
+  record
+}
+
+// Puts one of the choices, which are JSON, at the path. An index is treated as [] is.
+fn put(edit rng: Rng, edit here: Value, path: [Text], choices: [Text]) {
+  if path.is_empty() {
+    here = Value.parse(pick(edit rng, choices))
+  } else if path[0].starts_with("[") {
+    var items = if here is :list(given) { copy given } else { List<Value>() }
+    items.grow_to(1 + rng.below(3), random_value(edit rng, 1))
+    for edit item in items { put(edit rng, edit item, path[1..], choices) }
+    here = :list(items)
+  } else {
+    var fields = if here is :section(given) { copy given } else { Map<Text, Value>() }
+    put(edit rng, edit fields.get_or_insert(path[0], :scalar(:null)), path[1..], choices)
+    here = :section(fields)
+  }
+}
+
+// The path ends in a name. Any name may follow a list, or a list of lists.
+fn random_path(edit rng: Rng, list_steps: [Text]) -> List<Text> {
+  var path = List<Text>()
+  for _ in 0..=rng.below(3) {
+    if rng.below(if path.is_empty() { 16 } else { 3 }) == 0 {
+      for _ in 0..=rng.below(2) { path.push(pick(edit rng, list_steps)) }
+    }
+
+    path.push(pick(edit rng, names))
+  }
+
+  path
+}
+
+// A source starts from the top, or from one of the sections, lists or items around the target.
+fn random_source(edit rng: Rng, target: [Text]) -> List<Text> {
+  target[..rng.below(target.size)] + random_path(edit rng, indexes).first_items(1 + rng.below(4))
+}
+
+fn random_question(edit rng: Rng) -> Question {
+  match rng.below(4) {
+    0 => :is_set
+    1 => :equals(pick(edit rng, scalars))
+    2 => :at_least(pick(edit rng, numbers))
+    else => :has_items
+  }
+}
+
+// `depth` is how many choices may be inside each other.
+fn random_default(edit rng: Rng, target: [Text], depth: Int = 2) -> ModelDefault {
+  if rng.below(4) < depth { return random_choice(edit rng, target, depth - 1) }
+  match rng.below(6) {
+    0 => :optional
+    1..=3 => :constant(random_value(edit rng, rng.below(3)))
+    else => :copy_of(random_source(edit rng, target))
+  }
+}
+
+fn random_choice(edit rng: Rng, target: [Text], depth: Int) -> ModelDefault {
+  source = random_source(edit rng, target)
+  otherwise = random_default(edit rng, target, depth)
+  if rng.below(2) == 0 {
+    question = random_question(edit rng)
+    return :when(source, question, random_default(edit rng, target, depth), otherwise)
+  }
+
+  cases = List.filled_by(rng.below(5), _ => {
+    ModelCase { key: pick(edit rng, scalars), default: random_default(edit rng, target, depth) }
+  })
+
+  :choose(source, cases, otherwise)
+}
+
+// Also checks that a rule is refused exactly when it would make a cycle.
+pub fn random_rules(edit rng: Rng) -> List<ModelRule> {
+  var rules = List<ModelRule>()
+  for _ in 0..4 + rng.below(16) {
+    target = random_path(edit rng, ["[]"])
+    if rules.any(rule => rule.target == target) { continue }
+    longer = rules + [ModelRule { target, default: random_default(edit rng, target) }]
+    if model.has_cycle(longer) {
+      expect declare(longer) fails defaults.BadRules.cycle(_)
+    } else {
+      rules = longer
+    }
+  }
+
+  rules
+}
+
+pub fn written(path: [Text]) -> Text { path.join(".").replace(".[", "[").replace("c.d", `"c.d"`) }
+
+pub fn declare(rules: [ModelRule]) -> Rules {
+  Rules.new(rules.map(rule => defaults.rule(written(rule.target), declare_default(rule.default))))
+}
+
+fn declare_default(default: ModelDefault) -> Default {
+  match default {
+    :optional => :nothing
+    :constant(value) => defaults.constant(value)
+    :copy_of(source) => defaults.copy_of(written(source))
+    :when(source, question, then, otherwise) => {
+      condition = match question {
+        :is_set => defaults.is_set(written(source))
+        :equals(key) => defaults.equals(written(source), Value.parse(key))
+        :at_least(bound) => defaults.at_least(written(source), Value.parse(bound))
+        :has_items => defaults.has_items(written(source))
+      }
+
+      defaults.when(condition, declare_default(then), declare_default(otherwise))
+    }
+    :choose(source, cases, otherwise) => defaults.choose(
+      written(source),
+      cases.map(case => (Value.parse(case.key), declare_default(case.default))),
+      declare_default(otherwise),
+    )
+  }
+}
