@@ -33,12 +33,38 @@ pub type Plan { pub readonly defaults: Map<Path, Default>, inside: Map<Path, Lis
   claim is_in_order(@defaults)
   claim is_index_of(@inside, @defaults)
 
-// Every rule is there as it was declared, and any other rule only gives an empty section.
+// Every rule is there as it was declared, and so is each section on the way to one. There's nothing
+// else, and a section that has no rule of its own is empty.
 pub spec fn is_made_of(defaults: Map<Path, Default>, rules: [Rule]) -> Bool {
+  has_just(defaults, rules) and every rule in rules { has_sections_for(defaults, rule.target) }
+}
+
+spec fn has_just(defaults: Map<Path, Default>, rules: [Rule]) -> Bool {
   (every rule in rules { identical(defaults.get(rule.target), some(rule.default)) })
     and every target, default in defaults {
-      is_empty_section(default) or any rule in rules { rule.target == target }
+      has_rule(rules, target) or is_empty_section(default) and leads_to_rule(rules, target)
     }
+}
+
+spec fn has_sections_for(defaults: Map<Path, Default>, target: [Step]) -> Bool {
+  every size in 1..target.size {
+    if is_on_the_way(target[..size], target) { defaults.has(target[..size]) }
+  }
+}
+
+pub spec fn has_rule(rules: [Rule], target: [Step]) -> Bool {
+  any rule in rules { rule.target == target }
+}
+
+pub spec fn leads_to_rule(rules: [Rule], section: [Step]) -> Bool {
+  any rule in rules { is_on_the_way(section, rule.target) }
+}
+
+// The target goes through this field, and takes it to be a section and not a list.
+pub spec fn is_on_the_way(section: [Step], target: [Step]) -> Bool {
+  is_around(section, target)
+    and section.last() is some(:field(_))
+    and target[section.size] is :field(_)
 }
 
 pub spec fn is_empty_section(default: Default) -> Bool {
@@ -66,15 +92,20 @@ pub fn Plan.new(rules: [Rule]) -> Plan fails BadRules {
 
   var declared = Map<Path, Default>()
   for done, rule in rules {
-    invariant is_made_of(declared, rules[..done])
+    invariant every earlier in rules[..done] {
+      identical(declared.get(earlier.target), some(earlier.default))
+    }
+
+    invariant every target, _ in declared { has_rule(rules, target) }
 
     check(rule)
     if declared.has(rule.target) { fail :duplicate(path.format(rule.target)) }
     declared[rule.target] = rule.default
   }
 
-  for rule in rules {
-    invariant is_made_of(declared, rules)
+  for done, rule in rules {
+    invariant has_just(declared, rules)
+    invariant every earlier in rules[..done] { has_sections_for(declared, earlier.target) }
 
     add_sections(edit declared, rule.target)
   }
@@ -124,7 +155,11 @@ fn check(rule: Rule) fails BadRules {
 // is what keeps an optional section absent: its own rule gives nothing.
 fn add_sections(edit declared: Map<Path, Default>, target: Path) {
   claim every other, default in old declared { identical(declared.get(other), some(default)) }
-  claim every other, default in declared { (old declared).has(other) or is_empty_section(default) }
+  claim every other, default in declared {
+    (old declared).has(other) or is_empty_section(default) and is_on_the_way(other, target)
+  }
+
+  claim has_sections_for(declared, target)
 
   for size in 1..target.size {
     if target[size - 1] is :field(_) and target[size] is :field(_) {
