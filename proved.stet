@@ -3,9 +3,9 @@
 
 import ./default { Default, worked_out }
 import ./defaults { Origin, Rule, Rules }
-import ./meaning { fills_to, follow, is_same, is_within }
+import ./meaning { default_for, fills_to, follow, is_same, is_within }
 import ./path { Step, pattern_of }
-import ./plan { Plan, is_around, is_empty_section, is_made_of }
+import ./plan { Plan, has_rule, is_empty_section, is_made_of, leads_to_rule }
 import ./value { Value, at, surface }
 
 part proofs/laws
@@ -58,8 +58,28 @@ pub fn stated_value_is_never_replaced(rules: Rules, stated: Value, place: [Step]
   record
 }
 
-// This leaves out just the case in which something around the section has a default with contents,
-// which may spell the section out.
+// What the declared rule for this place gives, if there is one.
+pub spec fn declared_default(declared: [Rule], record: Value, place: [Step]) -> Value? {
+  index = declared.find_where(rule => rule.target == pattern_of(place)) else return none
+  worked_out(declared[index].default, record, place)
+}
+
+// The place is a field of one of the filled record's sections, and it's up to that field's own
+// rule: it wasn't stated, and it didn't come with a default that something around it took.
+pub spec fn is_left_out(declared: [Rule], stated: Value, record: Value, place: [Step]) -> Bool {
+  decreases place.size
+
+  place.last() is some(:field(_))
+    and surface(at(record, place[..place.size - 1])) is :section
+    and at(stated, place) is none
+    and every size in 1..place.size {
+      not is_left_out(declared, stated, record, place[..size])
+        or at(declared_default(declared, record, place[..size]), place[size..]) is none
+    }
+}
+
+// The one way for it to be there is that something around it was left out too, and took a default
+// that spells this very section out.
 pub fn absent_optional_section_stays_absent(
   declared: [Rule],
   stated: Value,
@@ -70,21 +90,17 @@ pub fn absent_optional_section_stays_absent(
     rule.target == pattern_of(place) and rule.default is :nothing
   }
 
-  proved require every rule in declared {
-    if is_around(rule.target, pattern_of(place)) { gives_no_fields(rule.default) }
+  claim if succeeds {
+    (at(result, place) is not none) == any size in 1..place.size {
+      is_left_out(declared, stated, result, place[..size])
+        and at(declared_default(declared, result, place[..size]), place[size..]) is not none
+    }
   }
-
-  claim if succeeds { at(result, place) is none }
 
   rules = Rules.new(declared)
   record = rules.fill(stated).record
-
-  proof adds_only_sections(rules.plan, record, stated, place)
+  proof optional_is_spelled_out(declared, rules.plan, stated, record, place)
   record
-}
-
-pub spec fn gives_no_fields(default: Default) -> Bool {
-  default is :nothing or is_empty_section(default)
 }
 
 // The default is worked out from the filled record, and so from its sources' final values.

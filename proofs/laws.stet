@@ -36,32 +36,207 @@ proof fn follows_stated(plan: Plan, record: Value, place: [Step], here: Value?, 
   }
 }
 
-// Where nothing was stated, such rules give at most an empty section, and only by a rule for it.
-proof fn adds_only_sections(plan: Plan, record: Value, stated: Value, place: [Step]) {
-  require every target, default in plan.defaults {
-    if target.is_prefix_of(pattern_of(place)) { gives_no_fields(default) }
-  }
+// The value that filling starts from at a place, before anything inside it is filled.
+spec fn start_at(plan: Plan, stated: Value, record: Value, place: [Step]) -> Value? {
+  follow(plan, plan.defaults.size, record, [], stated, place)
+}
 
-  require at(stated, place) is none
+// Filling finds this field missing. This is `is_left_out`, in the plan's terms.
+spec fn is_gap(plan: Plan, stated: Value, record: Value, place: [Step]) -> Bool {
+  place.size > 0
+    and meaning.lacks(
+      start_at(plan, stated, record, place[..place.size - 1]),
+      place[place.size - 1],
+    )
+}
+
+// What the plan's default for the first `size` steps of a place has at that place.
+spec fn held_by(plan: Plan, record: Value, place: [Step], size: Int) -> Value? {
+  if not (0 < size <= place.size) { return none }
+  at(default_for(plan, plan.defaults.size, record, place[..size]), place[size..])
+}
+
+// The number of steps to the last gap on the way to a place, or 0 if there's none.
+spec fn last_gap(plan: Plan, stated: Value, record: Value, place: [Step]) -> Int {
+  claim 0 <= result <= place.size
+
+  if place.size == 0 or is_gap(plan, stated, record, place) { return place.size }
+  last_gap(plan, stated, record, place[..place.size - 1])
+}
+
+// Every value comes from the last gap on the way to it, or else from what was stated.
+proof fn comes_from_last_gap(plan: Plan, stated: Value, record: Value, place: [Step]) {
+  spec size = last_gap(plan, stated, record, place)
+
   decreases place.size
 
-  claim if follow(plan, plan.defaults.size, record, [], stated, place) is some(found) {
-    found is :section(fields)
-      and fields.size == 0
-      and plan.defaults.get(pattern_of(place)) is not some(:nothing)
+  claim if size == 0 {
+    identical(start_at(plan, stated, record, place), at(stated, place))
   }
 
-  if place.size > 0 {
-    outer = place[..place.size - 1]
-    step = place[place.size - 1]
-    prove outer + [step] == place
-    prove pattern_of(outer).is_prefix_of(pattern_of(place))
-    meaning.follow_one_more(plan, plan.defaults.size, record, stated, outer, step)
-    meaning.at_joined(stated, outer, [step])
-    if at(stated, outer) is none {
-      adds_only_sections(plan, record, stated, outer)
-    } else {
-      follows_stated(plan, record, [], stated, outer)
+  claim if size > 0 {
+    is_gap(plan, stated, record, place[..size])
+      and identical(start_at(plan, stated, record, place), held_by(plan, record, place, size))
+  }
+
+  if place.size == 0 { return }
+  outer = place[..place.size - 1]
+  step = place[place.size - 1]
+  prove outer + [step] == place
+  meaning.follow_one_more(plan, plan.defaults.size, record, stated, outer, step)
+  if is_gap(plan, stated, record, place) { return }
+  comes_from_last_gap(plan, stated, record, outer)
+  meaning.at_joined(stated, outer, [step])
+  prove outer[..size] == place[..size] and outer[size..] + [step] == place[size..]
+  meaning.at_joined(default_for(plan, plan.defaults.size, record, place[..size]), outer[size..], [
+    step,
+  ])
+}
+
+// A gap gets all that its default holds.
+proof fn gap_gets_default(plan: Plan, stated: Value, record: Value, place: [Step], size: Int) {
+  require 0 < size <= place.size, is_gap(plan, stated, record, place[..size])
+
+  claim if size == place.size or held_by(plan, record, place, size) is not none {
+    identical(start_at(plan, stated, record, place), held_by(plan, record, place, size))
+  }
+
+  count = plan.defaults.size
+  gap = place[..size]
+  default = default_for(plan, count, record, gap)
+  prove gap[..size - 1] + [gap[size - 1]] == gap and gap + place[size..] == place
+  meaning.follow_one_more(plan, count, record, stated, gap[..size - 1], gap[size - 1])
+  meaning.follow_joined(plan, count, record, [], stated, gap, place[size..])
+  if held_by(plan, record, place, size) is not none {
+    follows_stated(plan, record, gap, default, place[size..])
+  }
+}
+
+// The plan's default is the declared one, or else an empty section on the way to one.
+proof fn plan_gives_declared(declared: [Rule], plan: Plan, record: Value, place: [Step]) {
+  require is_made_of(plan.defaults, declared)
+
+  spec default = default_for(plan, plan.defaults.size, record, place)
+  spec target = pattern_of(place)
+
+  claim if has_rule(declared, target) or not leads_to_rule(declared, target) {
+    identical(default, declared_default(declared, record, place))
+  } else {
+    default is some(:section(fields))
+      and fields.size == 0
+      and declared_default(declared, record, place) is none
+  }
+}
+
+// So the two hold the same below their own place.
+proof fn holds_as_declared(declared: [Rule], plan: Plan, record: Value, place: [Step], size: Int) {
+  require is_made_of(plan.defaults, declared), 0 < size < place.size
+
+  claim identical(
+    held_by(plan, record, place, size),
+    at(declared_default(declared, record, place[..size]), place[size..]),
+  )
+
+  plan_gives_declared(declared, plan, record, place[..size])
+}
+
+proof fn gap_is_left_out(
+  declared: [Rule],
+  plan: Plan,
+  stated: Value,
+  record: Value,
+  place: [Step],
+) {
+  require is_made_of(plan.defaults, declared), fills_to(plan, stated, record)
+  decreases place.size
+
+  claim is_left_out(declared, stated, record, place) == is_gap(plan, stated, record, place)
+
+  if place.size == 0 { return }
+  outer = place[..place.size - 1]
+  step = place[place.size - 1]
+  prove outer + [step] == place
+  meaning.grows_at(plan, plan.defaults.size, record, [], stated, record, outer)
+  meaning.at_joined(stated, outer, [step])
+  if is_gap(plan, stated, record, place) {
+    if at(stated, outer) is not none { follows_stated(plan, record, [], stated, outer) }
+    prove at(stated, place) is none
+    prove every size in 1..place.size {
+      not is_left_out(declared, stated, record, place[..size])
+        or at(declared_default(declared, record, place[..size]), place[size..]) is none
+    } by {
+      gap_is_left_out(declared, plan, stated, record, place[..size])
+      holds_as_declared(declared, plan, record, place, size)
+      held_in_parent(plan, record, place, size)
+      if is_gap(plan, stated, record, place[..size]) {
+        gap_gets_default(plan, stated, record, outer, size)
+      }
+    }
+  } else {
+    comes_from_last_gap(plan, stated, record, outer)
+    last = last_gap(plan, stated, record, outer)
+    if last > 0 {
+      gap_is_left_out(declared, plan, stated, record, place[..last])
+      holds_as_declared(declared, plan, record, place, last)
+      held_in_parent(plan, record, place, last)
+    }
+  }
+}
+
+proof fn held_in_parent(plan: Plan, record: Value, place: [Step], size: Int) {
+  require 0 < size < place.size
+
+  spec outer = place[..place.size - 1]
+  spec step = place[place.size - 1]
+
+  claim outer[..size] == place[..size]
+  claim identical(
+    held_by(plan, record, place, size),
+    value.child(held_by(plan, record, outer, size), step),
+  )
+
+  prove outer[size..] + [step] == place[size..]
+  meaning.at_joined(default_for(plan, plan.defaults.size, record, place[..size]), outer[size..], [
+    step,
+  ])
+}
+
+proof fn optional_is_spelled_out(
+  declared: [Rule],
+  plan: Plan,
+  stated: Value,
+  record: Value,
+  place: [Step],
+) {
+  require is_made_of(plan.defaults, declared), fills_to(plan, stated, record)
+  require at(stated, place) is none
+  require any rule in declared {
+    rule.target == pattern_of(place) and rule.default is :nothing
+  }
+
+  claim (at(record, place) is not none) == any size in 1..place.size {
+    is_left_out(declared, stated, record, place[..size])
+      and at(declared_default(declared, record, place[..size]), place[size..]) is not none
+  }
+
+  meaning.grows_at(plan, plan.defaults.size, record, [], stated, record, place)
+  if at(record, place) is not none {
+    comes_from_last_gap(plan, stated, record, place)
+    last = last_gap(plan, stated, record, place)
+    prove default_for(plan, plan.defaults.size, record, place) is none
+    prove 0 < last < place.size
+    gap_is_left_out(declared, plan, stated, record, place[..last])
+    holds_as_declared(declared, plan, record, place, last)
+  } else {
+    prove every size in 1..place.size {
+      not is_left_out(declared, stated, record, place[..size])
+        or at(declared_default(declared, record, place[..size]), place[size..]) is none
+    } by {
+      gap_is_left_out(declared, plan, stated, record, place[..size])
+      holds_as_declared(declared, plan, record, place, size)
+      if is_gap(plan, stated, record, place[..size]) {
+        gap_gets_default(plan, stated, record, place, size)
+      }
     }
   }
 }

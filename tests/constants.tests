@@ -25,6 +25,25 @@ test "an optional section is filled only if it's there" {
   expect filled(rules, `{"tls":{}}`) == `{"tls":{"cache":{"size":9}}}`
 }
 
+test "an optional section comes with a default around it only if that's used and holds it" {
+  inner = [optional("routes[].tls"), rule("routes[].tls.port", constant(443))]
+  empty = Rules.new(inner + [rule("routes", constant(Value.parse("[]")))])
+  expect filled(empty, `{"routes":[{}]}`) == `{"routes":[{}]}`
+
+  mixed = Rules.new(inner + [rule("routes", constant(Value.parse(`[{},{"tls":{}}]`)))])
+  expect filled(mixed, `{}`) == `{"routes":[{},{"tls":{"port":443}}]}`
+  expect filled(mixed, `{"routes":[{},{}]}`) == `{"routes":[{},{}]}`
+
+  // The default of a.b isn't used, since that of a already has a b.
+  nested = Rules.new([
+    rule("a", constant(Value.parse(`{"b":{}}`))),
+    rule("a.b", constant(Value.parse(`{"tls":{}}`))),
+    optional("a.b.tls"),
+  ])
+
+  expect filled(nested, `{}`) == `{"a":{"b":{}}}`
+}
+
 test "each item of a list is filled, and no list is created" {
   rules = Rules.new([rule("routes[].hops[].ttl", constant(1)), rule("routes[].on", constant(true))])
   expect filled(rules, `{}`) == `{}`
