@@ -3,9 +3,9 @@
 
 import ./default { Default, worked_out }
 import ./defaults { Origin, Rule, Rules }
-import ./meaning { default_for, fills_to, follow, is_same, is_within }
+import ./meaning { Place, default_for, fills_to, follow, is_same, is_within }
 import ./path { Step, pattern_of }
-import ./plan { Plan, has_rule, is_empty_section, is_made_of, leads_to_rule }
+import ./plan { Plan, has_rule, is_empty_section, is_made_of, is_on_the_way, leads_to_rule }
 import ./value { Value, at, surface }
 
 part proofs/laws
@@ -103,29 +103,82 @@ pub fn absent_optional_section_stays_absent(
   record
 }
 
-// The default is worked out from the filled record, and so from its sources' final values.
+// The default is worked out from the filled record, and so from its sources' final values. The
+// field's section may have been stated, created or supplied by a default.
 pub fn absent_field_gets_its_default(
   declared: [Rule],
   index: Size,
   stated: Value,
-  section: [Step],
-  name: Text,
+  place: [Step],
 ) -> Value {
-  spec place = section + [Step.field(name)]
-
   proved require index < declared.size and declared[index].target == pattern_of(place)
-  proved require meaning.lacks(at(stated, section), :field(name))
 
-  claim if succeeds {
-    surface(at(result, place)) == surface(worked_out(declared[index].default, result, place))
+  claim if succeeds and is_left_out(declared, stated, result, place) {
+    takes(result, place, declared[index].default)
   }
 
   rules = Rules.new(declared)
   record = rules.fill(stated).record
-  spec count = rules.plan.defaults.size
-  proof follows_stated(rules.plan, record, [], stated, section)
-  proof meaning.follow_one_more(rules.plan, count, record, stated, section, :field(name))
+  proof takes_declared(declared, index, rules.plan, stated, record, place)
   record
+}
+
+// The field is absent if the default gives nothing, and otherwise has all that the default holds.
+pub spec fn takes(record: Value, place: [Step], default: Default) -> Bool {
+  given = worked_out(default, record, place)
+  every rest: Place {
+    if rest.steps.size == 0 or at(given, rest.steps) is not none {
+      surface(at(record, place + rest.steps)) == surface(at(given, rest.steps))
+    }
+  }
+}
+
+pub fn ordinary_section_is_created(declared: [Rule], stated: Value, place: [Step]) -> Value {
+  proved require is_ordinary_section(declared, place)
+
+  claim if succeeds and is_left_out(declared, stated, result, place) {
+    surface(at(result, place)) is :section
+  }
+
+  rules = Rules.new(declared)
+  record = rules.fill(stated).record
+  proof section_is_created(declared, rules.plan, stated, record, place)
+  record
+}
+
+pub spec fn is_ordinary_section(declared: [Rule], place: [Step]) -> Bool {
+  leads_to_rule(declared, pattern_of(place)) and not has_rule(declared, pattern_of(place))
+}
+
+// This is the usual case, such as `log.level` from {}, with no condition on the filled record. The
+// first `depth` steps lead to a stated section that lacks the next. The rest are names, and only
+// the last of those has a rule.
+pub fn field_in_absent_sections_gets_its_default(
+  declared: [Rule],
+  index: Size,
+  stated: Value,
+  place: [Step],
+  depth: Size,
+) -> Value {
+  proved require index < declared.size and declared[index].target == pattern_of(place)
+  proved require starts_afresh(declared, stated, place, depth)
+
+  claim if succeeds { takes(result, place, declared[index].default) }
+
+  rules = Rules.new(declared)
+  record = rules.fill(stated).record
+  proof gaps_all_the_way(declared, index, rules.plan, stated, record, place, depth, place.size)
+  proof gap_is_left_out(declared, rules.plan, stated, record, place)
+  proof takes_declared(declared, index, rules.plan, stated, record, place)
+  record
+}
+
+pub spec fn starts_afresh(declared: [Rule], stated: Value, place: [Step], depth: Int) -> Bool {
+  0 <= depth < place.size
+    and meaning.lacks(at(stated, place[..depth]), place[depth])
+    and every size in depth + 1..place.size {
+      place[size] is :field(_) and not has_rule(declared, pattern_of(place[..size]))
+    }
 }
 
 pub data Marked { record: Value, origin: Origin }

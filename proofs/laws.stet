@@ -240,3 +240,83 @@ proof fn optional_is_spelled_out(
     }
   }
 }
+
+proof fn takes_declared(
+  declared: [Rule],
+  index: Int,
+  plan: Plan,
+  stated: Value,
+  record: Value,
+  place: [Step],
+) {
+  require is_made_of(plan.defaults, declared), fills_to(plan, stated, record)
+  require 0 <= index < declared.size and declared[index].target == pattern_of(place)
+
+  claim if is_left_out(declared, stated, record, place) {
+    takes(record, place, declared[index].default)
+  }
+
+  if not is_left_out(declared, stated, record, place) { return }
+  gap_is_left_out(declared, plan, stated, record, place)
+  given = worked_out(declared[index].default, record, place)
+  prove identical(default_for(plan, plan.defaults.size, record, place), given)
+  prove every rest: Place {
+    if rest.steps.size == 0 or at(given, rest.steps) is not none {
+      surface(at(record, place + rest.steps)) == surface(at(given, rest.steps))
+    }
+  } by {
+    inner = place + rest.steps
+    prove inner[..place.size] == place and inner[place.size..] == rest.steps
+    gap_gets_default(plan, stated, record, inner, place.size)
+    meaning.grows_at(plan, plan.defaults.size, record, [], stated, record, inner)
+  }
+}
+
+proof fn section_is_created(
+  declared: [Rule],
+  plan: Plan,
+  stated: Value,
+  record: Value,
+  place: [Step],
+) {
+  require is_made_of(plan.defaults, declared), fills_to(plan, stated, record)
+  require is_ordinary_section(declared, place)
+
+  claim if is_left_out(declared, stated, record, place) { surface(at(record, place)) is :section }
+
+  if not is_left_out(declared, stated, record, place) { return }
+  gap_is_left_out(declared, plan, stated, record, place)
+  plan_gives_declared(declared, plan, record, place)
+  gap_gets_default(plan, stated, record, place, place.size)
+  meaning.grows_at(plan, plan.defaults.size, record, [], stated, record, place)
+}
+
+// Each section that's created is empty, so it lacks the next name in its turn.
+proof fn gaps_all_the_way(
+  declared: [Rule],
+  index: Int,
+  plan: Plan,
+  stated: Value,
+  record: Value,
+  place: [Step],
+  depth: Int,
+  size: Int,
+) {
+  require is_made_of(plan.defaults, declared), starts_afresh(declared, stated, place, depth)
+  require 0 <= index < declared.size and declared[index].target == pattern_of(place)
+  require depth < size <= place.size
+  decreases size
+
+  claim is_gap(plan, stated, record, place[..size])
+
+  outer = place[..size - 1]
+  prove place[..size][..size - 1] == outer
+  if size == depth + 1 {
+    follows_stated(plan, record, [], stated, outer)
+  } else {
+    gaps_all_the_way(declared, index, plan, stated, record, place, depth, size - 1)
+    prove is_on_the_way(pattern_of(outer), declared[index].target)
+    plan_gives_declared(declared, plan, record, outer)
+    gap_gets_default(plan, stated, record, outer, outer.size)
+  }
+}
