@@ -181,6 +181,34 @@ pub spec fn starts_afresh(declared: [Rule], stated: Value, place: [Step], depth:
     }
 }
 
+// Each value that wasn't stated is an ordinary section, or else is just what a declared default has
+// there. That's the default of the field itself, or of something around it.
+pub fn filling_invents_nothing(declared: [Rule], stated: Value, place: [Step]) -> Value {
+  proved require at(stated, place) is none
+
+  claim if succeeds and at(result, place) is not none {
+    is_accounted_for(declared, stated, result, place)
+  }
+
+  rules = Rules.new(declared)
+  record = rules.fill(stated).record
+  proof comes_from_a_rule(declared, rules.plan, stated, record, place)
+  record
+}
+
+pub spec fn is_accounted_for(
+  declared: [Rule],
+  stated: Value,
+  record: Value,
+  place: [Step],
+) -> Bool {
+  found = surface(at(record, place))
+  found is :section and is_ordinary_section(declared, place) or any size in 1..=place.size {
+    is_left_out(declared, stated, record, place[..size])
+      and found == surface(at(declared_default(declared, record, place[..size]), place[size..]))
+  }
+}
+
 pub data Marked { record: Value, origin: Origin }
 
 pub fn marks_are_exact(rules: Rules, stated: Value, place: [Step]) -> Marked {

@@ -320,3 +320,24 @@ proof fn gaps_all_the_way(
     gap_gets_default(plan, stated, record, outer, outer.size)
   }
 }
+
+proof fn comes_from_a_rule(
+  declared: [Rule],
+  plan: Plan,
+  stated: Value,
+  record: Value,
+  place: [Step],
+) {
+  require is_made_of(plan.defaults, declared), fills_to(plan, stated, record)
+  require at(stated, place) is none
+
+  claim if at(record, place) is not none { is_accounted_for(declared, stated, record, place) }
+
+  if at(record, place) is none { return }
+  meaning.grows_at(plan, plan.defaults.size, record, [], stated, record, place)
+  comes_from_last_gap(plan, stated, record, place)
+  last = last_gap(plan, stated, record, place)
+  gap_is_left_out(declared, plan, stated, record, place[..last])
+  plan_gives_declared(declared, plan, record, place[..last])
+  if last < place.size { holds_as_declared(declared, plan, record, place, last) }
+}
