@@ -74,8 +74,12 @@ fn parse_index(edit input: scan.Scanner, text: Str) -> Step fails BadPath {
 
 // Returns the text that `parse` reads as this path.
 pub fn format(path: [Step]) -> Text {
+  claim result == spelled(path)
+
   var text = ""
   for position, step in path {
+    invariant text == spelled(path[..position])
+
     match step {
       :field(name) => {
         if position > 0 { text.push('.') }
@@ -105,6 +109,19 @@ pub fn resolve(source: [Step], place: [Step]) -> Path {
     step = source[position]
     if step is :each and place.get(position) is some(:item(index)) { :item(index) } else { step }
   })
+}
+
+pub spec fn spelled(path: [Step]) -> [u8] {
+  last = path.last() else return []
+  spelled(path[..path.size - 1]) + match last {
+    :field(name) => (if path.size > 1 { "." } else { "" }).bytes + spelled_name(name)
+    :item(index) => "[".bytes + signed_decimal(index) + "]".bytes
+    :each => "[]".bytes
+  }
+}
+
+spec fn spelled_name(name: Str) -> [u8] {
+  if name.size > 0 and name.chars.all(is_plain) { name.bytes } else { json.quoted(name) }
 }
 
 pub spec fn pattern_of(path: [Step]) -> [Step] {

@@ -3,8 +3,9 @@
 
 import ./default { Default, worked_out }
 import ./defaults { Origin, Rule, Rules }
+import ./filled as marks { spells, unstated_places }
 import ./meaning { Place, default_for, fills_to, follow, is_same, is_within }
-import ./path { Step, pattern_of }
+import ./path { Step, pattern_of, spelled }
 import ./plan { Plan, has_rule, is_empty_section, is_made_of, is_on_the_way, leads_to_rule }
 import ./value { Value, at, surface }
 
@@ -218,4 +219,51 @@ pub fn marks_are_exact(rules: Rules, stated: Value, place: [Step]) -> Marked {
   filled = rules.fill(stated)
   proof keeps_stated(rules.plan, stated, filled.record, place)
   Marked { record: filled.record, origin: filled.origin_at(place) }
+}
+
+pub data Listed { record: Value, paths: List<Text> }
+
+pub fn supplied_list_is_exact(rules: Rules, stated: Value) -> Listed {
+  // It has the path of each value that was supplied, and no other.
+  claim every place: Place {
+    if is_supplied(stated, result.record, place.steps) {
+      any text in result.paths { text == spelled(place.steps) }
+    }
+  }
+
+  claim every text in result.paths {
+    any place: Place {
+      text == spelled(place.steps) and is_supplied(stated, result.record, place.steps)
+    }
+  }
+
+  // They're in the record's order, and no value is listed twice.
+  claim spells(result.paths, unstated_places(result.record, stated, [])) and every place: Place {
+    unstated_places(result.record, stated, []).count_of(place.steps) <= 1
+  }
+
+  marked = rules.fill(stated)
+  paths = marked.supplied()
+  spec places = unstated_places(marked.record, stated, [])
+  prove every place: Place {
+    places.count_of(place.steps)
+      == if is_supplied(stated, marked.record, place.steps) { 1 } else { 0 }
+  } by {
+    marks.listed_once(marked.record, stated, [], place.steps)
+  }
+
+  prove every i in 0..paths.size {
+    any place: Place {
+      paths[i] == spelled(place.steps) and is_supplied(stated, marked.record, place.steps)
+    }
+  } by {
+    place = Place { steps: places[i] }
+    prove is_supplied(stated, marked.record, place.steps)
+  }
+
+  Listed { record: marked.record, paths }
+}
+
+pub spec fn is_supplied(stated: Value, record: Value, place: [Step]) -> Bool {
+  at(record, place) is not none and at(stated, place) is none
 }
