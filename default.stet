@@ -72,6 +72,10 @@ internal fn Default.sources(self) -> List<Source> {
     }
   }
 
+  claim every target: [Step] {
+    reads_own_items(self, target) == every source in result { is_in_lists_of(source.path, target) }
+  }
+
   match self {
     :nothing | :constant(_) => []
     :copy_of(source) => [Source { path: source, is_whole: true }]
@@ -133,4 +137,21 @@ pub spec fn depends_on(default: Default, target: [Step]) -> Bool {
 pub spec fn is_changed_by(source: Source, target: [Step]) -> Bool {
   target.is_prefix_of(pattern_of(source.path))
     or source.is_whole and pattern_of(source.path).is_prefix_of(target)
+}
+
+// Each [] that the default reads through is a list that the target is inside.
+pub spec fn reads_own_items(default: Default, target: [Step]) -> Bool {
+  match default {
+    :nothing | :constant(_) => true
+    :copy_of(source) => is_in_lists_of(source, target)
+    :choice(cases, otherwise) => reads_own_items(otherwise, target) and every case in cases {
+      is_in_lists_of(case.condition.source, target) and reads_own_items(case.default, target)
+    }
+  }
+}
+
+pub spec fn is_in_lists_of(source: [Step], target: [Step]) -> Bool {
+  every i in 0..source.size {
+    if source[i] is :each { source[..=i].is_prefix_of(target) }
+  }
 }

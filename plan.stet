@@ -1,7 +1,7 @@
 // Checks the user's rules, and puts them in the order in which they have to be applied.
 
 import graph { Graph }
-import ./default { Default, depends_on, is_changed_by }
+import ./default { Default, depends_on, is_changed_by, is_in_lists_of, reads_own_items }
 import ./meaning
 import ./path { Path, Step }
 import ./value { Value }
@@ -87,8 +87,22 @@ pub spec fn is_around(outer: [Step], inner: [Step]) -> Bool {
   outer.size < inner.size and outer.is_prefix_of(inner)
 }
 
+// Nothing is wrong with these rules, unless it's a cycle.
+pub spec fn are_well_formed(rules: [Rule]) -> Bool {
+  every i, rule in rules {
+    is_well_formed(rule) and not has_rule(rules[..i], rule.target)
+  }
+}
+
+spec fn is_well_formed(rule: Rule) -> Bool {
+  rule.target.last() is some(:field(_))
+    and (every step in rule.target { step is not :item(_) })
+    and reads_own_items(rule.default, rule.target)
+}
+
 pub fn Plan.new(rules: [Rule]) -> Plan fails BadRules {
   claim if succeeds { is_made_of(result.defaults, rules) }
+  claim are_well_formed(rules) == (succeeds or fails BadRules.cycle(_))
 
   var declared = Map<Path, Default>()
   for done, rule in rules {
@@ -96,7 +110,8 @@ pub fn Plan.new(rules: [Rule]) -> Plan fails BadRules {
       identical(declared.get(earlier.target), some(earlier.default))
     }
 
-    invariant every target, _ in declared { has_rule(rules, target) }
+    invariant every target, _ in declared { has_rule(rules[..done], target) }
+    invariant are_well_formed(rules[..done])
 
     check(rule)
     if declared.has(rule.target) { fail :duplicate(path.format(rule.target)) }
@@ -136,6 +151,9 @@ pub spec fn has_no_rules_inside(plan: Plan, place: [Step]) -> Bool {
 }
 
 fn check(rule: Rule) fails BadRules {
+  claim succeeds == is_well_formed(rule)
+  claim never fails BadRules.cycle(_)
+
   // Only a section's fields can be absent, so a default for a list's item could never apply. A rule
   // for just one item would compete with the rule for all of them.
   if rule.target.last() is not some(:field(_)) or rule.target.any(step => step is :item(_)) {
@@ -169,6 +187,7 @@ fn add_sections(edit declared: Map<Path, Default>, target: Path) {
 }
 
 fn in_dependency_order(declared: Map<Path, Default>) -> Map<Path, Default> fails BadRules {
+  claim succeeds or fails BadRules.cycle(_)
   claim if succeeds { is_in_order(result) }
   claim if succeeds {
     every target: Path { identical(result.get(target), declared.get(target)) }

@@ -6,7 +6,9 @@ import ./defaults { Origin, Rule, Rules }
 import ./filled as marks { spells, unstated_places }
 import ./meaning { Place, default_for, fills_to, follow, is_same, is_within }
 import ./path { Step, pattern_of, spelled }
-import ./plan { Plan, has_rule, is_empty_section, is_made_of, is_on_the_way, leads_to_rule }
+import ./plan {
+  Plan, has_rule, is_empty_section, is_made_of, is_on_the_way, leads_to_rule, waits_for,
+}
 import ./value { Value, at, surface }
 
 part proofs/laws
@@ -208,6 +210,29 @@ pub spec fn is_accounted_for(
     is_left_out(declared, stated, record, place[..size])
       and found == surface(at(declared_default(declared, record, place[..size]), place[size..]))
   }
+}
+
+// `circle` has positions of rules. Each is inside the next one's field or reads what that may
+// change, and the last does so with the first.
+pub fn circle_is_refused(declared: [Rule], circle: [Size]) {
+  proved require is_circle(declared, circle)
+
+  claim fails
+
+  rules = Rules.new(declared)
+  proof goes_back(declared, rules.plan, circle, circle.size - 1)
+}
+
+pub spec fn is_circle(declared: [Rule], circle: [Size]) -> Bool {
+  circle.size > 0
+    and (every i in 1..circle.size { rule_waits_for(declared, circle[i - 1], circle[i]) })
+    and rule_waits_for(declared, circle[circle.size - 1], circle[0])
+}
+
+spec fn rule_waits_for(declared: [Rule], index: Int, other: Int) -> Bool {
+  declared.get(index) is some(rule)
+    and declared.get(other) is some(needed)
+    and waits_for(rule.target, rule.default, needed.target)
 }
 
 pub data Marked { record: Value, origin: Origin }

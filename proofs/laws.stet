@@ -341,3 +341,30 @@ proof fn comes_from_a_rule(
   plan_gives_declared(declared, plan, record, place[..last])
   if last < place.size { holds_as_declared(declared, plan, record, place, last) }
 }
+
+// Where a declared rule comes in the plan.
+spec fn turn_of(declared: [Rule], plan: Plan, index: Int) -> Int {
+  rule = declared.get(index) else return 0
+  plan.defaults.position(rule.target) else 0
+}
+
+proof fn waits_for_earlier(declared: [Rule], plan: Plan, index: Int, other: Int) {
+  require is_made_of(plan.defaults, declared), rule_waits_for(declared, index, other)
+
+  claim turn_of(declared, plan, other) < turn_of(declared, plan, index)
+}
+
+// Each step around a circle goes to an earlier rule of the plan, so it can never close.
+proof fn goes_back(declared: [Rule], plan: Plan, circle: [Size], last: Int) {
+  require is_made_of(plan.defaults, declared), is_circle(declared, circle), 0 <= last < circle.size
+  decreases last
+
+  claim turn_of(declared, plan, circle[last]) < turn_of(declared, plan, circle[circle.size - 1])
+
+  if last == 0 {
+    waits_for_earlier(declared, plan, circle[circle.size - 1], circle[0])
+  } else {
+    goes_back(declared, plan, circle, last - 1)
+    waits_for_earlier(declared, plan, circle[last - 1], circle[last])
+  }
+}
