@@ -76,6 +76,44 @@ test "stripping loses nothing, invents nothing and keeps nothing that it could d
   }
 }
 
+// Each section of `after` begins with the fields that it has in `before`, in the same order.
+fn adds_at_ends(before: Value, after: Value) -> Bool {
+  ([[]] + places(before)).all(place => {
+    names = names_at(before, place)
+    names_at(after, place).first_items(names.size) == names
+  })
+}
+
+fn names_at(record: Value, place: [Text]) -> List<Text> {
+  if model.look_up(record, place) is some(:section(fields)) { fields.keys() } else { [] }
+}
+
+// Neither `==` nor the proofs look at the order of fields.
+test "filling adds fields at the end, and stripping keeps the order of the rest" (seed: u64) {
+  var rng = random.new(seed)
+  declared = random_rules(edit rng)
+  rules = declare(declared)
+  stated = random_record(edit rng, declared)
+  complete = rules.fill(stated).record
+  expect adds_at_ends(stated, complete)
+
+  short = rules.strip(complete)
+  expect places(short) == places(complete).filter(place => model.look_up(short, place) is not none)
+}
+
+// A record that a program has edited may have values that filling would never have given it.
+test "a complete record that has been changed comes back from stripping" (seed: u64) {
+  var rng = random.new(seed)
+  declared = random_rules(edit rng)
+  rules = declare(declared)
+  var record = rules.fill(random_record(edit rng, declared)).record
+  samples.reshape(edit rng, edit record, declared)
+  complete = model.fill(declared, record)
+  short = rules.strip(complete)
+  expect model.fill(declared, Value.parse(short.json())) == complete
+  expect with_one_less(short).all(shorter => model.fill(declared, shorter) != complete)
+}
+
 // What the package could get wrong unnoticed, if the samples stopped depending on it.
 type Feature = later_case | equals_other_than_zero | later_index | list_in_list
 

@@ -29,7 +29,7 @@ pub fn fill(rules: [ModelRule], stated: Value) -> Value {
   panic("the model didn't settle")
 }
 
-fn with_sections(rules: [ModelRule]) -> List<ModelRule> {
+pub fn with_sections(rules: [ModelRule]) -> List<ModelRule> {
   var all_rules = copy rules
   for rule in rules {
     for size in 1..rule.target.size {
@@ -131,7 +131,7 @@ pub fn has_cycle(rules: [ModelRule]) -> Bool {
   not left.is_empty()
 }
 
-fn waits_for(rule: ModelRule, other: ModelRule) -> Bool {
+pub fn waits_for(rule: ModelRule, other: ModelRule) -> Bool {
   begins_with(rule.target[..rule.target.size - 1], other.target)
     or reads(rule.default, other.target)
 }

@@ -32,6 +32,12 @@ fn random_section(edit rng: Rng, depth: Int) -> Value {
 // case asks for. So most records are then shaped to suit a few of the rules.
 pub fn random_record(edit rng: Rng, rules: [ModelRule]) -> Value {
   var record = if rng.below(2) == 0 { random_section(edit rng, 3) } else { Value.section(Map()) }
+  reshape(edit rng, edit record, rules)
+  record
+}
+
+// Puts in the sections and the sources that a few of the rules need.
+pub fn reshape(edit rng: Rng, edit record: Value, rules: [ModelRule]) {
   for _ in 0..min(rng.below(5), rules.size) {
     rule = rules[rng.below(rules.size)]
     put(edit rng, edit record, rule.target[..rule.target.size - 1], [`{}`])
@@ -45,8 +51,6 @@ pub fn random_record(edit rng: Rng, rules: [ModelRule]) -> Value {
       :optional | :constant(_) => {}
     }
   }
-
-  record
 }
 
 // Puts one of the choices, which are JSON, at the path. An index is treated as [] is.
@@ -118,7 +122,7 @@ fn random_choice(edit rng: Rng, target: [Text], depth: Int) -> ModelDefault {
   :choose(source, cases, otherwise)
 }
 
-// Also checks that a rule is refused exactly when it would make a cycle.
+// Also checks that a rule is refused exactly when it would make a cycle, and that one is named.
 pub fn random_rules(edit rng: Rng) -> List<ModelRule> {
   var rules = List<ModelRule>()
   for _ in 0..4 + rng.below(16) {
@@ -127,12 +131,27 @@ pub fn random_rules(edit rng: Rng) -> List<ModelRule> {
     longer = rules + [ModelRule { target, default: random_default(edit rng, target) }]
     if model.has_cycle(longer) {
       expect declare(longer) fails defaults.BadRules.cycle(_)
+      _ = declare(longer) catch defaults.BadRules.cycle(targets) {
+        expect is_circle(longer, targets)
+        continue
+      }
     } else {
       rules = longer
     }
   }
 
   rules
+}
+
+fn is_circle(rules: [ModelRule], targets: [Text]) -> Bool {
+  all_rules = model.with_sections(rules)
+  named = targets.flat_map(target => all_rules.filter(rule => written(rule.target) == target))
+  if named.is_empty() or named.size != targets.size { return false }
+  for position, rule in named {
+    if not model.waits_for(rule, named[(position + 1) % named.size]) { return false }
+  }
+
+  true
 }
 
 pub fn written(path: [Text]) -> Text { path.join(".").replace(".[", "[").replace("c.d", `"c.d"`) }
