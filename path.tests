@@ -13,6 +13,8 @@ test "a malformed path is refused, with the place of its fault" {
     ("a..b", 2),
     ("a.[]", 2),
     ("a b", 1),
+    ("a\tb", 1),
+    ("a\n", 1),
     ("a.*.b", 2),
     ("a]", 1),
     ("a[", 2),

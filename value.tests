@@ -7,6 +7,22 @@ test "any tree converts to a value and back" (sample: json.Sample) {
   expect Value.from_tree(sample.tree()).tree() == sample.tree()
 }
 
+test "any tree is unchanged by `of`, and by writing and reading it" (sample: json.Sample) {
+  value = Value.from_tree(sample.tree())
+  expect Value.of(sample.tree()).tree() == sample.tree()
+  expect Value.parse(value.json()).tree() == sample.tree()
+}
+
+test "100 levels of nesting are converted, and more are refused" {
+  deepest = Value.parse("[".repeat(100) + "]".repeat(100))
+  expect Value.of(deepest) == deepest and deepest.decode<Value>() == deepest
+
+  too_deep = Value.list([deepest])
+  expect Value.parse(too_deep.json()) fails json.Error { .. }
+  expect Value.of(too_deep) fails json.Error { .. }
+  expect too_deep.decode<Value>() fails json.Error { .. }
+}
+
 test "the order of fields doesn't matter, but that of items and a number's spelling do" {
   expect Value.parse(`{"a":1,"b":{"c":2,"d":3}}`) == Value.parse(`{"b":{"d":3,"c":2},"a":1}`)
   expect Value.parse("[1,2]") != Value.parse("[2,1]")

@@ -41,8 +41,13 @@ test "large numbers are compared exactly" {
   expect accepted(at_least("x", 9007199254740993), values) == "9007199254740993 1e400"
 }
 
-test "a number that's too large to compare meets no bound" {
-  expect accepted(at_least("x", 1), ["1e1000000000000000"]) == ""
+test "a number that's too large to compare meets no bound, and equals only its own spelling" {
+  huge = "1e1000000000000000"
+  values = [huge, "1E1000000000000000", "10e999999999999999", "1"]
+  expect accepted(at_least("x", 1), [huge]) == ""
+  expect accepted(at_least("x", Value.parse(huge)), values) == ""
+  expect accepted(equals("x", Value.parse(huge)), values) == huge
+  expect accepted(equals("x", 1), values) == "1"
 }
 
 test "a choice takes its first matching case, and sees defaults as well as stated values" {
