@@ -3,6 +3,11 @@
 import defaults { Rule, Rules, Value, constant, copy_of, is_set, rule, when }
 
 data Wrong { job: Text }
+data TooSlow { job: Text }
+
+// Each job takes well under a second, and a minute or more if it turns quadratic. This leaves room
+// for a slow machine.
+const time_limit = 15s
 
 // Each record here is already as short as it can be, so stripping has to give it back.
 fn round_trip(job: Str, declared: [Rule], stated: Value, supplied_count: Int) {
@@ -14,6 +19,7 @@ fn round_trip(job: Str, declared: [Rule], stated: Value, supplied_count: Int) {
   short = rules.strip(filled.record)
   stripped_at = Clock.monotonic()
   if short != stated or filled.supplied().size != supplied_count { fail Wrong { job } }
+  if Clock.monotonic() - start > time_limit { fail TooSlow { job } }
   Console.print(
     "{job}: order {(ordered_at - start).ms()} ms, fill {(filled_at - ordered_at).ms()} ms, strip {(stripped_at - filled_at).ms()} ms"
   )
@@ -49,5 +55,7 @@ fn main() {
   stated = Value.section(Map.of_pairs([("a", long_name)]))
   round_trip("a long name", [rule("b", constant(1))], stated, 1)
   twice = Value.section(Map.of_pairs([("a", long_name), ("b", long_name)]))
+  start = Clock.monotonic()
   if Rules.new([rule("b", copy_of("a"))]).strip(twice) != stated { fail Wrong { job: "a copy" } }
+  if Clock.monotonic() - start > time_limit { fail TooSlow { job: "a copy" } }
 }
