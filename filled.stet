@@ -47,7 +47,6 @@ fn collect_supplied(here: Value, stated: read Value?, edit place: Path, edit pat
   match here {
     :scalar(_) => {}
     :list(items) => for index, item in items {
-      invariant place == old place
       invariant adds(before, in_items(items, stated, place, index), paths)
 
       spec earlier = paths
@@ -56,12 +55,8 @@ fn collect_supplied(here: Value, stated: read Value?, edit place: Path, edit pat
       spec added = unstated_places(item, child(stated, :item(index)), place)
       _ = place.pop()
       prove adds(earlier, added, paths)
-      prove in_items(items, stated, place, index + 1)
-        == in_items(items, stated, place, index) + added
-      proof adds_both(before, in_items(items, stated, place, index), earlier, added, paths)
     }
     :section(fields) => for position in 0..fields.size {
-      invariant place == old place
       invariant adds(before, in_fields(fields, stated, place, position), paths)
 
       name = fields.key_at(position)
@@ -72,9 +67,6 @@ fn collect_supplied(here: Value, stated: read Value?, edit place: Path, edit pat
       spec added = unstated_places(field, child(stated, :field(name)), place)
       _ = place.pop()
       prove adds(earlier, added, paths)
-      prove in_fields(fields, stated, place, position + 1)
-        == in_fields(fields, stated, place, position) + added
-      proof adds_both(before, in_fields(fields, stated, place, position), earlier, added, paths)
     }
   }
 }
@@ -122,6 +114,7 @@ pub spec fn spells(paths: [Text], places: [List<Step>]) -> Bool {
   paths.size == places.size and every i in 0..paths.size { paths[i] == spelled(places[i]) }
 }
 
+// `after` is `before`, followed by the path of each place.
 spec fn adds(before: [Text], places: [List<Step>], after: [Text]) -> Bool {
   opaque
 

@@ -78,6 +78,7 @@ pub fn format(path: [Step]) -> Text {
 
   var text = ""
   for position, step in path {
+    // The text so far spells the steps so far.
     invariant text == spelled(path[..position])
 
     match step {
@@ -111,6 +112,7 @@ pub fn resolve(source: [Step], place: [Step]) -> Path {
   })
 }
 
+// The text of a path. That `parse` reads it back is only tested.
 pub spec fn spelled(path: [Step]) -> [u8] {
   last = path.last() else return []
   spelled(path[..path.size - 1]) + match last {

@@ -277,15 +277,6 @@ pub fn supplied_list_is_exact(rules: Rules, stated: Value) -> Listed {
     marks.listed_once(marked.record, stated, [], place.steps)
   }
 
-  prove every i in 0..paths.size {
-    any place: Place {
-      paths[i] == spelled(place.steps) and is_supplied(stated, marked.record, place.steps)
-    }
-  } by {
-    place = Place { steps: places[i] }
-    prove is_supplied(stated, marked.record, place.steps)
-  }
-
   Listed { record: marked.record, paths }
 }
 

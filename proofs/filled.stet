@@ -2,12 +2,6 @@
 
 part of filled
 
-proof fn adds_both(a: [Text], first: [List<Step>], b: [Text], second: [List<Step>], c: [Text]) {
-  require adds(a, first, b), adds(b, second, c)
-
-  claim adds(a, first + second, c)
-}
-
 // `other` is inside `place`, or is that place, and only `here` has a value there.
 spec fn is_unstated(here: Value?, stated: Value?, place: [Step], other: [Step]) -> Bool {
   place.is_prefix_of(other)
@@ -38,7 +32,6 @@ proof fn once_in_items(items: [Value], stated: Value?, place: [Step], other: [St
   step = Step.item(count - 1)
   once_in_items(items, stated, place, other, count - 1)
   listed_once(items[count - 1], child(stated, step), place + [step], other)
-  one_step_down(Value.list(items), stated, place, other, step)
 }
 
 proof fn once_in_fields(
@@ -61,10 +54,4 @@ proof fn once_in_fields(
   step = Step.field(fields.key_at(count - 1))
   once_in_fields(fields, stated, place, other, count - 1)
   listed_once(fields.value_at(count - 1), child(stated, step), place + [step], other)
-  one_step_down(Value.section(fields), stated, place, other, step)
-}
-
-proof fn one_step_down(here: Value, stated: Value?, place: [Step], other: [Step], step: Step) {
-  claim is_unstated(child(here, step), child(stated, step), place + [step], other)
-    == (other.get(place.size) == some(step) and is_unstated(here, stated, place, other))
 }

@@ -82,12 +82,10 @@ proof fn comes_from_last_gap(plan: Plan, stated: Value, record: Value, place: [S
   if place.size == 0 { return }
   outer = place[..place.size - 1]
   step = place[place.size - 1]
-  prove outer + [step] == place
   meaning.follow_one_more(plan, plan.defaults.size, record, stated, outer, step)
   if is_gap(plan, stated, record, place) { return }
   comes_from_last_gap(plan, stated, record, outer)
   meaning.at_joined(stated, outer, [step])
-  prove outer[..size] == place[..size] and outer[size..] + [step] == place[size..]
   meaning.at_joined(default_for(plan, plan.defaults.size, record, place[..size]), outer[size..], [
     step,
   ])
@@ -104,7 +102,6 @@ proof fn gap_gets_default(plan: Plan, stated: Value, record: Value, place: [Step
   count = plan.defaults.size
   gap = place[..size]
   default = default_for(plan, count, record, gap)
-  prove gap[..size - 1] + [gap[size - 1]] == gap and gap + place[size..] == place
   meaning.follow_one_more(plan, count, record, stated, gap[..size - 1], gap[size - 1])
   meaning.follow_joined(plan, count, record, [], stated, gap, place[size..])
   if held_by(plan, record, place, size) is not none {
@@ -136,8 +133,6 @@ proof fn holds_as_declared(declared: [Rule], plan: Plan, record: Value, place: [
     held_by(plan, record, place, size),
     at(declared_default(declared, record, place[..size]), place[size..]),
   )
-
-  plan_gives_declared(declared, plan, record, place[..size])
 }
 
 proof fn gap_is_left_out(
@@ -155,12 +150,10 @@ proof fn gap_is_left_out(
   if place.size == 0 { return }
   outer = place[..place.size - 1]
   step = place[place.size - 1]
-  prove outer + [step] == place
   meaning.grows_at(plan, plan.defaults.size, record, [], stated, record, outer)
   meaning.at_joined(stated, outer, [step])
   if is_gap(plan, stated, record, place) {
     if at(stated, outer) is not none { follows_stated(plan, record, [], stated, outer) }
-    prove at(stated, place) is none
     prove every size in 1..place.size {
       not is_left_out(declared, stated, record, place[..size])
         or at(declared_default(declared, record, place[..size]), place[size..]) is none
@@ -173,11 +166,11 @@ proof fn gap_is_left_out(
       }
     }
   } else {
+    // If its section has the field, that came from the same source as the section.
     comes_from_last_gap(plan, stated, record, outer)
     last = last_gap(plan, stated, record, outer)
     if last > 0 {
       gap_is_left_out(declared, plan, stated, record, place[..last])
-      holds_as_declared(declared, plan, record, place, last)
       held_in_parent(plan, record, place, last)
     }
   }
@@ -195,7 +188,6 @@ proof fn held_in_parent(plan: Plan, record: Value, place: [Step], size: Int) {
     value.child(held_by(plan, record, outer, size), step),
   )
 
-  prove outer[size..] + [step] == place[size..]
   meaning.at_joined(default_for(plan, plan.defaults.size, record, place[..size]), outer[size..], [
     step,
   ])
@@ -222,18 +214,17 @@ proof fn optional_is_spelled_out(
   meaning.grows_at(plan, plan.defaults.size, record, [], stated, record, place)
   if at(record, place) is not none {
     comes_from_last_gap(plan, stated, record, place)
-    last = last_gap(plan, stated, record, place)
     prove default_for(plan, plan.defaults.size, record, place) is none
+
+    // The section's own rule gives nothing, so it came from a gap further out.
+    last = last_gap(plan, stated, record, place)
     prove 0 < last < place.size
-    gap_is_left_out(declared, plan, stated, record, place[..last])
-    holds_as_declared(declared, plan, record, place, last)
   } else {
     prove every size in 1..place.size {
       not is_left_out(declared, stated, record, place[..size])
         or at(declared_default(declared, record, place[..size]), place[size..]) is none
     } by {
       gap_is_left_out(declared, plan, stated, record, place[..size])
-      holds_as_declared(declared, plan, record, place, size)
       if is_gap(plan, stated, record, place[..size]) {
         gap_gets_default(plan, stated, record, place, size)
       }
@@ -259,16 +250,13 @@ proof fn takes_declared(
   if not is_left_out(declared, stated, record, place) { return }
   gap_is_left_out(declared, plan, stated, record, place)
   given = worked_out(declared[index].default, record, place)
-  prove identical(default_for(plan, plan.defaults.size, record, place), given)
   prove every rest: Place {
     if rest.steps.size == 0 or at(given, rest.steps) is not none {
       surface(at(record, place + rest.steps)) == surface(at(given, rest.steps))
     }
   } by {
     inner = place + rest.steps
-    prove inner[..place.size] == place and inner[place.size..] == rest.steps
     gap_gets_default(plan, stated, record, inner, place.size)
-    meaning.grows_at(plan, plan.defaults.size, record, [], stated, record, inner)
   }
 }
 
@@ -288,7 +276,6 @@ proof fn section_is_created(
   gap_is_left_out(declared, plan, stated, record, place)
   plan_gives_declared(declared, plan, record, place)
   gap_gets_default(plan, stated, record, place, place.size)
-  meaning.grows_at(plan, plan.defaults.size, record, [], stated, record, place)
 }
 
 // Each section that's created is empty, so it lacks the next name in its turn.
@@ -310,7 +297,6 @@ proof fn gaps_all_the_way(
   claim is_gap(plan, stated, record, place[..size])
 
   outer = place[..size - 1]
-  prove place[..size][..size - 1] == outer
   if size == depth + 1 {
     follows_stated(plan, record, [], stated, outer)
   } else {
@@ -334,24 +320,16 @@ proof fn comes_from_a_rule(
   claim if at(record, place) is not none { is_accounted_for(declared, stated, record, place) }
 
   if at(record, place) is none { return }
-  meaning.grows_at(plan, plan.defaults.size, record, [], stated, record, place)
   comes_from_last_gap(plan, stated, record, place)
   last = last_gap(plan, stated, record, place)
   gap_is_left_out(declared, plan, stated, record, place[..last])
   plan_gives_declared(declared, plan, record, place[..last])
-  if last < place.size { holds_as_declared(declared, plan, record, place, last) }
 }
 
 // Where a declared rule comes in the plan.
 spec fn turn_of(declared: [Rule], plan: Plan, index: Int) -> Int {
   rule = declared.get(index) else return 0
   plan.defaults.position(rule.target) else 0
-}
-
-proof fn waits_for_earlier(declared: [Rule], plan: Plan, index: Int, other: Int) {
-  require is_made_of(plan.defaults, declared), rule_waits_for(declared, index, other)
-
-  claim turn_of(declared, plan, other) < turn_of(declared, plan, index)
 }
 
 // Each step around a circle goes to an earlier rule of the plan, so it can never close.
@@ -361,10 +339,5 @@ proof fn goes_back(declared: [Rule], plan: Plan, circle: [Size], last: Int) {
 
   claim turn_of(declared, plan, circle[last]) < turn_of(declared, plan, circle[circle.size - 1])
 
-  if last == 0 {
-    waits_for_earlier(declared, plan, circle[circle.size - 1], circle[0])
-  } else {
-    goes_back(declared, plan, circle, last - 1)
-    waits_for_earlier(declared, plan, circle[last - 1], circle[last])
-  }
+  if last > 0 { goes_back(declared, plan, circle, last - 1) }
 }
