@@ -20,6 +20,8 @@ The spec leaves these open. Each has the answer that the package gives today.
    them. Defaults that depend on each other in a circle are refused.
 5. A value is marked as supplied exactly when I didn't write it.
 6. Stripping leaves no value that filling would put back.
+7. A field that I left out gets its default, and the ordinary sections on the way to it are created.
+   Filling adds nothing else.
 
 ## Other rules
 - A value of another shape than the rules expect, such as `"log": false` beside a rule for
@@ -27,6 +29,7 @@ The spec leaves these open. Each has the answer that the package gives today.
 - A section's own default is used only if the section is absent. It isn't merged into a stated one.
 - What a default supplies is filled in its turn, so a copied section gets the defaults of both
   places.
+- An optional section does come with a default around it, if that's used and holds the section.
 - An ordinary section is created even if none of its fields turns out to get a value.
 - Cycles are judged on the rules alone. Every case of a choice counts, and `a[0].b` counts as
   `a[].b`. A copy depends on all that's inside its source, and a condition doesn't.

@@ -65,7 +65,7 @@ A path always starts from the top of the record.
 | `log.level` | A field in a section. |
 | `routes[].timeout` | In a rule, that field of every item. In its default, that field of the item being filled. |
 | `routes[0].timeout` | That field of one item. A default can read it, but it can't have a rule. |
-| `labels."app.kind"` | A name in JSON quotes, which it needs if it's empty or has a space or any of `.[]"*`. |
+| `labels."app.kind"` | A name in JSON quotes, which it needs if it's empty or has a space, a control character or any of `.[]"*`. |
 
 ## Filling and stripping
 
@@ -101,19 +101,39 @@ value.
 - Stripping keeps a value only if every record that fills the same way has to state one there.
 - Filling never replaces a stated value. A scalar is unchanged, a list keeps its size, and a section
   keeps its fields.
-- An optional section that's left out stays absent. This excepts a section or list around it whose
-  own default is a constant with contents, a copy or a choice, since that may spell the section out.
-- An absent field gets its default as worked out from the filled record, so from the final values
-  of the fields that it depends on. Filling a second time adds nothing.
+- A field that's left out of a section gets its default, with all that the default holds. That's
+  worked out from the filled record, so from the final values of the fields that it depends on. The
+  section may have been stated, created or supplied. A field isn't left out if it came with the
+  default of something around it.
+- An ordinary section that's left out is created, so `log.level` is filled from `{}`.
+- An optional section that you didn't state is there only if a section or list around it took a
+  default that holds that very section.
+- Filling invents nothing. Each value that it adds is what a declared default has there, or an
+  ordinary section on the way to a rule's field. Filling a second time adds nothing.
 - `origin` says `:stated` exactly for what was stated, and `:supplied` for the rest of the record.
+  `supplied` lists the path of each such supplied value once, in the record's order, and no other.
+- `Rules.new` refuses rules that depend on each other in a circle, two rules for one field, a target
+  that has an index or doesn't end in a name, and a `[]` for a list that the target isn't in. Any
+  other rules are accepted, unless it reports a cycle.
 - In the package's own code, every index is in range and every loop ends.
+
+The proofs start from a `Value` and from rules whose paths have been parsed. They assume the claims
+of std and of the graph and scan packages, and say nothing about a call that panics.
 
 ## What's only tested
 
-- Reading and writing paths, converting to and from JSON, and the functions that build rules.
+- That `Rules.new` reports a cycle only if there is one, and which paths a refusal names.
+- Parsing paths, and so that a path from `supplied` leads back to its value.
+- Converting to and from JSON, and the functions that build rules, such as `optional` and `choose`.
 - How a condition compares scalars, and that `==` agrees with "the same" above.
-- That ordinary sections are created, and that `Rules.new` refuses just the rules that it should.
-- The list that `supplied` returns.
+- The order of a section's fields after filling and stripping.
 
-Random rules and records are compared with a plain model (tests/model.tests). test/large.stet runs
-a list of 100,000 items and a chain of 100,000 copies, each of which takes under a second.
+Random rules (tests/samples.tests) and records are compared with a plain model (tests/model.tests).
+test/large.stet runs a list of 100,000 items and a chain of 100,000 copies. Each takes under a
+second, and the script fails if one takes over 15.
+
+## What's checked at run time
+
+A call panics if a record or a default is nested so deeply that the stack runs out, which takes far
+more than the 100 levels that JSON is read to. `Rules.new` panics if the rules have over 2^30
+dependencies.
