@@ -134,6 +134,5 @@ second, and the script fails if one takes over 15.
 
 ## What's checked at run time
 
-A call panics if a record or a default is nested so deeply that the stack runs out, which takes far
-more than the 100 levels that JSON is read to. `Rules.new` panics if the rules have over 2^30
-dependencies.
+A call panics if a record or a default is nested so deeply that the stack runs out. `Rules.new`
+panics if the rules have over 2^30 dependencies.
