@@ -33,6 +33,11 @@ test "text that isn't JSON, or that states a field twice, is refused" {
   expect Value.parse(each("", `{"a":`, `{"a":1,"a":2}`)) fails json.Error { .. }
 }
 
+// Python writes these for the file names "café" and "cafè" in Latin-1.
+test "half of a surrogate pair is refused, and isn't changed into another character" {
+  expect Value.parse(`{"from":"caf\udce9","to":"caf\udce8"}`) fails json.Error { path: "from", .. }
+}
+
 data Server is Json { port: Int, extra: Value }
 
 test "a value converts to and from the user's own type" {
