@@ -40,3 +40,5 @@ The spec leaves these open. Each has the answer that the package gives today.
   and `equals` only its own spelling.
 - `Value.parse`, `Value.of` and `decode` have the JSON reader's limits, such as 100 levels of
   nesting, and fail beyond them.
+- `Value.parse`, `Value.of` and paths refuse half of a surrogate pair, such as a lone `\ud83d`,
+  which a Text can't hold.

@@ -57,8 +57,13 @@ fn parse_name(edit input: scan.Scanner, text: Str) -> Text fails BadPath {
     if character == '\\' { _ = input.next() }
   }
 
-  json.unquote(input.text_since(offset))
-    else fail BadPath { path: text, offset, expected: "a JSON string" }
+  // Half of a surrogate pair would be read as U+FFFD, and so name some other field.
+  quoted = input.text_since(offset)
+  if json.has_lone_surrogate(quoted) {
+    fail BadPath { path: text, offset, expected: "a name without half of a surrogate pair" }
+  }
+
+  json.unquote(quoted) else fail BadPath { path: text, offset, expected: "a JSON string" }
 }
 
 // Reads what follows a [.

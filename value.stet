@@ -19,6 +19,9 @@ pub Value is Json
 
 // Reads JSON text.
 pub fn Value.parse(source: [u8]) -> Value fails json.Error {
+  // json.parse would silently turn half of a surrogate pair into U+FFFD. The strict reader refuses
+  // it and says where. It isn't used for the rest, since it doesn't say when nesting is too deep.
+  if json.has_lone_surrogate(source) { return Value.from_tree(json.decode_strict<Tree>(source)) }
   Value.from_tree(json.parse(source).tree())
 }
 
