@@ -1,4 +1,4 @@
-import defaults { Rules, Value, constant, optional, rule }
+import defaults { BadPath, Rules, Value, constant, optional, rule }
 import ./helpers { filled }
 
 test "an absent field gets its default, and other fields are left as they are" {
@@ -74,6 +74,11 @@ test "a value of another shape than the rules expect is left alone" {
   rules = Rules.new([rule("log.level", constant(1)), rule("routes[].ttl", constant(1))])
   stated = each(`{"log":false,"routes":{}}`, `{"log":[{}],"routes":["a",[{}]]}`, "7")
   expect filled(rules, stated) == stated
+}
+
+// Otherwise the rule would be for some other field, and a tls section would be created after all.
+test "a path with a stray no-break space or DEL is refused" {
+  expect optional(each("tls\u{a0}", "tls\u{7f}")) fails BadPath { offset: 3, .. }
 }
 
 test "two rules for one field are refused" {
