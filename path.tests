@@ -1,3 +1,5 @@
+import unicode
+
 test parse {
   "port"                => [:field("port")]
   "routes[].tls.port"   => [:field("routes"), :each, :field("tls"), :field("port")]
@@ -50,4 +52,21 @@ test "a path reads back from its text" (first: Step, rest: Path) {
 
 test "a name is quoted only if it has to be" {
   expect format([:field("a-b"), :item(0), :field("c.d"), :each]) == `a-b[0]."c.d"[]`
+}
+
+// The claims share `is_plain` with the code, so this judges by Unicode's own tables.
+test "a name needs quotes exactly if it has a space, a control character or a path's punctuation" {
+  var wrong = List<Text>()
+  for code in 0..=0x10ffff {
+    character = Char.of(u32(code)) else continue
+    name = "a{character}b"
+    needs_quotes = unicode.category(character).label is "Zs" | "Zl" | "Zp" | "Cc"
+      or `.[]"*`.contains("{character}")
+    is_read_bare = (parse(name) catch _ { Path() }) == [:field(name)]
+    is_written_bare = format([:field(name)]) == name
+    if is_read_bare == needs_quotes or is_written_bare == needs_quotes { wrong.push(code.hex(4)) }
+    expect parse(format([:field(name)])) == [:field(name)]
+  }
+
+  expect wrong.join(" ") == ""
 }
