@@ -16,10 +16,11 @@ pub BadPath is Shown {
   }
 }
 
-// A name with any other character has to be quoted. That includes the space and *, or else a stray
-// space or an attempt at a wildcard would silently name some other field.
+// A name with any other character has to be quoted. That includes every kind of space and *, or
+// else a stray space or an attempt at a wildcard would silently name some other field.
 fn is_plain(character: Char) -> Bool {
-  character > ' ' and character is not '.' | '[' | ']' | '"' | '*'
+  is_control = character < ' ' or '\u{7f}' <= character <= '\u{9f}'
+  not is_control and not character.is_space() and character is not '.' | '[' | ']' | '"' | '*'
 }
 
 pub fn parse(text: Str) -> Path fails BadPath { parse_steps(text, allows_each: true) }
