@@ -89,7 +89,8 @@ A record is a `Value`, which holds any JSON. Its `==` ignores the order of a sec
 `value.get(path)` looks up one value.
 
 JSON leaves out a field that's none, so filling would give it its default. If none means "off" in
-your type, declare it with `is Json { writes_null = true }`, since a null is kept.
+your type, declare it with `is Json { writes_null = true }`, since a null is kept. That doesn't
+cover the records inside it, so each one that has such a field needs the line too.
 
 ## What's proved
 

@@ -75,3 +75,15 @@ test "a none that's written as null survives stripping" {
   limits = Limits { timeout: each(none, some(0), some(30)) }
   expect rules.fill(rules.strip(Value.of(limits))).record.decode<Limits>() == limits
 }
+
+data PlainLimits { timeout: Int? }
+data Service { marked: Limits, plain: PlainLimits }
+
+Service is Json { writes_null = true }
+
+test "a record inside another needs its own writes_null, or its none gets the default" {
+  rules = Rules.new([rule("marked.timeout", constant(30)), rule("plain.timeout", constant(30))])
+  service = Service { marked: Limits { timeout: none }, plain: PlainLimits { timeout: none } }
+  expect rules.fill(rules.strip(Value.of(service))).record
+    == Value.parse(`{"marked":{"timeout":null},"plain":{"timeout":30}}`)
+}
