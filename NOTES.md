@@ -10,7 +10,16 @@ The spec leaves these open. Each has the answer that the package gives today.
 - **What does a copy of an absent field give?** Nothing, so its own field stays absent. No field is
   required, and a record is *complete* when filling has nothing to add to it.
 - **Does "the same record" include the order of a section's fields?** No. Filling adds a field at
-  the end of its section. The order of a list's items does count.
+  the end of its section. The order of a list's items does count. So a section whose order matters,
+  such as `{"deny":…,"allow":…}`, can come back from stripping and filling in another order.
+- **Is a none in your own type an explicit value?** Only if its record says `writes_null`. Otherwise
+  `Value.of` leaves it out, and filling silently gives it its default.
+- **May defaults form a circle that a record can break?** No. Two fields that default to each other
+  are refused, and so is `hosts[].port` as a copy of `hosts[0].port`.
+- **Is a rule that looks mistaken refused?** No. A misspelled source is just absent, and
+  `routes.tls` beside `routes[].port` creates `routes` as a section.
+- **Is a number that JSON writes as text still a number?** No. `Value.of` and `constant` make text
+  of an infinite float, NaN and any i128, so those meet no `at_least`.
 
 ## Rules that must always hold
 1. If I strip a complete record and fill it again, I get the same record.
@@ -35,7 +44,8 @@ The spec leaves these open. Each has the answer that the package gives today.
   `a[].b`. A copy depends on all that's inside its source, and a condition doesn't.
 - A case of a choice that gives nothing doesn't fall through to the next.
 - Stripping keeps the order of the fields that remain, and never removes an item from a list.
-- Stripping compares numbers as they're written, so it keeps 1.0 where the default is 1.
+- Stripping compares numbers as they're written, so it keeps 1.0 where the default is 1. That
+  includes `constant(1.0)`, since that float is written as 1.
 - A number whose exponent has over 15 digits can't be compared by value. It meets no `at_least`,
   and `equals` only its own spelling.
 - `Value.parse`, `Value.of` and `decode` have the JSON reader's limits, such as 100 levels of
