@@ -1,25 +1,8 @@
 # Notes
 
 ## Open questions
-The spec leaves these open. Each has the answer that the package gives today.
-
-- **Is a section optional unless it's declared otherwise?** No. An absent section is created for
-  its fields' defaults, unless it's declared optional.
-- **Is null an explicit value?** Yes. It's kept, as zero and false are, and doesn't ask for the
-  default.
-- **What does a copy of an absent field give?** Nothing, so its own field stays absent. No field is
-  required, and a record is *complete* when filling has nothing to add to it.
-- **Does "the same record" include the order of a section's fields?** No. Filling adds a field at
-  the end of its section. The order of a list's items does count. So a section whose order matters,
-  such as `{"deny":…,"allow":…}`, can come back from stripping and filling in another order.
 - **Is a none in your own type an explicit value?** Only if its record says `writes_null`. Otherwise
   `Value.of` leaves it out, and filling silently gives it its default.
-- **May defaults form a circle that a record can break?** No. Two fields that default to each other
-  are refused, and so is `hosts[].port` as a copy of `hosts[0].port`.
-- **Is a rule that looks mistaken refused?** No. A misspelled source is just absent, and
-  `routes.tls` beside `routes[].port` creates `routes` as a section.
-- **Is a number that JSON writes as text still a number?** No. `Value.of` and `constant` make text
-  of an infinite float, NaN and any i128, so those meet no `at_least`.
 
 ## Rules that must always hold
 1. If I strip a complete record and fill it again, I get the same record.
@@ -33,6 +16,18 @@ The spec leaves these open. Each has the answer that the package gives today.
    Filling adds nothing else.
 
 ## Other rules
+- An absent section is created for its fields' defaults, unless it's declared optional.
+- Null is an explicit value. It's kept, as zero and false are, and doesn't ask for the default.
+- A copy of an absent field is absent. No field is required, and a record is *complete* when filling
+  has nothing to add to it.
+- A circle of defaults is refused, even if some record could break it. That includes two fields that
+  default to each other, and `hosts[].port` as a copy of `hosts[0].port`.
+- A rule that only looks mistaken is accepted. A misspelled source is just absent, and `routes.tls`
+  beside `routes[].port` creates `routes` as a section.
+- A number that JSON writes as text is text. `Value.of` and `constant` make text of an infinite
+  float, NaN and any i128, so those meet no `at_least`.
+- The order of a section's fields isn't part of "the same record". Filling adds a field at the end
+  of its section.
 - A value of another shape than the rules expect, such as `"log": false` beside a rule for
   `log.level`, is left alone.
 - A section's own default is used only if the section is absent. It isn't merged into a stated one.

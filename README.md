@@ -78,7 +78,8 @@ A path always starts from the top of the record.
 
 Neither `fill` nor `strip` can fail, and neither validates. Fields that have no rule pass through.
 
-A record is a `Value`, which holds any JSON. Its `==` ignores the order of a section's fields.
+A record is a `Value`, which holds any JSON. Its `==` ignores the order of a section's fields, and
+stripping and filling again can change that order. Data whose order matters belongs in a list.
 
 | To convert | In | Out |
 |-|-|-|
