@@ -2,42 +2,9 @@
 
 import defaults { Value }
 import random
+import ./helpers { places, with_one_less }
 import ./model { ModelDefault, ModelRule }
 import ./samples { declare, random_record, random_rules, written }
-
-// The path of every value inside this one.
-fn places(value: Value) -> List<List<Text>> {
-  children = match value {
-    :scalar(_) => List<(Text, Value)>()
-    :list(items) => List.filled_by(items.size, index => ("[{index}]", items[index]))
-    :section(fields) => fields.map((name, field) => (name, field))
-  }
-
-  children.flat_map(((step, child)) => [[step]] + places(child).map(rest => [step] + rest))
-}
-
-// Every record that's this one with one field left out, at any depth.
-fn with_one_less(value: Value) -> List<Value> {
-  var results = List<Value>()
-  match value {
-    :scalar(_) => {}
-    :list(items) => for index, item in items {
-      for less in with_one_less(item) {
-        results.push(:list(items[..index] + [less] + items[index + 1..]))
-      }
-    }
-    :section(fields) => for name, field in fields {
-      results.push(:section(fields.filter((other, _) => other != name)))
-      for less in with_one_less(field) {
-        var changed = copy fields
-        changed[name] = less
-        results.push(:section(changed))
-      }
-    }
-  }
-
-  results
-}
 
 test "filling agrees with the model, whatever the order of the rules" (seed: u64) {
   var rng = random.new(seed)
