@@ -1,8 +1,14 @@
 # Notes
 
 ## Open questions
-- **Is a none in your own type an explicit value?** Only if its record says `writes_null`. Otherwise
-  `Value.of` leaves it out, and filling silently gives it its default.
+The spec and the tickets leave these open. Each has the answer that the package gives today.
+
+- **Is a field that JSON skips part of "the same settings"?** No. Settings are compared by the JSON
+  that they're written as, since `==` would need a line on some types. So `strip_settings` succeeds
+  whatever a `skip` field holds, and that field loads as its type's default.
+- **May a none be saved as null just to steer another field's default?** No. If a rule supplies a
+  map's missing key unless `equals("owner", null)`, and no rule gives `owner` anything,
+  `strip_settings` fails, though a file that states that null would load.
 
 ## Rules that must always hold
 1. If I strip a complete record and fill it again, I get the same record.
@@ -14,6 +20,9 @@
 6. Stripping leaves no value that filling would put back.
 7. A field that I left out gets its default, and the ordinary sections on the way to it are created.
    Filling adds nothing else.
+8. If I strip my own settings, then fill and decode what was saved, I get the same settings.
+   Otherwise stripping fails and says where.
+9. What's saved of my own settings has no value, null included, that filling would put back.
 
 ## Other rules
 - An absent section is created for its fields' defaults, unless it's declared optional.
@@ -47,3 +56,7 @@
   nesting, and fail beyond them.
 - `Value.parse`, `Value.of` and paths refuse half of a surrogate pair, such as a lone `\ud83d`,
   which a Text can't hold.
+- `strip_settings` fails if a rule supplies a field that the type doesn't have, or a none whose type
+  doesn't read null as none, such as a `T??` or a `Value?`. So it does for a none that's left out by
+  JSON code written by hand, which it can't see into.
+- `strip_settings` fails with a `json.Error`, which has a path too, if the type refuses what it wrote.

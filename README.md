@@ -30,7 +30,8 @@ routes[0].timeout, port, timeout
 {"routes":[{},{"timeout":0}]}
 ```
 
-demo/main.stet goes on to read the filled record into its own type, change it and strip it again.
+demo/main.stet goes on to read the filled record into its own type, change it and save it with
+`strip_settings`.
 
 ## Declaring defaults
 
@@ -75,6 +76,7 @@ A path always starts from the top of the record.
 | `filled.origin(path)` | `:stated`, `:supplied` or `:absent`. |
 | `filled.supplied()` | The path of each value that was supplied. |
 | `rules.strip(record)` | The shortest record that fills as this one does. It needn't be complete. |
+| `rules.strip_settings(settings)` | A record to save for complete settings of your own type, or a failure if it wouldn't load as they are. |
 
 Neither `fill` nor `strip` can fail, and neither validates. Fields that have no rule pass through.
 
@@ -89,9 +91,23 @@ stripping and filling again can change that order. Data whose order matters belo
 
 `value.get(path)` looks up one value.
 
-JSON leaves out a field that's none, so filling would give it its default. If none means "off" in
-your type, declare it with `is Json { writes_null = true }`, since a null is kept. That doesn't
-cover the records inside it, so each one that has such a field needs the line too.
+## Saving your own type
+
+```stet
+settings = rules.fill(Value.parse(file)).record.decode<Settings>()
+to_save = rules.strip_settings(settings).json()
+```
+
+`strip_settings` needs nothing on your type beyond its `is Json`. A none stays none, at any depth.
+It's saved as null where filling would otherwise give that field something other than null, and is
+left out everywhere else. Other defaults see those nulls, as they do any stated value. A null that
+your type writes by itself counts as stated too.
+
+Some settings can't be saved, such as a map without a key that a rule supplies. The call then fails
+with `Unsavable`, whose `path` is that of a field at fault.
+
+`Value.of` leaves out a none, so filling gives it its default. That suits a type that holds sparse
+input. Don't save with `rules.strip(Value.of(settings))`, which would turn "off" into the default.
 
 ## What's proved
 
@@ -129,12 +145,16 @@ of std and of the graph and scan packages, and say nothing about a call that pan
 - Converting to and from JSON, and the functions that build rules, such as `optional` and `choose`.
 - How a condition compares scalars, and that `==` agrees with "the same" above.
 - The order of a section's fields after filling and stripping.
+- Which nones `strip_settings` saves as null, when it fails, and which path it names.
 
 Random rules (tests/samples.tests) and records are compared with a plain model (tests/model.tests).
 test/large.stet runs a list of 100,000 items and a chain of 100,000 copies. Each takes under a
 second, and the script fails if one takes over 15.
 
 ## What's checked at run time
+
+`strip_settings` fills and decodes what it's about to return, and fails unless that's written as the
+same JSON as your settings are. So that rule is checked on every call, and isn't proved.
 
 A call panics if a record or a default is nested so deeply that the stack runs out. `Rules.new`
 panics if the rules have over 2^30 dependencies.

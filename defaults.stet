@@ -13,6 +13,7 @@ import ./filled
 import ./meaning { fills_to }
 import ./path
 import ./plan { Plan }
+import ./save
 import ./strip
 import ./value
 
@@ -25,6 +26,7 @@ pub type Filled = filled.Filled
 pub type Origin = filled.Origin
 pub type BadPath = path.BadPath
 pub type BadRules = plan.BadRules
+pub type Unsavable = save.Unsavable
 
 // The parts of a rule. The functions below build them, so most programs never name these.
 pub type Case = default.Case
@@ -137,4 +139,11 @@ pub fn Rules.strip(self, record: Value) -> Value {
   complete = @fill(record).record
   proof meaning.filled_is_complete(@plan, record, complete)
   strip.strip(@plan, complete)
+}
+
+// Strips complete settings of your own type, so that filling and decoding the result gives the same
+// settings. A none is saved as null where filling would otherwise give it some other value.
+pub fn Rules.strip_settings<T: Json + Owned>(self, settings: T) -> Value
+    fails Unsavable | json.Error | TooDeep {
+  save.strip_settings(@plan, settings)
 }

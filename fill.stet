@@ -84,7 +84,7 @@ fn find_additions(record: Value, target: [Step], default: Default) -> List<Addit
 }
 
 // Returns the places that match the target, at which a section lacks its field.
-fn find_gaps(record: Value, target: [Step]) -> List<Path> {
+pub fn find_gaps(record: Value, target: [Step]) -> List<Path> {
   claim every gap in result { is_gap_for(record, target, gap) }
   claim every place: Place {
     if is_gap_for(record, target, place.steps) { result.has(place.steps) }

@@ -1,7 +1,7 @@
 // A filled record, and which of its values were supplied.
 
 import ./path { BadPath, Path, Step, spelled }
-import ./value { Value, at, child }
+import ./value { Value, at, child, find_inside }
 
 part proofs/filled
 
@@ -69,13 +69,6 @@ fn collect_supplied(here: Value, stated: read Value?, edit place: Path, edit pat
       prove adds(earlier, added, paths)
     }
   }
-}
-
-fn find_inside(outer: read Value?, step: Step) -> read Value? {
-  from outer
-  claim identical(result, child(outer, step))
-
-  value.find(try outer, [step])
 }
 
 // The places of `here` and all that's in it, in the record's order, where `stated` has nothing.

@@ -56,6 +56,13 @@ pub fn find(root: Value, place: [Step]) -> read Value? {
   }
 }
 
+pub fn find_inside(outer: read Value?, step: Step) -> read Value? {
+  from outer
+  claim identical(result, child(outer, step))
+
+  find(try outer, [step])
+}
+
 pub fn Value.from_tree(tree: Tree) -> Value {
   match tree {
     :null => :scalar(:null)

@@ -7,7 +7,7 @@ data Settings is Json {
   mode: Text,
   host: Text,
   port: Int,
-  timeout: Int,
+  timeout: Int?,  // With none, there is no timeout.
   log: Logging,
   tls: Tls?,
   routes: List<Route>,
@@ -15,7 +15,7 @@ data Settings is Json {
 
 data Logging { level: Text }
 data Tls { name: Text }
-data Route is Json { path: Text, timeout: Int }
+data Route is Json { path: Text, timeout: Int? }
 
 fn server_rules() -> Rules {
   Rules.new([
@@ -33,7 +33,7 @@ fn server_rules() -> Rules {
 
 fn main() {
   rules = server_rules()
-  file = `{"mode":"dev","routes":[{"path":"/"},{"path":"/feed","timeout":0}]}`
+  file = `{"mode":"dev","routes":[{"path":"/"},{"path":"/feed","timeout":null}]}`
   filled = rules.fill(Value.parse(file))
   Console.print("stated:   {file}")
   Console.print("filled:   {filled.record.json()}")
@@ -43,5 +43,5 @@ fn main() {
   var settings = filled.record.decode<Settings>()
   settings.tls = Tls { name: settings.host }
   settings.port = 443
-  Console.print("to save:  {rules.strip(Value.of(settings)).json()}")
+  Console.print("to save:  {rules.strip_settings(settings).json()}")
 }

@@ -7,5 +7,5 @@ test "the demo marks what it supplied, and saves only what it has to" {
   lines = stdout.out.utf8_lossy().lines().map(line => "{line}")
   expect lines[2] == "supplied: routes[0].timeout, host, port, timeout, log, log.level"
   expect lines[3]
-    == `to save:  {"mode":"dev","tls":{},"routes":[{"path":"/"},{"path":"/feed","timeout":0}]}`
+    == `to save:  {"mode":"dev","tls":{},"routes":[{"path":"/"},{"path":"/feed","timeout":null}]}`
 }

@@ -1,27 +1,27 @@
 // What has to hold when settings of the user's own type are saved, tried on random ones.
 
-import defaults { Value }
+import defaults { Unsavable, Value }
 import format { Flat }
 import json { Json }
 import random { Rng }
-import ./helpers { saved }
-import ./model { ModelRule }
-import ./samples { declare, random_record, random_rules }
+import ./helpers { places }
+import ./model { ModelDefault, ModelRule }
+import ./samples { declare, random_record, random_rules, written }
 
 // Any sample can be read as this type. JSON leaves out `a` and `b` if they're none. The samples'
 // third name is a key of the map, so there a null is written, and isn't the same as no key.
-data Settings is Json { a: Setting?, b: Setting?, others: Flat<Map<Text, Setting?>> }
+data Section { a: Setting?, b: Setting?, others: Flat<Map<Text, Setting?>> }
 
 type Setting =
   | flag(Bool)
   | number(json.Number)
   | text(Text)
   | list(List<Setting?>)
-  | section(Box<Settings>)
+  | section(Box<Section>)
 
 Setting is Json { tag = :untagged }
 
-fn load(rules: [ModelRule], file: Value) -> Settings { model.fill(rules, file).decode<Settings>() }
+fn load(rules: [ModelRule], file: Value) -> Setting { model.fill(rules, file).decode<Setting>() }
 
 // Turns some fields off, and removes some, which takes a key out of its map.
 fn change(edit rng: Rng, edit here: Value) {
@@ -38,10 +38,10 @@ fn change(edit rng: Rng, edit here: Value) {
   }
 }
 
-fn random_settings(edit rng: Rng, rules: [ModelRule]) -> Settings {
+fn random_settings(edit rng: Rng, rules: [ModelRule]) -> Setting {
   var record = model.fill(rules, random_record(edit rng, rules))
   change(edit rng, edit record)
-  record.decode<Settings>()
+  record.decode<Setting>()
 }
 
 test "saved settings load as they were, or else saving fails" (seed: u64) {
@@ -50,7 +50,67 @@ test "saved settings load as they were, or else saving fails" (seed: u64) {
   rules = declare(declared)
   for _ in 0..4 {
     settings = random_settings(edit rng, declared)
-    file = saved(rules, settings) catch _ { continue }
+    file = rules.strip_settings(settings) catch Unsavable(_) { continue }
     expect load(declared, file) == settings
+  }
+}
+
+const null: Value = :scalar(:null)
+
+// Gives null wherever the default gives anything.
+fn as_null(default: ModelDefault) -> ModelDefault {
+  match default {
+    :optional => :optional
+    :constant(_) => :constant(null)
+    :copy_of(source) => :when(
+      source,
+      :is_set,
+      :constant(null),
+      :when(source, :equals("null"), :constant(null), :optional),
+    )
+    :when(source, question, then, otherwise) =>
+      :when(source, question, as_null(then), as_null(otherwise))
+    :choose(source, cases, otherwise) => :choose(
+      source,
+      cases.map(case => model.ModelCase { ..case, default: as_null(case.default) }),
+      as_null(otherwise),
+    )
+  }
+}
+
+test "saving fails exactly when a rule supplies a key that a map lacks, and names one" (seed: u64) {
+  var rng = random.new(seed)
+  declared = random_rules(edit rng)
+  rules = declare(declared)
+  nulling =
+    model.with_sections(declared).map(rule => ModelRule { ..rule, default: as_null(rule.default) })
+  for _ in 0..4 {
+    settings = random_settings(edit rng, declared)
+    stated = Value.of(settings)
+    supplied_keys = places(model.fill(nulling, stated))
+      .filter(place => place.last() == "c.d" and model.look_up(stated, place) is none)
+    _ = rules.strip_settings(settings) catch Unsavable(error) {
+      expect supplied_keys.map(written).has(error.path)
+      continue
+    }
+
+    expect supplied_keys.is_empty()
+  }
+}
+
+test "a none is saved as null only where filling would give it another value" (seed: u64) {
+  var rng = random.new(seed)
+  declared = random_rules(edit rng)
+  rules = declare(declared)
+  for _ in 0..4 {
+    file = rules.strip_settings(random_settings(edit rng, declared)) catch Unsavable(_) { continue }
+    for shorter in helpers.with_one_less(file) {
+      removed = places(file).first_where(place => model.look_up(shorter, place) is none)
+        else panic("one field is gone")
+      if removed.last() != "c.d" and model.look_up(file, removed) == null {
+        expect model.look_up(model.fill(declared, shorter), removed) is some(given)
+          and given != null
+      }
+    }
   }
 }

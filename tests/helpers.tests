@@ -11,9 +11,11 @@ pub fn stripped(rules: Rules, text: Str) -> Text {
   short.json()
 }
 
-// Strips settings for saving, in the way that README.md and the demo do.
-pub fn saved<T: Json + Owned>(rules: Rules, settings: T) -> Value {
-  rules.strip(Value.of(settings))
+// Also checks that what's saved loads as the same settings.
+pub fn saved<T: Json + Owned + Equal>(rules: Rules, settings: T) -> Value {
+  file = rules.strip_settings(settings)
+  expect rules.fill(Value.parse(file.json())).record.decode<T>() == settings
+  file
 }
 
 // The path of every value inside this one.

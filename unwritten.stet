@@ -1,0 +1,89 @@
+// Finds the fields that a type leaves out of its JSON. The JSON alone can't tell a none from a key
+// that a map doesn't have, so this reads it beside the type's layout.
+
+import format { Declared, Laid, Member, Variant, Written }
+import json { Json }
+import ./value { Value }
+
+// `written` is the JSON of a T. This adds a null for each none that was left out.
+pub fn spelled_out<T: Json>(written: Value) -> Value fails TooDeep {
+  layout = format.layout<T, json.Format>
+  var whole = copy written
+  spell_out(layout.types, layout.root, edit whole)
+  whole
+}
+
+fn spell_out(types: [Declared], shape: Written, edit here: Value) fails TooDeep {
+  max_depth 256  // This is format.all_levels, past which nothing is written.
+
+  if here is :scalar(_) { return }
+  var parts = Parts {}
+  parts.add(types, shape, here)
+  match edit here {
+    :scalar(_) => {}
+    :list(items) => for index in 0..items.size {
+      inner = parts.positions.get(index) else parts.each_item else continue
+      spell_out(types, inner, edit items[index])
+    }
+    :section(fields) => {
+      for position in 0..fields.size {
+        inner = parts.fields.get(fields.key_at(position)) else parts.other_fields else continue
+        spell_out(types, inner, edit fields.value_at(position))
+      }
+
+      for name, meant in parts.if_left_out { _ = fields.get_or_insert(name, meant) }
+    }
+  }
+}
+
+// The shapes of one value's items or fields, and what it means if a field is left out.
+data Parts {
+  positions: List<Written> = [],
+  each_item: Written? = none,
+  fields: Map<Text, Written> = Map(),
+  other_fields: Written? = none,
+  if_left_out: Map<Text, Value> = Map(),
+}
+
+// Several types can share one value, as a record and those that are flattened into it do.
+fn Parts.add(edit self, types: [Declared], shape: Written, here: Value) fails TooDeep {
+  max_depth 256
+
+  match shape {
+    :optional(inner) | :boxed(inner) | :frozen(inner) | :flat(inner) => @add(types, inner, here)
+    :list(item, _) | :slice(item, _) | :array(item, _, _) | :set(item) => @each_item = item
+    :tuple(items) => @positions = items
+    :map(key, entry, _, :pairs) => @each_item = Written.tuple([key, entry])
+    :map(_, entry, _, _) => @other_fields = entry
+    :named(index) => match (types.get(index)
+        else panic("a layout has each type that it names")).laid {
+      :wrapper(inner, _, _) | :stand_in(inner, _) => @add(types, inner, here)
+      :record(record) => for member in record.members {
+        if member.role is :flat { @add(types, member.value, here) } else { @add_member(member) }
+      }
+      :variant(variant) => for case in variant.cases {
+        held = if case.values is [only] { only } else { Written.tuple(case.values) }
+        if variant.tag is some(tag) {
+          if value.find(here, [:field(tag)]) == :scalar(:text(case.name)) {
+            @add(types, held, here)
+          }
+        } else if variant.is_untagged {
+          // At most one case is a list and one a section, so they add different parts.
+          @add(types, held, here)
+        } else {
+          @fields[case.name] = held
+        }
+      }
+      else => {}
+    }
+    else => {}
+  }
+}
+
+fn Parts.add_member(edit self, member: Member) {
+  if member.role is not :value { return }
+  @fields[member.name] = member.value
+
+  // The other kinds of optional that are left out don't read a null as none.
+  if member.presence is :omits_none { @if_left_out[member.name] = :scalar(:null) }
+}
