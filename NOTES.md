@@ -47,7 +47,8 @@ The spec and the tickets leave these open. Each has the answer that the package 
 - Cycles are judged on the rules alone. Every case of a choice counts, and `a[0].b` counts as
   `a[].b`. A copy depends on all that's inside its source, and a condition doesn't.
 - A case of a choice that gives nothing doesn't fall through to the next.
-- Stripping keeps the order of the fields that remain, and never removes an item from a list.
+- `strip` keeps the order of the fields that remain, and `strip_settings` may not. Neither removes an
+  item from a list.
 - Stripping compares numbers as they're written, so it keeps 1.0 where the default is 1. That
   includes `constant(1.0)`, since that float is written as 1.
 - A number whose exponent has over 15 digits can't be compared by value. It meets no `at_least`,
@@ -60,3 +61,5 @@ The spec and the tickets leave these open. Each has the answer that the package 
   doesn't read null as none, such as a `T??` or a `Value?`. So it does for a none that's left out by
   JSON code written by hand, which it can't see into.
 - `strip_settings` fails with a `json.Error`, which has a path too, if the type refuses what it wrote.
+- `strip_settings` leaves out a section whose default has a null where the settings have a none, as
+  a copy of another section may. It keeps that section if the null would change another setting.

@@ -144,6 +144,12 @@ pub fn Plan.reaches_inside(self, place: [Step]) -> Bool {
   @inside.has(path.pattern(place))
 }
 
+// Returns each index that some default reads, such as the 0 of `routes[0].timeout`.
+pub fn Plan.indexes_read(self) -> Set<Step> {
+  sources = @defaults.values().flat_map(default => default.sources())
+  Set.of(sources.flat_map(source => source.path.filter(step => step is :item(_))))
+}
+
 pub spec fn has_no_rules_inside(plan: Plan, place: [Step]) -> Bool {
   every j in 0..plan.defaults.size {
     not is_around(path.pattern_of(place), plan.defaults.key_at(j))

@@ -18,40 +18,163 @@ pub Unsavable is Shown {
   }
 }
 
+// The records that are read as one value of the user's type. Each has all that the type writes,
+// and may also have any of the fields that it leaves out.
+data Wanted { written: Value, whole: Value }
+
 pub fn strip_settings<T: Json + Owned>(plan: Plan, settings: T) -> Value
     fails Unsavable | json.Error | TooDeep {
   written = Value.of(settings)
-  whole = unwritten.spelled_out<T>(written)
-  saved = shortest(plan, completed(plan, written, whole))
+  wanted = Wanted { written, whole: unwritten.spelled_out<T>(written) }
+  record = completed(plan, wanted, wanted.written)
+  refuse_mismatch(record, wanted.written, wanted.whole)
+  saved = shortest(plan, wanted, record)
 
   // A type's own code may read its JSON in any way, so only loading it shows what was saved.
-  loaded = Value.of(fill.fill(plan, saved).decode<T>())
-  if mismatch(loaded, written, written) is some(place) {
-    fail Unsavable { path: path.format(place) }
-  }
-
+  refuse_mismatch(Value.of(fill.fill(plan, saved).decode<T>()), wanted.written, wanted.written)
   saved
 }
 
-// States each field that the type left out, if filling would give it a value. That's done in the
-// rules' order, so that later defaults see those fields. `whole` has all that can be stated.
-fn completed(plan: Plan, written: Value, whole: Value) -> Value fails Unsavable {
-  var record = copy written
+fn refuse_mismatch(found: Value, least: Value, most: Value) fails Unsavable {
+  if mismatch(found, least, most) is some(place) { fail Unsavable { path: path.format(place) } }
+}
+
+// Fills `stated`, which is some of what the type writes. But where one of its sections has a none,
+// that takes a null in place of its default, and later defaults see the null. So does a field that
+// can't be none, such as a map's missing key, which is then a mismatch.
+fn completed(plan: Plan, wanted: Wanted, stated: Value) -> Value {
+  var record = copy stated
   for target, default in plan.defaults {
     for gap in fill.find_gaps(record, target) {
-      if default.evaluate(record, gap) is none { continue }
-      meant = find(whole, gap) else fail Unsavable { path: path.format(gap) }
-      edit_section(edit record, gap, (fields, name) => fields[name] = meant)
+      given = copy (default.evaluate(record, gap) else continue)
+      is_off = find(wanted.written, gap) is none and find(stated, gap[..gap.size - 1]) is not none
+      added = if is_off { Value.scalar(:null) } else { given }
+      edit_section(edit record, gap, (fields, name) => fields[name] = added)
     }
   }
 
   record
 }
 
-fn shortest(plan: Plan, stated: Value) -> Value {
-  record = fill.fill(plan, stated)
-  proof meaning.filled_is_complete(plan, stated, record)
-  strip.strip(plan, record)
+// Plain stripping keeps a section whose default has a null where the type has a none. Other
+// defaults can tell those two apart, so only filling shows whether such a section can go.
+fn shortest(plan: Plan, wanted: Wanted, take start: Value) -> Value {
+  var record = start, last_size = Int.max_value()
+  loop {
+    decreases last_size
+
+    complete = fill.fill(plan, record)
+    proof meaning.filled_is_complete(plan, record, complete)
+    short = strip.strip(plan, complete)
+    doubtful = doubtful_places(plan, wanted, complete, [], short)
+    if doubtful.is_empty() { return short }
+
+    // Which nulls are needed depends on what's removed, so each try works them out again.
+    var stated = copy short
+    keep_only(edit stated, wanted.written)
+    size = stated.json().size
+    if size >= last_size { return short }
+    last_size = size
+
+    indexes = plan.indexes_read()
+    groups = doubtful.group_by(place => group_of(place, indexes)).values()
+    remove_needless(plan, wanted, edit stated, groups)
+    record = completed(plan, wanted, stated)
+  }
+}
+
+// Returns the fields inside `here`, the stated value at `place`, that might not be needed.
+fn doubtful_places(
+  plan: Plan,
+  wanted: Wanted,
+  record: Value,
+  place: [Step],
+  here: Value,
+) -> List<Path> {
+  var places = List<Path>()
+  if not plan.reaches_inside(place) { return places }
+  match here {
+    :scalar(_) => {}
+    :list(items) => for index, item in items {
+      places.append(doubtful_places(plan, wanted, record, place + [:item(index)], item))
+    }
+    :section(fields) => for name, field in fields {
+      inner = place + [:field(name)]
+      if plan.default_at(record, inner) is some(default) and wanted.might_do(inner, default) {
+        places.push(inner)
+      }
+
+      places.append(doubtful_places(plan, wanted, record, inner, field))
+    }
+  }
+
+  places
+}
+
+// Says whether this default might do for a field that plain stripping has kept.
+fn Wanted.might_do(self, place: [Step], default: Value) -> Bool {
+  // Plain stripping removes such a section, once the fields inside it have gone.
+  if default is :section(fields) and fields.is_empty() { return false }
+  whole = find(@whole, place)
+  mismatch(default, none, whole) is none and find(@written, place) != whole
+}
+
+// The fields of a group have one rule, and are in items that can't read each other.
+fn group_of(place: [Step], indexes_read: Set<Step>) -> Path {
+  place.map(step => if step is :item(_) and not indexes_read.has(step) { :each } else { step })
+}
+
+// Removes each of these fields, unless that changes the settings. Filling once for each would be
+// slow, so they're tried together first.
+fn remove_needless(plan: Plan, wanted: Wanted, edit stated: Value, groups: [List<Path>]) {
+  decreases groups.size
+
+  if groups.is_empty() { return }
+  if groups is [places] { return remove_from_group(plan, wanted, edit stated, places) }
+  if try_removing(plan, wanted, edit stated, groups.flat_map(places => places)) is :removed {
+    return
+  }
+
+  half = groups.size / 2
+  remove_needless(plan, wanted, edit stated, groups[..half])
+  remove_needless(plan, wanted, edit stated, groups[half..])
+}
+
+fn remove_from_group(plan: Plan, wanted: Wanted, edit stated: Value, places: [Path]) {
+  decreases places.size
+
+  if places.is_empty() { return }
+  :would_give(record) = try_removing(plan, wanted, edit stated, places) else return
+  if places.size == 1 { return }
+
+  // An item that came out wrong needs its own field. If none did, the harm was done elsewhere.
+  rest = places.filter(place => wanted.is_met(record, path.item_around(place)))
+
+  // allow(deep-input): the rest all come out right, so the next call has to halve them or return.
+  if rest.size < places.size { return remove_from_group(plan, wanted, edit stated, rest) }
+  half = places.size / 2
+  remove_from_group(plan, wanted, edit stated, places[..half])
+  remove_from_group(plan, wanted, edit stated, places[half..])
+}
+
+type Removal = removed | would_give(Value)
+
+// Removes all of these fields, or else none of them.
+fn try_removing(plan: Plan, wanted: Wanted, edit stated: Value, places: [Path]) -> Removal {
+  var shorter = copy stated
+  for place in places {
+    edit_section(edit shorter, place, (fields, name) => _ = fields.swap_remove(name))
+  }
+
+  record = completed(plan, wanted, shorter)
+  if not wanted.is_met(record, []) { return :would_give(record) }
+  stated = shorter
+  :removed
+}
+
+fn Wanted.is_met(self, record: Value, place: [Step]) -> Bool {
+  find(record, place) is some(found)
+    and mismatch(found, find(@written, place), find(@whole, place)) is none
 }
 
 // Finds a place at which `found` lacks a value that `least` has, or has one that `most` doesn't.
@@ -84,6 +207,22 @@ fn mismatch(found: Value, least: read Value?, most: read Value?) -> Path? {
       none
     }
     else => Path()
+  }
+}
+
+// Removes each field, at any depth, that `other` doesn't have.
+fn keep_only(edit here: Value, other: Value) {
+  match (edit here, other) {
+    (:list(items), :list(others)) => for index, item in others {
+      if edit items.get(index) is some(kept) { keep_only(edit kept, item) }
+    }
+    (:section(fields), :section(others)) => {
+      fields.retain((name, _) => others.has(name))
+      for name, field in others {
+        if edit fields.get(name) is some(kept) { keep_only(edit kept, field) }
+      }
+    }
+    else => {}
   }
 }
 

@@ -1,11 +1,12 @@
 // Runs records and sets of rules that are far larger than any settings file, and prints the times.
 
 import defaults { Rule, Rules, Value, constant, copy_of, is_set, rule, when }
+import json { Json }
 
 data Wrong { job: Text }
 data TooSlow { job: Text }
 
-// Each job takes well under a second, and a minute or more if it turns quadratic. This leaves room
+// Each job takes at most a few seconds, and a minute or more if it turns quadratic. This leaves room
 // for a slow machine.
 const time_limit = 15s
 
@@ -22,6 +23,41 @@ fn round_trip(job: Str, declared: [Rule], stated: Value, supplied_count: Int) {
   if Clock.monotonic() - start > time_limit { fail TooSlow { job } }
   Console.print(
     "{job}: order {(ordered_at - start).ms()} ms, fill {(filled_at - ordered_at).ms()} ms, strip {(stripped_at - filled_at).ms()} ms"
+  )
+}
+
+data Settings is Json { retry: Retry, routes: List<Route> }
+data Route { timeout: Int?, retry: Retry? }
+data Retry { limit: Int?, delay: Int? }
+
+// The file turns `retry.limit` off, and is as short as it can be, so saving has to give it back.
+fn save(job: Str, declared: [Rule], routes: Str) {
+  rules = Rules.new(declared + [rule("retry.limit", constant(3))])
+  file = Value.parse(`{"retry":{"limit":null},"routes":[` + routes + `]}`)
+  settings = rules.fill(file).record.decode<Settings>()
+  start = Clock.monotonic()
+  if rules.strip_settings(settings) != file { fail Wrong { job } }
+  took = Clock.monotonic() - start
+  if took > time_limit { fail TooSlow { job } }
+  Console.print("{job}: save {took.ms()} ms")
+}
+
+fn save_large_settings(count: Size) {
+  save(
+    "a long list of nones",
+    [rule("routes[].timeout", constant(30))],
+    List.filled(count, `{"timeout":null}`).join(","),
+  )
+
+  // Every other item needs its own section, and the first is read by the rest.
+  copies = [
+    rule("routes[].retry", copy_of("retry")),
+    rule("routes[].timeout", copy_of("routes[0].retry.delay")),
+  ]
+  save(
+    "a long list of copied nulls",
+    copies,
+    List.filled(count / 2, `{"retry":{"delay":1}},{}`).join(","),
   )
 }
 
@@ -58,4 +94,6 @@ fn main() {
   start = Clock.monotonic()
   if Rules.new([rule("b", copy_of("a"))]).strip(twice) != stated { fail Wrong { job: "a copy" } }
   if Clock.monotonic() - start > time_limit { fail TooSlow { job: "a copy" } }
+
+  save_large_settings(count)
 }

@@ -4,7 +4,7 @@ import defaults { Unsavable, Value }
 import format { Flat }
 import json { Json }
 import random { Rng }
-import ./helpers { places }
+import ./helpers { places, with_one_less }
 import ./model { ModelDefault, ModelRule }
 import ./samples { declare, random_record, random_rules, written }
 
@@ -41,12 +41,51 @@ fn change(edit rng: Rng, edit here: Value) {
 fn random_settings(edit rng: Rng, rules: [ModelRule]) -> Setting {
   var record = model.fill(rules, random_record(edit rng, rules))
   change(edit rng, edit record)
+
+  // Half are then loaded from their short form, as most real settings are.
+  if rng.below(2) == 0 {
+    var file = declare(rules).strip(record)
+    change(edit rng, edit file)
+    record = model.fill(rules, file)
+  }
+
   record.decode<Setting>()
 }
 
+// The usual samples seldom copy a section that has a null, or ask about one. So half of the time,
+// the rules are mostly of those kinds, and are about a few sections.
+fn any_rules(edit rng: Rng) -> List<ModelRule> {
+  if rng.below(2) == 0 { return random_rules(edit rng) }
+  var rules: List<ModelRule> = [
+    ModelRule { target: ["a", "a"], default: :constant(Value.of(1)) },
+    ModelRule { target: ["c.d"], default: :constant(Value.parse(`[{},{}]`)) },
+  ]
+  for _ in 0..2 + rng.below(8) {
+    section = pick(edit rng, [["a"], ["b"], ["b", "a"], ["b", "b"], ["c.d", "[]", "a"]])
+    target = section + pick(edit rng, [[], [], ["a"], ["b"], ["c.d"]])
+    source = pick(edit rng, [["a"], ["a"], ["b"], ["b", "a"], ["c.d", "[0]", "a"], section])
+    field = source + pick(edit rng, [["a"], ["b"]])
+    default: ModelDefault = match rng.below(6) {
+      0..=2 => :copy_of(source)
+      3 => :copy_of(field)
+      4 => :when(field, :equals("null"), :constant(Value.of(0)), :optional)
+      else => :when(field, :equals("null"), :optional, :constant(Value.of(0)))
+    }
+
+    longer = rules + [ModelRule { target, default }]
+    if not rules.any(rule => rule.target == target) and not model.has_cycle(longer) {
+      rules = longer
+    }
+  }
+
+  rules
+}
+
+fn pick(edit rng: Rng, paths: [List<Text>]) -> List<Text> { paths[rng.below(paths.size)] }
+
 test "saved settings load as they were, or else saving fails" (seed: u64) {
   var rng = random.new(seed)
-  declared = random_rules(edit rng)
+  declared = any_rules(edit rng)
   rules = declare(declared)
   for _ in 0..4 {
     settings = random_settings(edit rng, declared)
@@ -80,7 +119,7 @@ fn as_null(default: ModelDefault) -> ModelDefault {
 
 test "saving fails exactly when a rule supplies a key that a map lacks, and names one" (seed: u64) {
   var rng = random.new(seed)
-  declared = random_rules(edit rng)
+  declared = any_rules(edit rng)
   rules = declare(declared)
   nulling =
     model.with_sections(declared).map(rule => ModelRule { ..rule, default: as_null(rule.default) })
@@ -98,19 +137,29 @@ test "saving fails exactly when a rule supplies a key that a map lacks, and name
   }
 }
 
-test "a none is saved as null only where filling would give it another value" (seed: u64) {
+// Says whether filling would give another value for each null that stands for a none.
+fn needs_its_nulls(rules: [ModelRule], file: Value) -> Bool {
+  with_one_less(file).all(shorter => {
+    removed = places(file).first_where(place => model.look_up(shorter, place) is none)
+      else panic("one field is gone")
+    removed.last() == "c.d"
+      or model.look_up(file, removed) != null
+      or model.look_up(model.fill(rules, shorter), removed) is some(given) and given != null
+  })
+}
+
+test "a none is saved as null only where it has to be, and nothing else could be left out" (
+  seed: u64,
+) {
   var rng = random.new(seed)
-  declared = random_rules(edit rng)
+  declared = any_rules(edit rng)
   rules = declare(declared)
   for _ in 0..4 {
-    file = rules.strip_settings(random_settings(edit rng, declared)) catch Unsavable(_) { continue }
-    for shorter in helpers.with_one_less(file) {
-      removed = places(file).first_where(place => model.look_up(shorter, place) is none)
-        else panic("one field is gone")
-      if removed.last() != "c.d" and model.look_up(file, removed) == null {
-        expect model.look_up(model.fill(declared, shorter), removed) is some(given)
-          and given != null
-      }
+    settings = random_settings(edit rng, declared)
+    file = rules.strip_settings(settings) catch Unsavable(_) { continue }
+    expect needs_its_nulls(declared, file)
+    for shorter in with_one_less(file) {
+      expect load(declared, shorter) != settings or not needs_its_nulls(declared, shorter)
     }
   }
 }

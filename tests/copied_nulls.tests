@@ -1,0 +1,57 @@
+// A section's default can bring a null where the user's type has a none.
+
+import defaults { Default, Rule, Rules, Value, constant, copy_of, equals, rule, when }
+import json { Json }
+import ./helpers { saved }
+
+data Client is Json { retry: Retry, routes: List<Route>, labels: Map<Text, Int> }
+data Retry { limit: Int?, delay: Int? }
+data Route { retry: Retry, mode: Text? }
+
+// The file turns `retry.limit` off, and has these routes.
+fn expect_saved_as_it_was(routes: Str, more_rules: [Rule] = []) {
+  usual_rules = [
+    rule("retry.limit", constant(3)),
+    rule("routes[].retry", copy_of("retry")),
+    rule("labels", constant(Map<Text, Int>())),
+  ]
+
+  rules = Rules.new(usual_rules + more_rules)
+  file = Value.parse(`{"retry":{"limit":null},"routes":` + routes + `}`)
+  expect saved(rules, rules.fill(file).record.decode<Client>()) == file
+}
+
+fn when_unlimited(then: Default, otherwise: Default = :nothing) -> Default {
+  when(equals("routes[].retry.limit", Value.parse("null")), then, otherwise)
+}
+
+test "a copied section isn't saved just because its null is a none" {
+  expect_saved_as_it_was(`[{},{"retry":{"delay":1}},{}]`)
+}
+
+test "it stays out when other defaults rely on that null" {
+  expect_saved_as_it_was(`[{}]`, [rule("routes[].retry.delay", when_unlimited(constant(9)))])
+  expect_saved_as_it_was(`[{}]`, [
+    rule("routes[].mode", when_unlimited(:nothing, constant("once"))),
+  ])
+}
+
+test "it stays in when that null would change another setting, or put a key in a map" {
+  routes = `[{},{"retry":{}},{}]`
+  expect_saved_as_it_was(routes, [
+    rule("routes[].mode", when_unlimited(constant("a"), constant("b"))),
+  ])
+  expect_saved_as_it_was(routes, [rule("labels.limit", copy_of("routes[1].retry.limit"))])
+}
+
+test "no null is left behind that filling wouldn't replace" {
+  expect_saved_as_it_was(`[{"retry":{},"mode":null}]`, [
+    rule("routes[].mode", when_unlimited(:nothing, constant("once"))),
+    rule("labels.off", when(equals("routes[0].mode", Value.parse("null")), constant(1))),
+  ])
+}
+
+test "an item that needs its section doesn't make those that read it keep theirs" {
+  mode = rule("routes[].mode", when(equals("routes[0].retry.delay", 1), constant("slow")))
+  expect_saved_as_it_was(`[{"retry":{"delay":1}},{},{}]`, [mode])
+}
