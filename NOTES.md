@@ -63,3 +63,5 @@ The spec and the tickets leave these open. Each has the answer that the package 
 - `strip_settings` fails with a `json.Error`, which has a path too, if the type refuses what it wrote.
 - `strip_settings` leaves out a section whose default has a null where the settings have a none, as
   a copy of another section may. It keeps that section if the null would change another setting.
+- A field that `omits_defaults` leaves out is treated as a none is. `strip_settings` saves its value
+  only where filling would otherwise give it another.

@@ -39,16 +39,17 @@ fn refuse_mismatch(found: Value, least: Value, most: Value) fails Unsavable {
   if mismatch(found, least, most) is some(place) { fail Unsavable { path: path.format(place) } }
 }
 
-// Fills `stated`, which is some of what the type writes. But where one of its sections has a none,
-// that takes a null in place of its default, and later defaults see the null. So does a field that
-// can't be none, such as a map's missing key, which is then a mismatch.
+// Fills `stated`, which is some of what the type writes. But if one of its sections lacks a field
+// that the type left out, that takes its own value in place of the default, and later defaults see
+// it. If it has no value, as with a key that a map lacks, it takes a null, which is a mismatch.
 fn completed(plan: Plan, wanted: Wanted, stated: Value) -> Value {
   var record = copy stated
   for target, default in plan.defaults {
     for gap in fill.find_gaps(record, target) {
       given = copy (default.evaluate(record, gap) else continue)
-      is_off = find(wanted.written, gap) is none and find(stated, gap[..gap.size - 1]) is not none
-      added = if is_off { Value.scalar(:null) } else { given }
+      is_unwritten =
+        find(wanted.written, gap) is none and find(stated, gap[..gap.size - 1]) is not none
+      added = if is_unwritten { find(wanted.whole, gap) else Value.scalar(:null) } else { given }
       edit_section(edit record, gap, (fields, name) => fields[name] = added)
     }
   }

@@ -1,19 +1,21 @@
 // Finds the fields that a type leaves out of its JSON. The JSON alone can't tell a none from a key
 // that a map doesn't have, so this reads it beside the type's layout.
 
-import format { Declared, Laid, Member, Variant, Written }
+import decimal
+import format { Declared, Laid, Member, TimeUnit, Written }
 import json { Json }
 import ./value { Value }
 
-// `written` is the JSON of a T. This adds a null for each none that was left out.
-pub fn spelled_out<T: Json>(written: Value) -> Value fails TooDeep {
+// `written` is the JSON of a T. This adds each field that was left out: a null for a none, and the
+// type's own default under `omits_defaults`.
+pub fn spelled_out<T: Json>(written: Value) -> Value fails json.Error | TooDeep {
   layout = format.layout<T, json.Format>
   var whole = copy written
   spell_out(layout.types, layout.root, edit whole)
   whole
 }
 
-fn spell_out(types: [Declared], shape: Written, edit here: Value) fails TooDeep {
+fn spell_out(types: [Declared], shape: Written, edit here: Value) fails json.Error | TooDeep {
   max_depth 256  // This is format.all_levels, past which nothing is written.
 
   if here is :scalar(_) { return }
@@ -46,7 +48,7 @@ data Parts {
 }
 
 // Several types can share one value, as a record and those that are flattened into it do.
-fn Parts.add(edit self, types: [Declared], shape: Written, here: Value) fails TooDeep {
+fn Parts.add(edit self, types: [Declared], shape: Written, here: Value) fails json.Error | TooDeep {
   max_depth 256
 
   match shape {
@@ -55,11 +57,14 @@ fn Parts.add(edit self, types: [Declared], shape: Written, here: Value) fails To
     :tuple(items) => @positions = items
     :map(key, entry, _, :pairs) => @each_item = Written.tuple([key, entry])
     :map(_, entry, _, _) => @other_fields = entry
-    :named(index) => match (types.get(index)
-        else panic("a layout has each type that it names")).laid {
+    :named(index) => match laid_out(types, index) {
       :wrapper(inner, _, _) | :stand_in(inner, _) => @add(types, inner, here)
       :record(record) => for member in record.members {
-        if member.role is :flat { @add(types, member.value, here) } else { @add_member(member) }
+        if member.role is :flat {
+          @add(types, member.value, here)
+        } else {
+          @add_member(types, member)
+        }
       }
       :variant(variant) => for case in variant.cases {
         held = if case.values is [only] { only } else { Written.tuple(case.values) }
@@ -80,10 +85,44 @@ fn Parts.add(edit self, types: [Declared], shape: Written, here: Value) fails To
   }
 }
 
-fn Parts.add_member(edit self, member: Member) {
+fn Parts.add_member(edit self, types: [Declared], member: Member) fails json.Error | TooDeep {
   if member.role is not :value { return }
   @fields[member.name] = member.value
 
   // The other kinds of optional that are left out don't read a null as none.
-  if member.presence is :omits_none { @if_left_out[member.name] = :scalar(:null) }
+  if member.presence is :omits_none {
+    @if_left_out[member.name] = :scalar(:null)
+  } else if member.omits_default and omitted(types, member.value, member.default) is some(default) {
+    @if_left_out[member.name] = default
+  }
+}
+
+// Returns the JSON of a default that isn't written, which is a single value or else empty.
+fn omitted(types: [Declared], shape: Written, default: format.Scalar?) -> Value?
+    fails json.Error | TooDeep {
+  max_depth 256
+
+  if shape is :named(index) and laid_out(types, index) is :wrapper(inner, _, _) {
+    return omitted(types, inner, default)
+  }
+
+  match (default, shape) {
+    (some(:bool(flag)), _) => Value.of(flag)
+    (some(:int(number)), _) => Value.of(number)
+    (some(:uint(number)), _) => Value.of(number)
+    (some(:float(number)), _) => Value.of(number)
+    (some(:text(text)), _) => Value.of(text)
+    (some(:moment(moment)), _) => Value.of(moment)
+    (some(:decimal(micros, _)), :seconds) => Value.parse(TimeUnit.seconds.count_text(micros))
+    (some(:decimal(units, places)), _) => Value.parse(decimal.text(units, places))
+    (some(:duration(micros)), _) => Value.parse(TimeUnit.milliseconds.count_text(micros))
+    (none, :list(_, _) | :set(_) | :map(_, _, _, :pairs)) => Value.list([])
+    (none, :map(_, _, _, _)) => Value.section(Map())
+    (none, :bytes | :ascii) => Value.of("")
+    else => none
+  }
+}
+
+fn laid_out(types: [Declared], index: Int) -> read Laid {
+  (types.get(index) else panic("a layout has each type that it names")).laid
 }

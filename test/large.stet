@@ -6,8 +6,8 @@ import json { Json }
 data Wrong { job: Text }
 data TooSlow { job: Text }
 
-// Each job takes at most a few seconds, and a minute or more if it turns quadratic. This leaves room
-// for a slow machine.
+// Each job takes at most a few seconds, and a minute or more if it turns quadratic. This leaves
+// room for a slow machine.
 const time_limit = 15s
 
 // Each record here is already as short as it can be, so stripping has to give it back.

@@ -1,8 +1,9 @@
-// A none is found in whatever shape its type is written.
+// What a type leaves out of its JSON is found, in whatever shape that's written.
 
 import defaults { Rules, Unsavable, Value, constant, rule }
 import format { Flat }
 import json { Json }
+import time
 import ./helpers { saved }
 
 data Limit is Json { most: Int? }
@@ -88,4 +89,46 @@ test "as deep as JSON is read" {
   for _ in 0..99 { chain = Chain { next: Box.of(chain) } }
   rules = Rules.new([rule("next.".repeat(99) + "next", constant(1))])
   expect saved(rules, chain).json() == `{"next":`.repeat(100) + "null" + "}".repeat(100)
+}
+
+type Usd = Decimal(2)
+type Speed = fast | slow
+type Names = List<Text> where it.size <= 9
+
+data Terse {
+  flag: Bool = true,
+  count: Size = 3,
+  id: u64 = 4,
+  big: i128 = 5,
+  share: F32 = 0.1,
+  name: Text = "x",
+  speed: Speed = :slow,
+  price: Usd = 1.5,
+  wait: time.Seconds = 2s,
+  pause: time.Milliseconds = 2s,
+  start: Moment = Moment.from_ms(0),
+  names: Names = [],
+  ports: Set<Int> = Set(),
+  labels: Map<Text, Int> = Map(),
+  pairs: Map<Int, Int> = Map(),
+  key: List<u8> = [],
+}
+
+Terse is Json { omits_defaults = true }
+
+test "a field that omits_defaults leaves out is saved only if filling would change it" {
+  whole = Value.parse(
+    `{"flag":true,"count":3,"id":4,"big":"5","share":0.1,"name":"x","speed":"slow","price":1.50,`
+      + `"wait":2,"pause":2000,"start":"1970-01-01T00:00:00.000Z",`
+      + `"names":[],"ports":[],"labels":{},"pairs":[],"key":""}`
+  )
+  :section(fields) = whole else panic("it's a section")
+  expect Value.of(Terse {}).json() == `{}`
+  expect saved(Rules.new([]), Terse {}).json() == `{}`
+  expect saved(Rules.new(fields.map((name, field) => rule(name, constant(field)))), Terse {}).json()
+    == `{}`
+  expect saved(Rules.new(fields.map((name, _) => rule(name, constant(7)))), Terse {}) == whole
+  expect saved(Rules.new([rule("labels.a", constant(1))]), Terse {}) fails Unsavable {
+    path: "labels.a",
+  }
 }
