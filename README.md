@@ -117,6 +117,7 @@ value.
 - Stripping a complete record and filling it again gives the same record. Stripping any other
   record doesn't change what it fills to.
 - Stripping keeps a value only if every record that fills the same way has to state one there.
+  That holds of what `strip_settings` returns too.
 - Filling never replaces a stated value. A scalar is unchanged, a list keeps its size, and a section
   keeps its fields.
 - A field that's left out of a section gets its default, with all that the default holds. That's
@@ -146,10 +147,16 @@ of std and of the graph and scan packages, and say nothing about a call that pan
 - How a condition compares scalars, and that `==` agrees with "the same" above.
 - The order of a section's fields after filling and stripping.
 - Which nones `strip_settings` saves as null, when it fails, and which path it names.
+- That it leaves out a section whose default only differs by a null for a none.
 
 Random rules (tests/samples.tests) and records are compared with a plain model (tests/model.tests).
-test/large.stet runs a list of 100,000 items and a chain of 100,000 copies. Each takes under a
-second, and the script fails if one takes over 15.
+test/large.stet runs a list of 100,000 items and a chain of 100,000 copies. Filling and
+stripping each take under a second, saving such a list takes up to three, and the script fails if
+a job takes over 15.
+
+`strip_settings` has to fill again to find out whether it can leave out a section that has a none
+and a default of its own. The items of a list are tried together. But if 2,000 separate rules each
+have such a section that has to stay, saving takes 3 s, and that grows with the square.
 
 ## What's checked at run time
 

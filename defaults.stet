@@ -145,5 +145,7 @@ pub fn Rules.strip(self, record: Value) -> Value {
 // settings. A none is saved as null where filling would otherwise give it some other value.
 pub fn Rules.strip_settings<T: Json + Owned>(self, settings: T) -> Value
     fails Unsavable | json.Error | TooDeep {
+  claim if succeeds { meaning.is_minimal(@plan, result) }
+
   save.strip_settings(@plan, settings)
 }

@@ -81,3 +81,12 @@ pub spec fn default_for(plan: Plan, count: Int, record: Value, place: [Step]) ->
   position = plan.defaults.position(pattern_of(place)) else return none
   if position < count { worked_out(plan.defaults.value_at(position), record, place) } else { none }
 }
+
+// Any record that fills as this one does has to state all that it does.
+pub spec fn is_minimal(plan: Plan, stated: Value) -> Bool {
+  any record: Value {
+    fills_to(plan, stated, record) and every other: Value {
+      if fills_to(plan, other, record) { is_within(stated, other) }
+    }
+  }
+}

@@ -24,6 +24,8 @@ data Wanted { written: Value, whole: Value }
 
 pub fn strip_settings<T: Json + Owned>(plan: Plan, settings: T) -> Value
     fails Unsavable | json.Error | TooDeep {
+  claim if succeeds { meaning.is_minimal(plan, result) }
+
   written = Value.of(settings)
   wanted = Wanted { written, whole: unwritten.spelled_out<T>(written) }
   record = completed(plan, wanted, wanted.written)
@@ -60,6 +62,8 @@ fn completed(plan: Plan, wanted: Wanted, stated: Value) -> Value {
 // Plain stripping keeps a section whose default has a null where the type has a none. Other
 // defaults can tell those two apart, so only filling shows whether such a section can go.
 fn shortest(plan: Plan, wanted: Wanted, take start: Value) -> Value {
+  claim meaning.is_minimal(plan, result)
+
   var record = start, last_size = Int.max_value()
   loop {
     decreases last_size
