@@ -104,7 +104,8 @@ left out everywhere else. Other defaults see those nulls, as they do any stated 
 your type writes by itself counts as stated too.
 
 Some settings can't be saved, such as a map without a key that a rule supplies. The call then fails
-with `Unsavable`, whose `path` is that of a field at fault.
+with `Unsavable`, whose `path` is that of a field at fault. A field that your type's JSON skips isn't
+saved or checked.
 
 `Value.of` leaves out a none, so filling gives it its default. That suits a type that holds sparse
 input. Don't save with `rules.strip(Value.of(settings))`, which would turn "off" into the default.
