@@ -1,14 +1,7 @@
 # Notes
 
 ## Open questions
-The spec and the tickets leave these open. Each has the answer that the package gives today.
-
-- **Is a field that JSON skips part of "the same settings"?** No. Settings are compared by the JSON
-  that they're written as, since `==` would need a line on some types. So `strip_settings` succeeds
-  whatever a `skip` field holds, and that field loads as its type's default.
-- **May a none be saved as null just to steer another field's default?** No. If a rule supplies a
-  map's missing key unless `equals("owner", null)`, and no rule gives `owner` anything,
-  `strip_settings` fails, though a file that states that null would load.
+None.
 
 ## Rules that must always hold
 1. If I strip a complete record and fill it again, I get the same record.
@@ -23,6 +16,9 @@ The spec and the tickets leave these open. Each has the answer that the package 
 8. If I strip my own settings, then fill and decode what was saved, I get the same settings.
    Otherwise stripping fails and says where.
 9. What's saved of my own settings has no value, null included, that filling would put back.
+10. Rules with `*` fill a record just as the winning rules would, written out for each entry that's
+    there, in whatever order I declared them.
+11. A `*` never invents an entry, and stripping and filling again never loses or changes one.
 
 ## Other rules
 - An absent section is created for its fields' defaults, unless it's declared optional.
@@ -65,3 +61,21 @@ The spec and the tickets leave these open. Each has the answer that the package 
   a copy of another section may. It keeps that section if the null would change another setting.
 - A field that `omits_defaults` leaves out is treated as a none is. `strip_settings` saves its value
   only where filling would otherwise give it another.
+- A field that JSON skips isn't part of "the same settings". `strip_settings` succeeds whatever it
+  holds, and it loads as its type's default.
+- A none isn't saved as null just to steer another field's default. If only a file with such a null
+  would load, `strip_settings` fails.
+- A `*` covers each entry that's there, whether it was stated, created or supplied, and no item of a
+  list. The section that holds the entries is created like any other.
+- Of the rules that match a field, the one with a name where their paths first differ wins. Only it
+  counts, even if it gives nothing, as `optional` does.
+- A section on the way to a rule's field is created only where no declared rule matches it. It's
+  created even if that rule loses the field, so `*.db.size` creates `test.db` beside `test.*.size`.
+- A source has to be the same as the rule's own path up to its last `*`. The path of an entry whose
+  name is taken has to end in `*` too. A rule's path can't end in `*`, and a lookup can't have one.
+- Rules with `*` are a circle exactly if their winners would be, written out for some names. So
+  `*.port` can't be a copy of `port`, which could itself be an entry.
+- A refused circle has the paths as they were declared. It has one twice if it goes through that rule
+  for two entries.
+- Stripping leaves an entry whose fields are all defaults as `{}`, unless filling would put the entry
+  itself back.
