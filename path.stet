@@ -1,11 +1,12 @@
-// Paths to the values in a record, such as `server.port`, `routes[2].timeout`, `routes[].timeout`
-// and `labels."app.kind"`.
+// Paths to the values in a record, such as `server.port`, `routes[2].timeout`, `routes[].timeout`,
+// `services.*.port` and `labels."app.kind"`.
 
 import json
 import scan
 
-// `each` is written [], and stands for every item of a list.
-pub type Step = field(Text) | item(Size) | each
+// `each` is written [], and stands for every item of a list. `entry` is written *, and stands for
+// every field of a section.
+pub type Step = field(Text) | item(Size) | each | entry
 pub type Path = List<Step>
 
 pub data BadPath { path: Text, offset: Size, expected: Text }
@@ -17,24 +18,24 @@ pub BadPath is Shown {
 }
 
 // A name with any other character has to be quoted. That includes every kind of space and *, or
-// else a stray space or an attempt at a wildcard would silently name some other field.
+// else a stray space or a pattern such as web* would silently name some other field.
 fn is_plain(character: Char) -> Bool {
   is_control = character < ' ' or '\u{7f}' <= character <= '\u{9f}'
   not is_control and not character.is_space() and character is not '.' | '[' | ']' | '"' | '*'
 }
 
-pub fn parse(text: Str) -> Path fails BadPath { parse_steps(text, allows_each: true) }
+pub fn parse(text: Str) -> Path fails BadPath { parse_steps(text, allows_many: true) }
 
-// A place is a path to just one value, so it has no [].
-pub fn parse_place(text: Str) -> Path fails BadPath { parse_steps(text, allows_each: false) }
+// A place is a path to just one value, so it has no [] or *.
+pub fn parse_place(text: Str) -> Path fails BadPath { parse_steps(text, allows_many: false) }
 
-fn parse_steps(text: Str, allows_each: Bool) -> Path fails BadPath {
+fn parse_steps(text: Str, allows_many: Bool) -> Path fails BadPath {
   var input = scan.new(text), path = Path()
-  if input.peek() != '[' { path.push(:field(parse_name(edit input, text))) }
+  if input.peek() != '[' { path.push(parse_field(edit input, text, allows_many)) }
   while not input.is_at_end() {
     if input.eat(".") {
-      path.push(:field(parse_name(edit input, text)))
-    } else if allows_each and input.eat("[]") {
+      path.push(parse_field(edit input, text, allows_many))
+    } else if allows_many and input.eat("[]") {
       path.push(:each)
     } else if input.eat("[") {
       path.push(parse_index(edit input, text))
@@ -44,6 +45,10 @@ fn parse_steps(text: Str, allows_each: Bool) -> Path fails BadPath {
   }
 
   path
+}
+
+fn parse_field(edit input: scan.Scanner, text: Str, allows_many: Bool) -> Step fails BadPath {
+  if allows_many and input.eat("*") { :entry } else { :field(parse_name(edit input, text)) }
 }
 
 fn parse_name(edit input: scan.Scanner, text: Str) -> Text fails BadPath {
@@ -95,6 +100,7 @@ pub fn format(path: [Step]) -> Text {
       }
       :item(index) => text.add("[{index}]")
       :each => text.add("[]")
+      :entry => text.add(if position > 0 { ".*" } else { "*" })
     }
   }
 
@@ -131,6 +137,7 @@ pub spec fn spelled(path: [Step]) -> [u8] {
     :field(name) => (if path.size > 1 { "." } else { "" }).bytes + spelled_name(name)
     :item(index) => "[".bytes + signed_decimal(index) + "]".bytes
     :each => "[]".bytes
+    :entry => (if path.size > 1 { ".*" } else { "*" }).bytes
   }
 }
 

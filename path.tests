@@ -5,6 +5,7 @@ test parse {
   "routes[].tls.port"   => [:field("routes"), :each, :field("tls"), :field("port")]
   "[][12].größe"        => [:each, :item(12), :field("größe")]
   `labels."a.b\"[]".""` => [:field("labels"), :field(`a.b"[]`), :field("")]
+  `*.*[].*."*"`         => [:entry, :entry, :each, :entry, :field("*")]
 }
 
 test "a malformed path is refused, with the place of its fault" {
@@ -17,7 +18,10 @@ test "a malformed path is refused, with the place of its fault" {
     ("a b", 1),
     ("a\tb", 1),
     ("a\n", 1),
-    ("a.*.b", 2),
+    ("web*", 3),
+    ("a.*b", 3),
+    ("a.**.b", 3),
+    ("a[]*", 3),
     ("a]", 1),
     ("a[", 2),
     ("a[1", 2),

@@ -59,4 +59,5 @@ test "get finds the value at a path" {
   expect record.get(`"a.b"`) == Value.of(2)
   expect record.get(each("a.b", "routes[2]", "routes.port", "routes[0].port.x", "[0]")) is none
   expect record.get("routes[].port") fails BadPath { offset: 7, .. }
+  expect record.get("routes.*.port") fails BadPath { offset: 7, .. }
 }

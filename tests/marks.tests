@@ -28,5 +28,5 @@ test "a complete record has no marks" {
 }
 
 test "only one value at a time has an origin" {
-  expect example(`{}`).origin("log.tags[]") fails BadPath { .. }
+  expect example(`{}`).origin(each("log.tags[]", "services.*.port", "*")) fails BadPath { .. }
 }
