@@ -33,7 +33,9 @@ pub type Case = default.Case
 pub type Check = default.Check
 pub type Step = path.Step
 
-// Gives the field at a path such as "server.port" or "routes[].timeout" a default.
+// Gives the field at a path such as "server.port", "routes[].timeout" or "services.*.port" a
+// default. Of the rules that match a field, the one with a name where their paths first differ
+// wins.
 pub fn rule(target: Str, take default: Default) -> Rule fails BadPath {
   Rule { target: path.parse(target), default }
 }
@@ -48,7 +50,8 @@ pub fn constant<T: Json>(constant: T) -> Default fails json.Error | TooDeep {
 }
 
 // A default that copies another field, once that has been filled. If that field is absent, so is
-// this one. A [] in the source, as in "routes[].port", means the item that's being filled.
+// this one. A [] in the source, as in "routes[].port", means the item that's being filled, and
+// a * means the entry.
 pub fn copy_of(source: Str) -> Default fails BadPath { :copy_of(path.parse(source)) }
 
 // A choice between two defaults. Without `otherwise`, the field stays absent unless the condition

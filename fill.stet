@@ -2,6 +2,7 @@
 
 import ./default { Default, worked_out }
 import ./meaning { Place, lacks }
+import ./outline { Outline }
 import ./path { Path, Step, pattern_of }
 import ./plan { Plan, is_around }
 import ./value { Value, at, child, surface }
@@ -17,7 +18,7 @@ pub fn fill(plan: Plan, stated: Value) -> Value {
     invariant meaning.grows_into(plan, count, record, [], stated, record)
 
     spec before = record
-    apply(edit record, plan.defaults.key_at(count), plan.defaults.value_at(count))
+    apply(edit record, plan.outline, plan.defaults.key_at(count), plan.defaults.value_at(count))
     proof after_one_rule(plan, count, stated, before, record)
   }
 
@@ -27,10 +28,10 @@ pub fn fill(plan: Plan, stated: Value) -> Value {
 data Addition { place: Path, value: Value }
 
 // The defaults are all worked out first, since they read the record that's about to be changed.
-fn apply(edit record: Value, target: [Step], default: Default) {
+fn apply(edit record: Value, outline: Outline, target: [Step], default: Default) {
   claim is_applied(old record, target, default, record)
 
-  additions = find_additions(record, target, default)
+  additions = find_additions(record, outline, target, default)
   for done, addition in additions {
     invariant every place: Place {
       if is_added(additions[..done], target.size, place.steps) {
@@ -62,7 +63,12 @@ fn apply(edit record: Value, target: [Step], default: Default) {
   }
 }
 
-fn find_additions(record: Value, target: [Step], default: Default) -> List<Addition> {
+fn find_additions(
+  record: Value,
+  outline: Outline,
+  target: [Step],
+  default: Default,
+) -> List<Addition> {
   claim every addition in result {
     is_gap_for(record, target, addition.place)
       and identical(worked_out(default, record, addition.place), some(addition.value))
@@ -76,15 +82,15 @@ fn find_additions(record: Value, target: [Step], default: Default) -> List<Addit
   }
 
   var additions = List<Addition>()
-  for place in find_gaps(record, target) {
+  for place in find_gaps(record, outline, target) {
     if default.evaluate(record, place) is some(value) { additions.push(Addition { place, value }) }
   }
 
   additions
 }
 
-// Returns the places that match the target, at which a section lacks its field.
-pub fn find_gaps(record: Value, target: [Step]) -> List<Path> {
+// Returns the places whose pattern is the target, at which a section lacks its field.
+pub fn find_gaps(record: Value, outline: Outline, target: [Step]) -> List<Path> {
   claim every gap in result { is_gap_for(record, target, gap) }
   claim every place: Place {
     if is_gap_for(record, target, place.steps) { result.has(place.steps) }
@@ -93,8 +99,19 @@ pub fn find_gaps(record: Value, target: [Step]) -> List<Path> {
   if target.is_empty() { return [] }
   match (record, target[0]) {
     (:section(fields), :field(name)) => match fields.get(name) {
-      some(field) => gaps_under(record, target, target[0], field)
+      some(field) => gaps_under(record, outline, target, target[0], field)
       none => if target.size == 1 { [copy target] } else { [] }
+    }
+    (:section(fields), :entry) => {
+      var gaps = List<Path>()
+      for name, field in fields {
+        step = Step.field(name)
+        if outline.pattern_step(step) is :entry {
+          gaps.append(gaps_under(record, outline, target, step, field))
+        }
+      }
+
+      gaps
     }
     (:list(items), :each) => {
       var gaps = List<Path>()
@@ -107,7 +124,7 @@ pub fn find_gaps(record: Value, target: [Step]) -> List<Path> {
           }
         }
 
-        gaps.append(gaps_under(record, target, :item(index), item))
+        gaps.append(gaps_under(record, outline, target, :item(index), item))
       }
 
       gaps
@@ -117,7 +134,13 @@ pub fn find_gaps(record: Value, target: [Step]) -> List<Path> {
 }
 
 // Returns the gaps inside `inner`, which is one step down from the record.
-fn gaps_under(record: Value, target: [Step], step: Step, inner: Value) -> List<Path> {
+fn gaps_under(
+  record: Value,
+  outline: Outline,
+  target: [Step],
+  step: Step,
+  inner: Value,
+) -> List<Path> {
   proved require target.size > 0 and pattern_of([step]) == [target[0]]
   proved require identical(child(record, step), some(inner))
 
@@ -128,7 +151,7 @@ fn gaps_under(record: Value, target: [Step], step: Step, inner: Value) -> List<P
     }
   }
 
-  inner_gaps = find_gaps(inner, target[1..])
+  inner_gaps = find_gaps(inner, outline.inside(target[0]), target[1..])
   gaps = inner_gaps.map(rest => [step] + rest)
 
   prove every place: Place {

@@ -107,21 +107,32 @@ pub fn format(path: [Step]) -> Text {
   text
 }
 
-// Replaces each index with []. That gives the target of the rule, if any, that covers this place.
+// Replaces each index with [].
 pub fn pattern(path: [Step]) -> Path {
   claim result == pattern_of(path)
 
   path.map(step => if step is :item(_) { :each } else { step })
 }
 
-// Replaces each [] in a source with the index of the item that `place` is in.
+// Replaces each [] and * in a source with the item or the entry that `place` is in.
 pub fn resolve(source: [Step], place: [Step]) -> Path {
   claim result == resolved(source, place)
 
   List.filled_by(source.size, position => {
-    step = source[position]
-    if step is :each and place.get(position) is some(:item(index)) { :item(index) } else { step }
+    match (source[position], place.get(position)) {
+      (:each, some(:item(_))) | (:entry, some(:field(_))) => place[position]
+      else => source[position]
+    }
   })
+}
+
+// Of two targets that match one place, the winner has a name where they first differ.
+pub fn beats(target: [Step], other: [Step]) -> Bool {
+  for position, step in target {
+    if other.get(position) != step { return step is :field(_) }
+  }
+
+  false
 }
 
 // Returns the place of the innermost item that this place is in, or else that of the whole record.

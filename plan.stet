@@ -3,6 +3,7 @@
 import graph { Graph }
 import ./default { Default, depends_on, is_changed_by, is_in_lists_of, reads_own_items }
 import ./meaning
+import ./outline { Outline }
 import ./path { Path, Step }
 import ./value { Value }
 
@@ -14,6 +15,7 @@ pub type BadRules =
   | duplicate(Text)
   | bad_target(Text)
   | unrelated_list(target: Text, source: Text)
+  | unrelated_entry(target: Text, source: Text)
   | cycle(List<Text>)  // Each depends on the next, and the last on the first.
 
 pub BadRules is Shown {
@@ -22,14 +24,20 @@ pub BadRules is Shown {
       :duplicate(target) => "{target} has more than one rule"
       :bad_target(target) => "{target} can't have a rule: it must end in a name, and have no index"
       :unrelated_list(target, source) => "{target} reads {source}, but isn't inside that list"
+      :unrelated_entry(target, source) =>
+        "{target} reads {source}, but they differ up to its last *"
       :cycle(targets) => "these defaults depend on themselves: {targets.join(", ")}"
     }
   }
 }
 
-// The default for each target. A rule comes after those for the sections around it, and after any
-// that could change what it reads.
-pub type Plan { pub readonly defaults: Map<Path, Default>, inside: Map<Path, List<Int>> }
+// The winning default for each of the outline's patterns. A rule comes after those for the sections
+// around it, and after any that could change what it reads.
+pub type Plan {
+  pub readonly outline: Outline,
+  pub readonly defaults: Map<Path, Default>,
+  inside: Map<Path, List<Int>>,
+}
   claim is_in_order(@defaults)
   claim is_index_of(@inside, @defaults)
 
@@ -104,29 +112,29 @@ pub fn Plan.new(rules: [Rule]) -> Plan fails BadRules {
   claim if succeeds { is_made_of(result.defaults, rules) }
   claim are_well_formed(rules) == (succeeds or fails BadRules.cycle(_))
 
-  var declared = Map<Path, Default>()
-  for done, rule in rules {
-    invariant every earlier in rules[..done] {
-      identical(declared.get(earlier.target), some(earlier.default))
-    }
-
-    invariant every target, _ in declared { has_rule(rules[..done], target) }
-    invariant are_well_formed(rules[..done])
-
+  var targets = Set<Path>()
+  for rule in rules {
     check(rule)
-    if declared.has(rule.target) { fail :duplicate(path.format(rule.target)) }
-    declared[rule.target] = rule.default
+    if targets.has(rule.target) { fail :duplicate(path.format(rule.target)) }
+    targets.add(rule.target)
   }
 
-  for done, rule in rules {
-    invariant has_just(declared, rules)
-    invariant every earlier in rules[..done] { has_sections_for(declared, earlier.target) }
+  outline = outline_of(rules)
+  winners = find_winners(outline, rules)
+  var declared = Map<Path, Default>()
+  for pattern, rule in winners { declared[pattern] = rule.default }
+  for rule in rules { add_sections(edit declared, outline, rule.target) }
 
-    add_sections(edit declared, rule.target)
+  defaults = in_dependency_order(declared) catch cycle {
+    // A section that's merely on the way has no declared path, and the circle closes without it.
+    patterns = declared.keys()
+    fail :cycle(cycle.nodes.filter_map(node => {
+      rule = try winners.get(patterns.get(node) else panic("a node is a pattern"))
+      path.format(rule.target)
+    }))
   }
 
-  defaults = in_dependency_order(declared)
-  Plan { defaults, inside: rules_inside(defaults) }
+  Plan { outline, defaults, inside: rules_inside(defaults) }
 }
 
 // Returns what the field at `place` would get if it were absent.
@@ -134,14 +142,14 @@ pub fn Plan.default_at(self, record: Value, place: [Step]) -> read Value? {
   from self, record
   claim identical(result, meaning.default_for(self, @defaults.size, record, place))
 
-  (try @defaults.get(path.pattern(place))).evaluate(record, place)
+  (try @defaults.get(@outline.pattern(place))).evaluate(record, place)
 }
 
 // Says whether any rule is for a field inside the value at `place`.
 pub fn Plan.reaches_inside(self, place: [Step]) -> Bool {
   claim result or has_no_rules_inside(self, place)
 
-  @inside.has(path.pattern(place))
+  @inside.has(@outline.pattern(place))
 }
 
 // Returns each index that some default reads, such as the 0 of `routes[0].timeout`.
@@ -166,18 +174,43 @@ fn check(rule: Rule) fails BadRules {
     fail :bad_target(path.format(rule.target))
   }
 
-  // A [] in a source means the item that's being filled, so the target has to be in that list too.
+  // A [] or a * in a source means what's being filled, so the target has to be in that too.
   for source in rule.default.sources() {
-    last = source.path.find_last_where(step => step is :each) else continue
-    if rule.target.first_items(last + 1) != source.path[..=last] {
-      fail :unrelated_list(path.format(rule.target), path.format(source.path))
+    last = source.path.find_last_where(step => step is :each | :entry) else continue
+    if rule.target.first_items(last + 1) == source.path[..=last] { continue }
+    target = path.format(rule.target)
+    if source.path[last] is :each { fail :unrelated_list(target, path.format(source.path)) }
+    fail :unrelated_entry(target, path.format(source.path))
+  }
+}
+
+// An entry that's only read by name counts too, since it may have to be filled before the others.
+fn outline_of(rules: [Rule]) -> Outline {
+  var outline = Outline.new()
+  for rule in rules {
+    outline.add(rule.target)
+    for source in rule.default.sources() { outline.add(path.pattern(source.path)) }
+  }
+
+  outline
+}
+
+// Returns the rule that counts for each pattern that some rule matches.
+fn find_winners(outline: Outline, rules: [Rule]) -> Map<Path, Rule> {
+  var winners = Map<Path, Rule>()
+  for rule in rules {
+    for pattern in outline.written_out(rule.target) {
+      if winners.get(pattern) is some(other) and path.beats(other.target, rule.target) { continue }
+      winners[pattern] = rule
     }
   }
+
+  winners
 }
 
 // Each section on the way to a target is empty by default, unless it has a rule of its own. That
 // is what keeps an optional section absent: its own rule gives nothing.
-fn add_sections(edit declared: Map<Path, Default>, target: Path) {
+fn add_sections(edit declared: Map<Path, Default>, outline: Outline, target: Path) {
   claim every other, default in old declared { identical(declared.get(other), some(default)) }
   claim every other, default in declared {
     (old declared).has(other) or is_empty_section(default) and is_on_the_way(other, target)
@@ -186,14 +219,15 @@ fn add_sections(edit declared: Map<Path, Default>, target: Path) {
   claim has_sections_for(declared, target)
 
   for size in 1..target.size {
-    if target[size - 1] is :field(_) and target[size] is :field(_) {
-      _ = declared.get_or_insert(target[..size], :constant(:section(Map())))
+    if target[size - 1] is :field(_) and target[size] is :field(_) | :entry {
+      for section in outline.written_out(target[..size]) {
+        _ = declared.get_or_insert(section, :constant(:section(Map())))
+      }
     }
   }
 }
 
-fn in_dependency_order(declared: Map<Path, Default>) -> Map<Path, Default> fails BadRules {
-  claim succeeds or fails BadRules.cycle(_)
+fn in_dependency_order(declared: Map<Path, Default>) -> Map<Path, Default> fails graph.Cycle {
   claim if succeeds { is_in_order(result) }
   claim if succeeds {
     every target: Path { identical(result.get(target), declared.get(target)) }
@@ -202,12 +236,7 @@ fn in_dependency_order(declared: Map<Path, Default>) -> Map<Path, Default> fails
   edges = dependencies(declared)
   rule_graph =
     Graph.from_edges(declared.size, edges) else panic("the rules have over 2^30 dependencies")
-  order = rule_graph.reverse_toposort() catch cycle {
-    targets = declared.keys()
-    fail :cycle(
-      cycle.nodes.map(node => path.format(targets.get(node) else panic("a node is a rule")))
-    )
-  }
+  order = rule_graph.reverse_toposort()
 
   prove every j in 0..declared.size {
     any k in 0..order.size { order[k] == j }
@@ -291,7 +320,7 @@ fn prerequisites(
       }
     }
 
-    pattern = path.pattern(source.path)
+    pattern = path.pattern(path.resolve(source.path, target))
     needs.append(rules_around(declared, pattern))
     if declared.position(pattern) is some(position) { needs.push(position) }
     if source.is_whole and inside.get(pattern) is some(positions) { needs.extend(positions) }

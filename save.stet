@@ -47,7 +47,7 @@ fn refuse_mismatch(found: Value, least: Value, most: Value) fails Unsavable {
 fn completed(plan: Plan, wanted: Wanted, stated: Value) -> Value {
   var record = copy stated
   for target, default in plan.defaults {
-    for gap in fill.find_gaps(record, target) {
+    for gap in fill.find_gaps(record, plan.outline, target) {
       given = copy (default.evaluate(record, gap) else continue)
       is_unwritten =
         find(wanted.written, gap) is none and find(stated, gap[..gap.size - 1]) is not none

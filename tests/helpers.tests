@@ -11,6 +11,12 @@ pub fn stripped(rules: Rules, text: Str) -> Text {
   short.json()
 }
 
+// `stated` fills to `complete`, which strips back to it. The order of fields doesn't matter.
+pub fn expect_round_trip(rules: Rules, stated: Str, complete: Str) {
+  expect rules.fill(Value.parse(stated)).record == Value.parse(complete)
+  expect rules.strip(Value.parse(complete)) == Value.parse(stated)
+}
+
 // Also checks that what's saved loads as the same settings.
 pub fn saved<T: Json + Owned + Equal>(rules: Rules, settings: T) -> Value {
   file = rules.strip_settings(settings)
