@@ -9,6 +9,7 @@ pub type Default =
   | nothing
   | constant(Value)
   | copy_of(Path)
+  | name_of(Path)
   | choice(cases: List<Case>, otherwise: Default)
 
 pub data Case { condition: Condition, default: Default }
@@ -18,15 +19,30 @@ pub data Condition { source: Path, check: Check }
 // on a choice that asks about that section, without making a cycle.
 pub type Check = is_set | equals(Scalar) | at_least(json.Number) | has_items
 
+// What a default gives. A constant or a copy is borrowed, since it may be large, and stripping only
+// compares it.
+pub type Given = borrowed(read Value) | made(Value)
+
+pub fn Given.value(self) -> read Value {
+  match self {
+    :borrowed(found) => found
+    :made(made) => made
+  }
+}
+
 // Returns the value for the field at `place`, or none if the field should stay absent.
-internal fn Default.evaluate(self, record: Value, place: [Step]) -> read Value? {
+internal fn Default.evaluate(self, record: Value, place: [Step]) -> Given? {
   from self, record
-  claim identical(result, worked_out(self, record, place))
+  claim identical(result?.value(), worked_out(self, record, place))
 
   match self {
     :nothing => none
-    :constant(constant) => constant
-    :copy_of(source) => value.find(record, path.resolve(source, place))
+    :constant(constant) => :borrowed(constant)
+    :copy_of(source) => :borrowed(try value.find(record, path.resolve(source, place)))
+    :name_of(entry) => {
+      some(:field(name)) = place.get(entry.size - 1) else panic("a field is inside its entry")
+      :made(:scalar(:text(name)))
+    }
     :choice(cases, otherwise) => {
       for case in cases {
         if case.condition.holds(record, place) { return case.default.evaluate(record, place) }
@@ -62,7 +78,8 @@ fn is_at_least(number: json.Number, bound: json.Number) -> Bool {
 }
 
 // A path that a default may read. A copy reads the whole value, with all that's inside it.
-pub data Source { path: Path, is_whole: Bool }
+pub data Source { path: Path, reading: Reading }
+pub type Reading = whole | surface | name
 
 // Includes the sources of every case of a choice, since any of them might be taken.
 internal fn Default.sources(self) -> List<Source> {
@@ -78,11 +95,12 @@ internal fn Default.sources(self) -> List<Source> {
 
   match self {
     :nothing | :constant(_) => []
-    :copy_of(source) => [Source { path: source, is_whole: true }]
+    :copy_of(source) => [Source { path: source, reading: :whole }]
+    :name_of(entry) => [Source { path: entry, reading: :name }]
     :choice(cases, otherwise) => {
       var sources = otherwise.sources()
       for case in cases {
-        sources.push(Source { path: case.condition.source, is_whole: false })
+        sources.push(Source { path: case.condition.source, reading: :surface })
         sources.append(case.default.sources())
       }
 
@@ -98,6 +116,11 @@ pub spec fn worked_out(default: Default, record: Value, place: [Step]) -> Value?
     :nothing => none
     :constant(constant) => constant
     :copy_of(source) => at(record, resolved(source, place))
+    :name_of(entry) => if place.get(entry.size - 1) is some(:field(name)) {
+      Value.scalar(:text(name))
+    } else {
+      none
+    }
     :choice(cases, otherwise) => {
       first = cases.find_where(case => is_met(case.condition, record, place))
       if first is some(index) {
@@ -125,7 +148,7 @@ pub spec fn passes(check: Check, found: Surface) -> Bool {
 // Whether a rule with this target could change what the default gives.
 pub spec fn depends_on(default: Default, target: [Step]) -> Bool {
   match default {
-    :nothing | :constant(_) => false
+    :nothing | :constant(_) | :name_of(_) => false
     :copy_of(source) =>
       target.is_prefix_of(pattern_of(source)) or pattern_of(source).is_prefix_of(target)
     :choice(cases, otherwise) => depends_on(otherwise, target) or any case in cases {
@@ -136,7 +159,7 @@ pub spec fn depends_on(default: Default, target: [Step]) -> Bool {
 
 pub spec fn is_changed_by(source: Source, target: [Step]) -> Bool {
   target.is_prefix_of(pattern_of(source.path))
-    or source.is_whole and pattern_of(source.path).is_prefix_of(target)
+    or source.reading is :whole and pattern_of(source.path).is_prefix_of(target)
 }
 
 // Each [] that the default reads through is a list that the target is inside.
@@ -144,6 +167,7 @@ pub spec fn reads_own_items(default: Default, target: [Step]) -> Bool {
   match default {
     :nothing | :constant(_) => true
     :copy_of(source) => is_in_lists_of(source, target)
+    :name_of(entry) => entry.last() is some(:entry) and is_in_lists_of(entry, target)
     :choice(cases, otherwise) => reads_own_items(otherwise, target) and every case in cases {
       is_in_lists_of(case.condition.source, target) and reads_own_items(case.default, target)
     }

@@ -54,6 +54,10 @@ pub fn constant<T: Json>(constant: T) -> Default fails json.Error | TooDeep {
 // a * means the entry.
 pub fn copy_of(source: Str) -> Default fails BadPath { :copy_of(path.parse(source)) }
 
+// A default that's the name of the entry being filled, as text. The entry's path, such as
+// "services.*", has to end in * and begin the rule's own.
+pub fn name_of(entry: Str) -> Default fails BadPath { :name_of(path.parse(entry)) }
+
 // A choice between two defaults. Without `otherwise`, the field stays absent unless the condition
 // holds.
 pub fn when(

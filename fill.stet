@@ -83,7 +83,9 @@ fn find_additions(
 
   var additions = List<Addition>()
   for place in find_gaps(record, outline, target) {
-    if default.evaluate(record, place) is some(value) { additions.push(Addition { place, value }) }
+    if default.evaluate(record, place) is some(given) {
+      additions.push(Addition { place, value: given.value() })
+    }
   }
 
   additions

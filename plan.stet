@@ -1,7 +1,7 @@
 // Checks the user's rules, and puts them in the order in which they have to be applied.
 
 import graph { Graph }
-import ./default { Default, depends_on, is_changed_by, is_in_lists_of, reads_own_items }
+import ./default { Default, Given, depends_on, is_changed_by, is_in_lists_of, reads_own_items }
 import ./meaning
 import ./outline { Outline }
 import ./path { Path, Step }
@@ -16,6 +16,7 @@ pub type BadRules =
   | bad_target(Text)
   | unrelated_list(target: Text, source: Text)
   | unrelated_entry(target: Text, source: Text)
+  | not_an_entry(target: Text, source: Text)
   | cycle(List<Text>)  // Each depends on the next, and the last on the first.
 
 pub BadRules is Shown {
@@ -26,6 +27,7 @@ pub BadRules is Shown {
       :unrelated_list(target, source) => "{target} reads {source}, but isn't inside that list"
       :unrelated_entry(target, source) =>
         "{target} reads {source}, but they differ up to its last *"
+      :not_an_entry(target, source) => "{target} takes the name of {source}, which must end in *"
       :cycle(targets) => "these defaults depend on themselves: {targets.join(", ")}"
     }
   }
@@ -138,9 +140,9 @@ pub fn Plan.new(rules: [Rule]) -> Plan fails BadRules {
 }
 
 // Returns what the field at `place` would get if it were absent.
-pub fn Plan.default_at(self, record: Value, place: [Step]) -> read Value? {
+pub fn Plan.default_at(self, record: Value, place: [Step]) -> Given? {
   from self, record
-  claim identical(result, meaning.default_for(self, @defaults.size, record, place))
+  claim identical(result?.value(), meaning.default_for(self, @defaults.size, record, place))
 
   (try @defaults.get(@outline.pattern(place))).evaluate(record, place)
 }
@@ -176,6 +178,10 @@ fn check(rule: Rule) fails BadRules {
 
   // A [] or a * in a source means what's being filled, so the target has to be in that too.
   for source in rule.default.sources() {
+    if source.reading is :name and source.path.last() is not some(:entry) {
+      fail :not_an_entry(path.format(rule.target), path.format(source.path))
+    }
+
     last = source.path.find_last_where(step => step is :each | :entry) else continue
     if rule.target.first_items(last + 1) == source.path[..=last] { continue }
     target = path.format(rule.target)
@@ -323,7 +329,9 @@ fn prerequisites(
     pattern = path.pattern(path.resolve(source.path, target))
     needs.append(rules_around(declared, pattern))
     if declared.position(pattern) is some(position) { needs.push(position) }
-    if source.is_whole and inside.get(pattern) is some(positions) { needs.extend(positions) }
+    if source.reading is :whole and inside.get(pattern) is some(positions) {
+      needs.extend(positions)
+    }
   }
 
   needs

@@ -48,7 +48,7 @@ fn completed(plan: Plan, wanted: Wanted, stated: Value) -> Value {
   var record = copy stated
   for target, default in plan.defaults {
     for gap in fill.find_gaps(record, plan.outline, target) {
-      given = copy (default.evaluate(record, gap) else continue)
+      given = copy (default.evaluate(record, gap) else continue).value()
       is_unwritten =
         find(wanted.written, gap) is none and find(stated, gap[..gap.size - 1]) is not none
       added = if is_unwritten { find(wanted.whole, gap) else Value.scalar(:null) } else { given }
@@ -105,7 +105,8 @@ fn doubtful_places(
     }
     :section(fields) => for name, field in fields {
       inner = place + [:field(name)]
-      if plan.default_at(record, inner) is some(default) and wanted.might_do(inner, default) {
+      if plan.default_at(record, inner) is some(default)
+          and wanted.might_do(inner, default.value()) {
         places.push(inner)
       }
 

@@ -1,6 +1,7 @@
 // Stripping. Every default is worked out against the complete record, which is what it would see
 // during a fill, so the fields can be considered one at a time and in any order.
 
+import ./default { Given }
 import ./meaning { Place, enter, fills_to }
 import ./path { Step }
 import ./plan { Plan, has_no_rules_inside }
@@ -74,7 +75,8 @@ fn is_restored(plan: Plan, record: Value, place: [Step], wanted: Value) -> Bool 
 
   claim result == comes_back(plan, record, place, wanted)
 
-  plan.default_at(record, place) is some(start) and grows_into(plan, record, place, start, wanted)
+  plan.default_at(record, place) is some(start)
+    and grows_into(plan, record, place, start.value(), wanted)
 }
 
 // Says whether filling would turn `start` into `wanted`. Comparing the two isn't enough, since a
@@ -109,8 +111,12 @@ fn grows_into(plan: Plan, record: Value, place: [Step], start: Value, wanted: Va
 
       for name, field in fields {
         inner = place + [:field(name)]
-        inner_start = given.get(name) else plan.default_at(record, inner) else return false
-        if not grows_into(plan, record, inner, inner_start, field) { return false }
+        inner_start = match given.get(name) {
+          some(held) => Given.borrowed(held)
+          none => plan.default_at(record, inner) else return false
+        }
+
+        if not grows_into(plan, record, inner, inner_start.value(), field) { return false }
       }
 
       true

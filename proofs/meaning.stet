@@ -73,7 +73,7 @@ proof fn same_default(plan: Plan, first: Int, default: Default, a: Value, b: Val
   claim is_same(worked_out(default, a, place), worked_out(default, b, place))
 
   match default {
-    :nothing | :constant(_) => {}
+    :nothing | :constant(_) | :name_of(_) => {}
     :copy_of(source) => {
       from_place = resolved(source, place)
       prove every rest: Place {
