@@ -8,7 +8,7 @@ import ./samples { declare, random_record, random_rules, written }
 
 test "filling agrees with the model, whatever the order of the rules" (seed: u64) {
   var rng = random.new(seed)
-  var declared = random_rules(edit rng)
+  var declared = random_rules(edit rng, has_stars: each(false, true))
   for _ in 0..12 {
     rng.shuffle(edit declared)
     stated = random_record(edit rng, declared)
@@ -16,9 +16,27 @@ test "filling agrees with the model, whatever the order of the rules" (seed: u64
   }
 }
 
+// An entry that's written out inside a list would be created in every item.
+fn can_be_written_out(rule: ModelRule) -> Bool {
+  not (rule.target.has("[]") and rule.target.has("*"))
+}
+
+test "rules with * fill as their winners do, written out for the entries that are there" (
+  seed: u64,
+) {
+  var rng = random.new(seed)
+  declared = random_rules(edit rng, has_stars: true).filter(can_be_written_out)
+  for _ in 0..4 {
+    stated = random_record(edit rng, declared)
+    complete = declare(declared).fill(stated).record
+    winners = model.write_out(declared, section => names_at(complete, section))
+    expect declare(winners.map(winner => winner.rule)).fill(stated).record == complete
+  }
+}
+
 test "a value is marked exactly when it wasn't stated" (seed: u64) {
   var rng = random.new(seed)
-  declared = random_rules(edit rng)
+  declared = random_rules(edit rng, has_stars: each(false, true))
   stated = random_record(edit rng, declared)
   filled = declare(declared).fill(stated)
   added = places(filled.record).filter(place => model.look_up(stated, place) is none)
@@ -29,7 +47,7 @@ test "a value is marked exactly when it wasn't stated" (seed: u64) {
 
 test "stripping loses nothing, invents nothing and keeps nothing that it could drop" (seed: u64) {
   var rng = random.new(seed)
-  declared = random_rules(edit rng)
+  declared = random_rules(edit rng, has_stars: each(false, true))
   rules = declare(declared)
   for _ in 0..4 {
     stated = random_record(edit rng, declared)
@@ -58,7 +76,7 @@ fn names_at(record: Value, place: [Text]) -> List<Text> {
 // Neither `==` nor the proofs look at the order of fields.
 test "filling adds fields at the end, and stripping keeps the order of the rest" (seed: u64) {
   var rng = random.new(seed)
-  declared = random_rules(edit rng)
+  declared = random_rules(edit rng, has_stars: each(false, true))
   rules = declare(declared)
   stated = random_record(edit rng, declared)
   complete = rules.fill(stated).record
@@ -71,7 +89,7 @@ test "filling adds fields at the end, and stripping keeps the order of the rest"
 // A record that a program has edited may have values that filling would never have given it.
 test "a complete record that has been changed comes back from stripping" (seed: u64) {
   var rng = random.new(seed)
-  declared = random_rules(edit rng)
+  declared = random_rules(edit rng, has_stars: each(false, true))
   rules = declare(declared)
   var record = rules.fill(random_record(edit rng, declared)).record
   samples.reshape(edit rng, edit record, declared)
@@ -82,7 +100,13 @@ test "a complete record that has been changed comes back from stripping" (seed: 
 }
 
 // What the package could get wrong unnoticed, if the samples stopped depending on it.
-type Feature = later_case | equals_other_than_zero | later_index | list_in_list
+type Feature =
+  | later_case
+  | equals_other_than_zero
+  | later_index
+  | list_in_list
+  | entry_name
+  | own_entry
 
 fn without(feature: Feature, default: ModelDefault) -> ModelDefault {
   match (feature, default) {
@@ -92,15 +116,19 @@ fn without(feature: Feature, default: ModelDefault) -> ModelDefault {
       :when(source, :equals("0"), then, otherwise)
     (:later_index, :copy_of(source)) =>
       :copy_of(source.map(step => if step is "[1]" | "[2]" { "[0]" } else { step }))
+    (:entry_name, :name_of(_)) => :optional
+    (:own_entry, :when(source, _, _, otherwise)) if source.has("*") => otherwise
     else => default
   }
 }
 
 test "at least one sample in 100 depends on each rare feature" {
   feature = each(Feature.all)
+  has_stars = feature is :entry_name | :own_entry
+  count = if has_stars { 200 } else { 1000 }
   var rng = random.new(1), changed = 0
-  for _ in 0..1000 {
-    declared = random_rules(edit rng)
+  for _ in 0..count {
+    declared = random_rules(edit rng, has_stars)
     stated = random_record(edit rng, declared)
     simpler = declared
       .filter(rule => feature != :list_in_list or not written(rule.target).contains("[][]"))
@@ -108,5 +136,5 @@ test "at least one sample in 100 depends on each rare feature" {
     if model.fill(simpler, stated) != model.fill(declared, stated) { changed += 1 }
   }
 
-  expect changed >= 10
+  expect changed >= count / 100
 }

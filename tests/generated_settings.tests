@@ -55,15 +55,22 @@ fn random_settings(edit rng: Rng, rules: [ModelRule]) -> Setting {
 // The usual samples seldom copy a section that has a null, or ask about one. So half of the time,
 // the rules are mostly of those kinds, and are about a few sections.
 fn any_rules(edit rng: Rng) -> List<ModelRule> {
-  if rng.below(2) == 0 { return random_rules(edit rng) }
+  has_stars = each(false, true)
+  if rng.below(2) == 0 { return random_rules(edit rng, has_stars) }
+  (several, all, one) = if has_stars {
+    (`{"a":{},"other":{},"another":{}}`, "*", "a")
+  } else {
+    (`[{},{}]`, "[]", "[0]")
+  }
+
   var rules: List<ModelRule> = [
     ModelRule { target: ["a", "a"], default: :constant(Value.of(1)) },
-    ModelRule { target: ["c.d"], default: :constant(Value.parse(`[{},{}]`)) },
+    ModelRule { target: ["c.d"], default: :constant(Value.parse(several)) },
   ]
   for _ in 0..2 + rng.below(8) {
-    section = pick(edit rng, [["a"], ["b"], ["b", "a"], ["b", "b"], ["c.d", "[]", "a"]])
+    section = pick(edit rng, [["a"], ["b"], ["b", "a"], ["b", "b"], ["c.d", all, "a"]])
     target = section + pick(edit rng, [[], [], ["a"], ["b"], ["c.d"]])
-    source = pick(edit rng, [["a"], ["a"], ["b"], ["b", "a"], ["c.d", "[0]", "a"], section])
+    source = pick(edit rng, [["a"], ["a"], ["b"], ["b", "a"], ["c.d", one, "a"], section])
     field = source + pick(edit rng, [["a"], ["b"]])
     default: ModelDefault = match rng.below(6) {
       0..=2 => :copy_of(source)
@@ -100,7 +107,7 @@ const null: Value = :scalar(:null)
 fn as_null(default: ModelDefault) -> ModelDefault {
   match default {
     :optional => :optional
-    :constant(_) => :constant(null)
+    :constant(_) | :name_of(_) => :constant(null)
     :copy_of(source) => :when(
       source,
       :is_set,
@@ -126,7 +133,7 @@ test "saving fails exactly when a rule supplies a key that a map lacks, and name
   for _ in 0..4 {
     settings = random_settings(edit rng, declared)
     stated = Value.of(settings)
-    supplied_keys = places(model.fill(nulling, stated))
+    supplied_keys = places(model.fill_ranked(nulling, stated))
       .filter(place => place.last() == "c.d" and model.look_up(stated, place) is none)
     _ = rules.strip_settings(settings) catch Unsavable(error) {
       expect supplied_keys.map(written).has(error.path)
@@ -142,7 +149,7 @@ fn needs_its_nulls(rules: [ModelRule], file: Value) -> Bool {
   with_one_less(file).all(shorter => {
     removed = places(file).first_where(place => model.look_up(shorter, place) is none)
       else panic("one field is gone")
-    removed.last() == "c.d"
+    removed.last() is not some("a" | "b")
       or model.look_up(file, removed) != null
       or model.look_up(model.fill(rules, shorter), removed) is some(given) and given != null
   })

@@ -4,12 +4,14 @@
 import defaults { Value }
 
 // A path is a list of names, with "[]" for each item and an index such as "[2]" for one of them.
+// "*" stands for each entry, and no sample has that name.
 pub data ModelRule { target: List<Text>, default: ModelDefault }
 
 pub type ModelDefault =
   | optional
   | constant(Value)
   | copy_of(List<Text>)
+  | name_of(List<Text>)
   | when(List<Text>, Question, ModelDefault, ModelDefault)
   | choose(List<Text>, List<ModelCase>, ModelDefault)
 
@@ -18,9 +20,13 @@ pub data ModelCase { key: Text, default: ModelDefault }
 pub type Question = is_set | equals(Text) | at_least(Text) | has_items
 
 pub fn fill(rules: [ModelRule], stated: Value) -> Value {
-  all_rules = with_sections(rules)
+  fill_ranked(with_sections(rules), stated)
+}
+
+// The rules are as `with_sections` returns them.
+pub fn fill_ranked(all_rules: [ModelRule], stated: Value) -> Value {
   var attempt = copy stated
-  for _ in 0..=all_rules.size {
+  for _ in 0..=all_rules.sum(rule => entry_names.size.pow(rule.target.count(step => step == "*"))) {
     next = fill_once(all_rules, attempt, [], stated)
     if next == attempt { return next }
     attempt = next
@@ -29,12 +35,14 @@ pub fn fill(rules: [ModelRule], stated: Value) -> Value {
   panic("the model didn't settle")
 }
 
+// Of those that match a field, the first wins. So a name comes before a * in the same position, and
+// the sections come last.
 pub fn with_sections(rules: [ModelRule]) -> List<ModelRule> {
-  var all_rules = copy rules
+  var all_rules = rules.sorted_by(rule => rule.target.map(step => step == "*"))
   for rule in rules {
     for size in 1..rule.target.size {
       target = rule.target[..size]
-      is_section = target[size - 1] != "[]" and rule.target[size] != "[]"
+      is_section = target[size - 1] is not "[]" | "*" and rule.target[size] != "[]"
       if is_section and not all_rules.any(other => other.target == target) {
         all_rules.push(ModelRule { target, default: :constant(:section(Map())) })
       }
@@ -52,9 +60,12 @@ fn fill_once(rules: [ModelRule], attempt: Value, place: [Text], here: Value) -> 
       items[index] = fill_once(rules, attempt, place + ["[{index}]"], items[index])
     }
     :section(fields) => {
+      var decided = List<Text>()
       for rule in rules {
         name = rule.target[rule.target.size - 1]
-        if rule.target == general(place) + [name] and not fields.has(name) {
+        if not matches(rule.target[..rule.target.size - 1], place) or decided.has(name) { continue }
+        decided.push(name)
+        if not fields.has(name) {
           if work_out(rule.default, attempt, place) is some(value) { fields[name] = value }
         }
       }
@@ -68,6 +79,16 @@ fn fill_once(rules: [ModelRule], attempt: Value, place: [Text], here: Value) -> 
   result
 }
 
+fn matches(target: [Text], place: [Text]) -> Bool {
+  if target.size != place.size { return false }
+  for position, step in place {
+    wildcard = if step.starts_with("[") { "[]" } else { "*" }
+    if target[position] != step and target[position] != wildcard { return false }
+  }
+
+  true
+}
+
 fn general(path: [Text]) -> List<Text> {
   path.map(step => if step.starts_with("[") { "[]" } else { step })
 }
@@ -77,6 +98,7 @@ fn work_out(default: ModelDefault, attempt: Value, place: [Text]) -> Value? {
     :optional => none
     :constant(value) => value
     :copy_of(source) => look_up(attempt, source, place)
+    :name_of(entry) => Value.scalar(:text(place[entry.size - 1]))
     :when(source, question, then, otherwise) => {
       is_yes = answer(question, look_up(attempt, source, place))
       work_out(if is_yes { then } else { otherwise }, attempt, place)
@@ -108,7 +130,7 @@ fn answer(question: Question, found: Value?) -> Bool {
 pub fn look_up(record: Value, source: [Text], place: [Text] = []) -> Value? {
   var here = copy record
   for position, written in source {
-    step = if written == "[]" { place[position] } else { written }
+    step = if written is "[]" | "*" { place[position] } else { written }
     here = match here {
       :scalar(_) => return none
       :list(items) => try items.get(try step.trim_chars(brackets).to_int())
@@ -121,14 +143,66 @@ pub fn look_up(record: Value, source: [Text], place: [Text] = []) -> Value? {
 
 const brackets = ascii_set("[]")
 
-// Says whether some default depends on itself, by taking away those that wait for no other.
-pub fn has_cycle(rules: [ModelRule]) -> Bool {
-  var left = with_sections(rules)
-  while left.find_where(rule => not left.any(other => waits_for(rule, other))) is some(index) {
-    _ = left.remove(index)
+// Every name that a sample's rule can have, and one that none has.
+pub const entry_names: List<Text> = ["a", "b", "c.d", "other"]
+
+// A rule without *, and the path of the one that it was written out from.
+pub data Written { rule: ModelRule, declared: List<Text> }
+
+// Writes each * out for the names that `entries` gives its section, and keeps only the winners.
+pub fn write_out(rules: [ModelRule], entries: fn([Text]) -> List<Text>) -> List<Written> {
+  all_rules = with_sections(rules)
+  var winners = List<Written>()
+  for rank, rule in all_rules {
+    var targets: List<List<Text>> = [[]]
+    for step in rule.target {
+      targets = targets.flat_map(start => {
+        names: List<Text> = if step == "*" { entries(start) } else { [step] }
+        names.map(name => start + [name])
+      })
+    }
+
+    for target in targets {
+      if all_rules[..rank].any(better => matches(better.target, target)) { continue }
+      plain = ModelRule { target, default: for_entry(rule.default, target) }
+      winners.push(Written { rule: plain, declared: rule.target })
+    }
   }
 
-  not left.is_empty()
+  winners
+}
+
+fn for_entry(default: ModelDefault, target: [Text]) -> ModelDefault {
+  match default {
+    :optional | :constant(_) => default
+    :copy_of(source) => :copy_of(with_names(source, target))
+    :name_of(entry) => :constant(:scalar(:text(target[entry.size - 1])))
+    :when(source, question, then, otherwise) => :when(
+      with_names(source, target),
+      question,
+      for_entry(then, target),
+      for_entry(otherwise, target),
+    )
+    :choose(source, cases, otherwise) => :choose(
+      with_names(source, target),
+      cases.map(case => ModelCase { ..case, default: for_entry(case.default, target) }),
+      for_entry(otherwise, target),
+    )
+  }
+}
+
+fn with_names(source: [Text], target: [Text]) -> List<Text> {
+  List.filled_by(source.size, at => if source[at] == "*" { target[at] } else { source[at] })
+}
+
+// Says whether some default depends on itself, by taking away those that wait for no other.
+pub fn has_cycle(rules: [ModelRule]) -> Bool {
+  var left = write_out(rules, _ => entry_names).map(written => written.rule)
+  loop {
+    waiting = left.filter(rule => left.any(other => waits_for(rule, other)))
+    if waiting.size == left.size { return not left.is_empty() }
+    left = waiting
+  }
 }
 
 pub fn waits_for(rule: ModelRule, other: ModelRule) -> Bool {
@@ -138,7 +212,7 @@ pub fn waits_for(rule: ModelRule, other: ModelRule) -> Bool {
 
 fn reads(default: ModelDefault, target: [Text]) -> Bool {
   match default {
-    :optional | :constant(_) => false
+    :optional | :constant(_) | :name_of(_) => false
     :copy_of(source) => begins_with(general(source), target) or begins_with(target, general(source))
     :when(source, _, then, otherwise) => {
       begins_with(general(source), target) or reads(then, target) or reads(otherwise, target)

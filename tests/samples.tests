@@ -48,7 +48,7 @@ pub fn reshape(edit rng: Rng, edit record: Value, rules: [ModelRule]) {
       :when(source, :at_least(_), _, _) => put(edit rng, edit record, source, numbers)
       :choose(source, cases, _) =>
         put(edit rng, edit record, source, cases.map(case => case.key) + ["0"])
-      :optional | :constant(_) => {}
+      :optional | :constant(_) | :name_of(_) => {}
     }
   }
 }
@@ -64,7 +64,11 @@ fn put(edit rng: Rng, edit here: Value, path: [Text], choices: [Text]) {
     here = :list(items)
   } else {
     var fields = if here is :section(given) { copy given } else { Map<Text, Value>() }
-    put(edit rng, edit fields.get_or_insert(path[0], :scalar(:null)), path[1..], choices)
+    for _ in 0..if path[0] == "*" { 3 } else { 1 } {
+      name = if path[0] == "*" { pick(edit rng, model.entry_names + ["another"]) } else { path[0] }
+      put(edit rng, edit fields.get_or_insert(name, :scalar(:null)), path[1..], choices)
+    }
+
     here = :section(fields)
   }
 }
@@ -81,6 +85,13 @@ fn random_path(edit rng: Rng, list_steps: [Text]) -> List<Text> {
   }
 
   path
+}
+
+// Turns about half of a target's names into *, but never the last.
+fn add_stars(edit rng: Rng, edit target: List<Text>) {
+  for position in 0..target.size - 1 {
+    if target[position] != "[]" and rng.below(2) == 0 { target[position] = "*" }
+  }
 }
 
 // A source starts from the top, or from one of the sections, lists or items around the target.
@@ -100,6 +111,10 @@ fn random_question(edit rng: Rng) -> Question {
 // `depth` is how many choices may be inside each other.
 fn random_default(edit rng: Rng, target: [Text], depth: Int = 2) -> ModelDefault {
   if rng.below(4) < depth { return random_choice(edit rng, target, depth - 1) }
+  for position, step in target {
+    if step == "*" and rng.below(6) == 0 { return :name_of(target[..=position]) }
+  }
+
   match rng.below(6) {
     0 => :optional
     1..=3 => :constant(random_value(edit rng, rng.below(3)))
@@ -123,10 +138,11 @@ fn random_choice(edit rng: Rng, target: [Text], depth: Int) -> ModelDefault {
 }
 
 // Also checks that a rule is refused exactly when it would make a cycle, and that one is named.
-pub fn random_rules(edit rng: Rng) -> List<ModelRule> {
+pub fn random_rules(edit rng: Rng, has_stars: Bool) -> List<ModelRule> {
   var rules = List<ModelRule>()
   for _ in 0..4 + rng.below(16) {
-    target = random_path(edit rng, ["[]"])
+    var target = random_path(edit rng, ["[]"])
+    if has_stars { add_stars(edit rng, edit target) }
     if rules.any(rule => rule.target == target) { continue }
     longer = rules + [ModelRule { target, default: random_default(edit rng, target) }]
     if model.has_cycle(longer) {
@@ -143,15 +159,22 @@ pub fn random_rules(edit rng: Rng) -> List<ModelRule> {
   rules
 }
 
+// Says whether these are declared paths that are a circle when they're written out for some names.
 fn is_circle(rules: [ModelRule], targets: [Text]) -> Bool {
-  all_rules = model.with_sections(rules)
-  named = targets.flat_map(target => all_rules.filter(rule => written(rule.target) == target))
-  if named.is_empty() or named.size != targets.size { return false }
-  for position, rule in named {
-    if not model.waits_for(rule, named[(position + 1) % named.size]) { return false }
-  }
+  if targets.is_empty() { return false }
+  winners = model
+    .write_out(rules, _ => model.entry_names)
+    .filter(winner => rules.any(rule => rule.target == winner.declared))
+  named = targets.map(target => winners.filter(winner => written(winner.declared) == target))
+  named[0].any(start => {
+    var reached: List<model.Written> = [start]
+    for candidates in named[1..] + [[start]] {
+      reached =
+        candidates.filter(next => reached.any(last => model.waits_for(last.rule, next.rule)))
+    }
 
-  true
+    not reached.is_empty()
+  })
 }
 
 pub fn written(path: [Text]) -> Text { path.join(".").replace(".[", "[").replace("c.d", `"c.d"`) }
@@ -165,6 +188,7 @@ fn declare_default(default: ModelDefault) -> Default {
     :optional => :nothing
     :constant(value) => defaults.constant(value)
     :copy_of(source) => defaults.copy_of(written(source))
+    :name_of(entry) => defaults.name_of(written(entry))
     :when(source, question, then, otherwise) => {
       condition = match question {
         :is_set => defaults.is_set(written(source))
