@@ -35,6 +35,8 @@ pub fn Outline.inside(self, step: Step) -> read Outline {
   @parts.get(step) else blank
 }
 
+pub fn Outline.has_entries(self) -> Bool { @parts.has(:entry) }
+
 // Returns what a pattern has in place of this step.
 pub fn Outline.pattern_step(self, step: Step) -> Step {
   match step {

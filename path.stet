@@ -135,12 +135,6 @@ pub fn beats(target: [Step], other: [Step]) -> Bool {
   false
 }
 
-// Returns the place of the innermost item that this place is in, or else that of the whole record.
-pub fn item_around(place: [Step]) -> [Step] {
-  last = place.find_last_where(step => step is :item(_)) else return place[..0]
-  place[..=last]
-}
-
 // The text of a path. That `parse` reads it back is only tested.
 pub spec fn spelled(path: [Step]) -> [u8] {
   last = path.last() else return []

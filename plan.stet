@@ -154,10 +154,10 @@ pub fn Plan.reaches_inside(self, place: [Step]) -> Bool {
   @inside.has(@outline.pattern(place))
 }
 
-// Returns each index that some default reads, such as the 0 of `routes[0].timeout`.
-pub fn Plan.indexes_read(self) -> Set<Step> {
+// Returns each step that some default reads through, such as the [0] of `routes[0].timeout`.
+pub fn Plan.steps_read(self) -> Set<Step> {
   sources = @defaults.values().flat_map(default => default.sources())
-  Set.of(sources.flat_map(source => source.path.filter(step => step is :item(_))))
+  Set.of(sources.flat_map(source => source.path))
 }
 
 pub spec fn has_no_rules_inside(plan: Plan, place: [Step]) -> Bool {

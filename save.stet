@@ -3,6 +3,7 @@
 import json { Json }
 import ./fill
 import ./meaning
+import ./outline { Outline }
 import ./path { Path, Step }
 import ./plan { Plan }
 import ./strip
@@ -81,8 +82,8 @@ fn shortest(plan: Plan, wanted: Wanted, take start: Value) -> Value {
     if size >= last_size { return short }
     last_size = size
 
-    indexes = plan.indexes_read()
-    groups = doubtful.group_by(place => group_of(place, indexes)).values()
+    steps_read = plan.steps_read()
+    groups = doubtful.group_by(place => group_of(plan.outline, place, steps_read)).values()
     remove_needless(plan, wanted, edit stated, groups)
     record = completed(plan, wanted, stated)
   }
@@ -125,9 +126,20 @@ fn Wanted.might_do(self, place: [Step], default: Value) -> Bool {
   mismatch(default, none, whole) is none and find(@written, place) != whole
 }
 
-// The fields of a group have one rule, and are in items that can't read each other.
-fn group_of(place: [Step], indexes_read: Set<Step>) -> Path {
-  place.map(step => if step is :item(_) and not indexes_read.has(step) { :each } else { step })
+// The fields of a group are in items or entries that can't read each other.
+fn group_of(outline: Outline, place: [Step], steps_read: Set<Step>) -> Path {
+  var here: read Outline = outline, group = Path()
+  for step in place {
+    group.push(match step {
+      :item(_) if not steps_read.has(step) => :each
+      :field(_) if here.has_entries() and not steps_read.has(step) => :entry
+      else => step
+    })
+
+    here = here.inside(here.pattern_step(step))
+  }
+
+  group
 }
 
 // Removes each of these fields, unless that changes the settings. Filling once for each would be
@@ -153,14 +165,28 @@ fn remove_from_group(plan: Plan, wanted: Wanted, edit stated: Value, places: [Pa
   :would_give(record) = try_removing(plan, wanted, edit stated, places) else return
   if places.size == 1 { return }
 
-  // An item that came out wrong needs its own field. If none did, the harm was done elsewhere.
-  rest = places.filter(place => wanted.is_met(record, path.item_around(place)))
+  // An item or an entry that came out wrong needs its own field. If none did, the harm was done
+  // elsewhere.
+  depth = steps_to_tell_apart(places)
+  rest = places.filter(place => wanted.is_met(record, place.first_items(depth)))
 
   // allow(deep-input): the rest all come out right, so the next call has to halve them or return.
   if rest.size < places.size { return remove_from_group(plan, wanted, edit stated, rest) }
   half = places.size / 2
   remove_from_group(plan, wanted, edit stated, places[..half])
   remove_from_group(plan, wanted, edit stated, places[half..])
+}
+
+// Returns the number of steps up to the last one in which any of these places differ.
+fn steps_to_tell_apart(places: [Path]) -> Size {
+  var depth: Size = 0
+  for place in places {
+    for position, step in place {
+      if places[0].get(position) != step { depth = max(depth, position + 1) }
+    }
+  }
+
+  depth
 }
 
 type Removal = removed | would_give(Value)

@@ -1,6 +1,6 @@
 // Runs records and sets of rules that are far larger than any settings file, and prints the times.
 
-import defaults { Rule, Rules, Value, constant, copy_of, is_set, rule, when }
+import defaults { Rule, Rules, Value, constant, copy_of, is_set, name_of, rule, when }
 import json { Json }
 
 data Wrong { job: Text }
@@ -27,14 +27,15 @@ fn round_trip(job: Str, declared: [Rule], stated: Value, supplied_count: Int) {
 }
 
 data Settings is Json { retry: Retry, routes: List<Route> }
+data NamedSettings is Json { retry: Retry, routes: Map<Text, Route> }
 data Route { timeout: Int?, retry: Retry? }
 data Retry { limit: Int?, delay: Int? }
 
 // The file turns `retry.limit` off, and is as short as it can be, so saving has to give it back.
-fn save(job: Str, declared: [Rule], routes: Str) {
+fn save<T: Json + Owned>(job: Str, declared: [Rule], routes: Str) {
   rules = Rules.new(declared + [rule("retry.limit", constant(3))])
-  file = Value.parse(`{"retry":{"limit":null},"routes":[` + routes + `]}`)
-  settings = rules.fill(file).record.decode<Settings>()
+  file = Value.parse(`{"retry":{"limit":null},"routes":` + routes + `}`)
+  settings = rules.fill(file).record.decode<T>()
   start = Clock.monotonic()
   if rules.strip_settings(settings) != file { fail Wrong { job } }
   took = Clock.monotonic() - start
@@ -43,10 +44,10 @@ fn save(job: Str, declared: [Rule], routes: Str) {
 }
 
 fn save_large_settings(count: Size) {
-  save(
+  save<Settings>(
     "a long list of nones",
     [rule("routes[].timeout", constant(30))],
-    List.filled(count, `{"timeout":null}`).join(","),
+    "[" + List.filled(count, `{"timeout":null}`).join(",") + "]",
   )
 
   // Every other item needs its own section, and the first is read by the rest.
@@ -54,10 +55,49 @@ fn save_large_settings(count: Size) {
     rule("routes[].retry", copy_of("retry")),
     rule("routes[].timeout", copy_of("routes[0].retry.delay")),
   ]
-  save(
+  save<Settings>(
     "a long list of copied nulls",
     copies,
-    List.filled(count / 2, `{"retry":{"delay":1}},{}`).join(","),
+    "[" + List.filled(count / 2, `{"retry":{"delay":1}},{}`).join(",") + "]",
+  )
+}
+
+// Returns the JSON of a section whose entries are named r0, r1 and so on.
+fn entries(count: Size, entry: fn(Int) -> Text) -> Text {
+  `{` + List.filled_by(count, index => "\"r{index}\":{entry(index)}").join(",") + `}`
+}
+
+fn fill_many_entries(count: Size) {
+  route_rules = [
+    rule("timeout", constant(30)),
+    rule("routes.*.timeout", copy_of("timeout")),
+    rule("routes.*.port", when(is_set("routes.*.tls"), constant(443), constant(80))),
+    rule("routes.*.log.name", name_of("routes.*")),
+  ]
+
+  stated = Value.parse(`{"routes":` + entries(count, _ => `{"path":"/"}`) + `}`)
+  round_trip("many entries", route_rules, stated, 4 * count + 1)
+
+  exceptions = List.filled_by(count / 10, index => rule("routes.r{index}.port", constant(index)))
+  round_trip("many exceptions", route_rules + exceptions, stated, 4 * count + 1)
+}
+
+// These are the jobs of `save_large_settings`, with entries for items.
+fn save_many_entries(count: Size) {
+  save<NamedSettings>(
+    "many entries of nones",
+    [rule("routes.*.timeout", constant(30))],
+    entries(count, _ => `{"timeout":null}`),
+  )
+
+  copies = [
+    rule("routes.*.retry", copy_of("retry")),
+    rule("routes.*.timeout", copy_of("routes.r0.retry.delay")),
+  ]
+  save<NamedSettings>(
+    "many entries of copied nulls",
+    copies,
+    entries(count, index => if index % 2 == 0 { `{"retry":{"delay":1}}` } else { `{}` }),
   )
 }
 
@@ -96,4 +136,6 @@ fn main() {
   if Clock.monotonic() - start > time_limit { fail TooSlow { job: "a copy" } }
 
   save_large_settings(count)
+  fill_many_entries(count)
+  save_many_entries(count)
 }
