@@ -11,10 +11,17 @@ pub type Outline { parts: Map<Step, Outline> }
 
 const blank: Outline = Outline { parts: Map() }
 
-pub fn Outline.new() -> Outline { blank }
+// The paths can be in any order.
+pub fn Outline.new(paths: [Path]) -> Outline {
+  var outline = blank
 
-// Adds a path that has no index. The paths can come in any order.
-pub fn Outline.add(edit self, path: [Step]) {
+  // Without a *, a blank outline gives the same patterns, and is faster.
+  if not paths.any(steps => steps.has(:entry)) { return outline }
+  for steps in paths { outline.add(path.pattern(steps)) }
+  outline
+}
+
+fn Outline.add(edit self, path: [Step]) {
   decreases path.size
 
   first = path.first() else return
@@ -40,7 +47,7 @@ pub fn Outline.has_entries(self) -> Bool { @parts.has(:entry) }
 // Returns what a pattern has in place of this step.
 pub fn Outline.pattern_step(self, step: Step) -> Step {
   match step {
-    :field(_) => if @parts.has(step) { step } else { :entry }
+    :field(_) => if @has_entries() and not @parts.has(step) { :entry } else { step }
     :item(_) | :each => :each
     :entry => :entry
   }
@@ -57,7 +64,8 @@ pub fn Outline.pattern(self, place: [Step]) -> Path {
   pattern
 }
 
-// Returns the patterns of all the places that match a target, which has to have been added.
+// Returns the patterns of all the places that match a target. That has to have been added, unless
+// neither it nor the outline has a *.
 pub fn Outline.written_out(self, target: [Step]) -> List<Path> {
   decreases target.size
 

@@ -1,20 +1,14 @@
-fn outline_of(paths: [Text]) -> Outline {
-  var outline = Outline.new()
-  for text in paths { outline.add(path.parse(text)) }
-  outline
-}
-
 fn example() -> Outline {
   paths: List<Text> = ["*.*.size", "*.db.size", "test.web.size", "test[].size"]
-  outline_of(each(paths.reversed(), paths))
+  Outline.new(each(paths.reversed(), paths).map(text => path.parse(text)))
 }
 
-test "a pattern keeps just the names that some path has there" {
+test "where some path has a *, a pattern keeps just the names that others have" {
   (place, pattern) = each(
     ("test.web.size", "test.web.size"),
     ("test.db.size", "test.db.size"),
     ("live.web.size", "*.*.size"),
-    ("live.db.other", "*.db.*"),
+    ("live.db.other", "*.db.other"),
     ("test[3].size", "test[].size"),
   )
 

@@ -121,7 +121,7 @@ pub fn Plan.new(rules: [Rule]) -> Plan fails BadRules {
     targets.add(rule.target)
   }
 
-  outline = outline_of(rules)
+  outline = Outline.new(paths_in(rules))
   winners = find_winners(outline, rules)
   var declared = Map<Path, Default>()
   for pattern, rule in winners { declared[pattern] = rule.default }
@@ -131,8 +131,8 @@ pub fn Plan.new(rules: [Rule]) -> Plan fails BadRules {
     // A section that's merely on the way has no declared path, and the circle closes without it.
     patterns = declared.keys()
     fail :cycle(cycle.nodes.filter_map(node => {
-      rule = try winners.get(patterns.get(node) else panic("a node is a pattern"))
-      path.format(rule.target)
+      winner = try winners.get(patterns.get(node) else panic("a node is a pattern"))
+      path.format(winner.target)
     }))
   }
 
@@ -191,19 +191,21 @@ fn check(rule: Rule) fails BadRules {
 }
 
 // An entry that's only read by name counts too, since it may have to be filled before the others.
-fn outline_of(rules: [Rule]) -> Outline {
-  var outline = Outline.new()
+fn paths_in(rules: [Rule]) -> List<Path> {
+  var paths = List<Path>()
   for rule in rules {
-    outline.add(rule.target)
-    for source in rule.default.sources() { outline.add(path.pattern(source.path)) }
+    paths.push(rule.target)
+    for source in rule.default.sources() { paths.push(source.path) }
   }
 
-  outline
+  paths
 }
 
 // Returns the rule that counts for each pattern that some rule matches.
-fn find_winners(outline: Outline, rules: [Rule]) -> Map<Path, Rule> {
-  var winners = Map<Path, Rule>()
+fn find_winners(outline: Outline, rules: [Rule]) -> Map<Path, read Rule> {
+  from rules
+
+  var winners = Map<Path, read Rule>()
   for rule in rules {
     for pattern in outline.written_out(rule.target) {
       if winners.get(pattern) is some(other) and path.beats(other.target, rule.target) { continue }

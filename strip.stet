@@ -26,7 +26,8 @@ fn strip_at(plan: Plan, record: Value, place: [Step], here: Value) -> Value {
 
   claim is_shortest(plan, record, place, result, here)
 
-  // Stopping where the rules do keeps `place` as short as they are, whatever the record holds.
+  // Stopping where the rules do gives `place` no more steps than they have, whatever the record
+  // holds.
   if not plan.reaches_inside(place) {
     proof shortest_without_rules(plan, record, place, here)
     return here

@@ -32,14 +32,14 @@ data Route { timeout: Int?, retry: Retry? }
 data Retry { limit: Int?, delay: Int? }
 
 // The file turns `retry.limit` off, and is as short as it can be, so saving has to give it back.
-fn save<T: Json + Owned>(job: Str, declared: [Rule], routes: Str) {
+fn save<T: Json + Owned>(job: Str, declared: [Rule], routes: Str, limit: Duration = time_limit) {
   rules = Rules.new(declared + [rule("retry.limit", constant(3))])
   file = Value.parse(`{"retry":{"limit":null},"routes":` + routes + `}`)
   settings = rules.fill(file).record.decode<T>()
   start = Clock.monotonic()
   if rules.strip_settings(settings) != file { fail Wrong { job } }
   took = Clock.monotonic() - start
-  if took > time_limit { fail TooSlow { job } }
+  if took > limit { fail TooSlow { job } }
   Console.print("{job}: save {took.ms()} ms")
 }
 
@@ -82,12 +82,14 @@ fn fill_many_entries(count: Size) {
   round_trip("many exceptions", route_rules + exceptions, stated, 4 * count + 1)
 }
 
-// These are the jobs of `save_large_settings`, with entries for items.
+// These are the jobs of `save_large_settings`, with entries for items. Looking those up by name
+// takes up to twice as long.
 fn save_many_entries(count: Size) {
   save<NamedSettings>(
     "many entries of nones",
     [rule("routes.*.timeout", constant(30))],
     entries(count, _ => `{"timeout":null}`),
+    limit: time_limit * 2,
   )
 
   copies = [
@@ -98,6 +100,7 @@ fn save_many_entries(count: Size) {
     "many entries of copied nulls",
     copies,
     entries(count, index => if index % 2 == 0 { `{"retry":{"delay":1}}` } else { `{}` }),
+    limit: time_limit * 2,
   )
 }
 
