@@ -157,10 +157,20 @@ pub spec fn pattern_of(path: [Step]) -> [Step] {
 }
 
 pub spec fn resolved(source: [Step], place: [Step]) -> [Step] {
-  claim pattern_of(result) == pattern_of(source)
+  claim result.size == source.size
 
   range_list(0, source.size).map(at => {
-    is_bound = source[at] is :each and at < place.size and place[at] is :item(_)
-    if is_bound { place[at] } else { source[at] }
+    if at < place.size and covers(source[at], place[at]) { place[at] } else { source[at] }
   })
+}
+
+// A [] stands for any item, and a * for any name.
+pub spec fn covers(general: Step, step: Step) -> Bool {
+  general == step
+    or general is :each and step is :item(_)
+    or general is :entry and step is :field(_)
+}
+
+pub spec fn matches(target: [Step], place: [Step]) -> Bool {
+  target.size == place.size and every i in 0..target.size { covers(target[i], place[i]) }
 }

@@ -1,0 +1,167 @@
+// Why a place's pattern can stand in for the place.
+
+part of outline
+
+// The path has been added, under every name that one of its * stands for.
+spec fn holds(outline: Outline, steps: [Step]) -> Bool {
+  decreases steps.size
+
+  if steps.size == 0 { return true }
+  outline.parts.has(steps[0]) and every step: Step {
+    if is_step_for(outline, steps[0], step) { holds(outline.inside(step), steps[1..]) }
+  }
+}
+
+spec fn extends(after: Outline, before: Outline) -> Bool {
+  every other: Place {
+    if holds(before, other.steps) { holds(after, other.steps) }
+  }
+}
+
+proof fn new_part_extends(before: Outline, after: Outline, added: Step) {
+  require not before.parts.has(added), after.parts.has(added)
+  require every step: Step {
+    step == added or identical(after.parts.get(step), before.parts.get(step))
+  }
+
+  require added is not :field(_) or identical(after.inside(added), before.inside(:entry))
+
+  claim extends(after, before)
+
+  prove every other: Place {
+    if holds(before, other.steps) { holds(after, other.steps) }
+  } by {
+    prove is_step_for(before, :entry, :entry)
+  }
+}
+
+// The rest of the path has been added to those of the first `count` parts that it goes through.
+spec fn is_added_to_first(before: Outline, after: Outline, steps: [Step], count: Int) -> Bool {
+  steps.size > 0 and after.parts.size == before.parts.size and every i in 0..before.parts.size {
+    after.parts.key_at(i) == before.parts.key_at(i)
+      and if i < count and is_step_for(before, steps[0], before.parts.key_at(i)) {
+        holds(after.parts.value_at(i), steps[1..])
+          and extends(after.parts.value_at(i), before.parts.value_at(i))
+      } else {
+        identical(after.parts.value_at(i), before.parts.value_at(i))
+      }
+  }
+}
+
+proof fn added_to_parts(before: Outline, after: Outline, steps: [Step]) {
+  require is_added_to_first(before, after, steps, before.parts.size), before.parts.has(steps[0])
+
+  claim holds(after, steps) and extends(after, before)
+
+  prove every step: Step { after.parts.position(step) == before.parts.position(step) }
+  prove every step: Step { extends(after.inside(step), before.inside(step)) }
+}
+
+proof fn held_path_fits(outline: Outline, target: [Step]) {
+  require holds(outline, target), every step in target { step is not :item(_) }
+  decreases target.size
+
+  claim fits(outline, target)
+
+  if target.size == 0 { return }
+  prove every step: Step {
+    if is_step_for(outline, target[0], step) { fits(outline.inside(step), target[1..]) }
+  } by {
+    held_path_fits(outline.inside(step), target[1..])
+  }
+}
+
+proof fn blank_fits(target: [Step]) {
+  require every step in target { step is :field(_) | :each }
+  decreases target.size
+
+  claim fits(blank, target)
+
+  if target.size > 0 { blank_fits(target[1..]) }
+}
+
+// A target is written out for the patterns of just those places that it matches.
+pub proof fn written_out_if_matched(outline: Outline, target: [Step], place: [Step]) {
+  require fits(outline, target)
+  decreases target.size
+
+  claim is_written_out(outline, target, pattern_in(outline, place)) == matches(target, place)
+
+  if target.size == 0 or place.size == 0 { return }
+  step = outline.pattern_step(place[0])
+  prove is_step_for(outline, target[0], step) == covers(target[0], place[0])
+  if covers(target[0], place[0]) {
+    written_out_if_matched(outline.inside(step), target[1..], place[1..])
+    prove matches(target, place) == matches(target[1..], place[1..])
+  }
+}
+
+pub proof fn written_out_is_pattern(outline: Outline, target: [Step], pattern: [Step]) {
+  require fits(outline, target), is_written_out(outline, target, pattern)
+  decreases target.size
+
+  claim pattern_in(outline, pattern) == pattern
+
+  if target.size > 0 {
+    written_out_is_pattern(outline.inside(pattern[0]), target[1..], pattern[1..])
+  }
+}
+
+// If one place is around another, in any items of their lists, so is its pattern.
+pub proof fn pattern_keeps_prefix(outline: Outline, outer: [Step], inner: [Step]) {
+  require pattern_of(outer).is_prefix_of(pattern_of(inner))
+  decreases outer.size
+
+  claim pattern_in(outline, outer).is_prefix_of(pattern_in(outline, inner))
+
+  if outer.size == 0 { return }
+  prove pattern_of(outer)[0] == pattern_of(inner)[0]
+  pattern_keeps_prefix(outline.inside(outline.pattern_step(outer[0])), outer[1..], inner[1..])
+}
+
+// Up to each of its *, the source matches the place.
+pub spec fn is_in_entries_of(source: [Step], place: [Step]) -> Bool {
+  every i in 0..source.size {
+    if source[i] is :entry {
+      i < place.size and every j in 0..=i { covers(source[j], place[j]) }
+    }
+  }
+}
+
+// The places of one pattern all read places of one pattern.
+pub proof fn pattern_of_source(outline: Outline, source: [Step], place: [Step]) {
+  require fits(outline, pattern_of(source)), is_in_entries_of(source, place)
+  decreases source.size
+
+  claim pattern_in(outline, resolved(source, place))
+    == pattern_of(resolved(source, pattern_in(outline, place)))
+
+  if source.has(:entry) {
+    prove place.size > 0 and covers(source[0], place[0])
+    step = outline.pattern_step(place[0])
+    inner = outline.inside(step)
+    prove is_step_for(outline, pattern_of(source)[0], step)
+    prove pattern_of(source)[1..] == pattern_of(source[1..])
+    pattern_of_source(inner, source[1..], place[1..])
+    prove resolved(source, place) == [place[0]] + resolved(source[1..], place[1..])
+    prove pattern_of(resolved(source, pattern_in(outline, place)))
+      == [step] + pattern_of(resolved(source[1..], pattern_in(inner, place[1..])))
+  } else {
+    prove pattern_of(resolved(source, place)) == pattern_of(source)
+    prove pattern_of(resolved(source, pattern_in(outline, place))) == pattern_of(source)
+    keeps_names(outline, resolved(source, place))
+  }
+}
+
+proof fn keeps_names(outline: Outline, place: [Step]) {
+  require fits(outline, pattern_of(place))
+  decreases place.size
+
+  claim pattern_in(outline, place) == pattern_of(place)
+
+  if place.size == 0 { return }
+  step = pattern_of(place)[0]
+  prove pattern_of(place) == [step] + pattern_of(place[1..])
+  prove is_step_for(outline, step, step)
+  keeps_names(outline.inside(step), place[1..])
+}
