@@ -1,6 +1,7 @@
 // What a field gets when it's absent, and which other fields that depends on.
 
 import json
+import ./meaning { Place }
 import ./path { Path, Step, pattern_of, resolved }
 import ./value { Scalar, Surface, Value, at, surface }
 
@@ -83,14 +84,22 @@ pub type Reading = whole | surface | name
 
 // Includes the sources of every case of a choice, since any of them might be taken.
 internal fn Default.sources(self) -> List<Source> {
-  claim every target: [Step] {
-    if depends_on(self, target) {
-      any source in result { is_changed_by(source, target) }
+  claim every place: [Step] {
+    every target: [Step] {
+      if depends_on(self, place, target) {
+        any source in result { is_changed_by(source, place, target) }
+      }
+    }
+  }
+
+  claim every wanted: Place {
+    if reads(self, wanted.steps) {
+      any source in result { source.path == wanted.steps }
     }
   }
 
   claim every target: [Step] {
-    reads_own_items(self, target) == every source in result { is_in_lists_of(source.path, target) }
+    reads_own_items(self, target) == every source in result { is_allowed_for(source, target) }
   }
 
   match self {
@@ -99,7 +108,26 @@ internal fn Default.sources(self) -> List<Source> {
     :name_of(entry) => [Source { path: entry, reading: :name }]
     :choice(cases, otherwise) => {
       var sources = otherwise.sources()
-      for case in cases {
+      for done, case in cases {
+        invariant every target: [Step] {
+          (every source in sources { is_allowed_for(source, target) })
+            == (reads_own_items(otherwise, target) and every earlier in cases[..done] {
+              is_bound_by(earlier.condition.source, target)
+                and reads_own_items(earlier.default, target)
+            })
+        }
+
+        invariant every place: [Step] {
+          every target: [Step] {
+            if depends_on(otherwise, place, target) or any earlier in cases[..done] {
+              target.is_prefix_of(read_for(earlier.condition.source, place))
+                or depends_on(earlier.default, place, target)
+            } {
+              any source in sources { is_changed_by(source, place, target) }
+            }
+          }
+        }
+
         sources.push(Source { path: case.condition.source, reading: :surface })
         sources.append(case.default.sources())
       }
@@ -145,37 +173,62 @@ pub spec fn passes(check: Check, found: Surface) -> Bool {
   }
 }
 
-// Whether a rule with this target could change what the default gives.
-pub spec fn depends_on(default: Default, target: [Step]) -> Bool {
+// Whether a rule that's written out for this target could change what the default gives at `place`.
+pub spec fn depends_on(default: Default, place: [Step], target: [Step]) -> Bool {
   match default {
     :nothing | :constant(_) | :name_of(_) => false
     :copy_of(source) =>
-      target.is_prefix_of(pattern_of(source)) or pattern_of(source).is_prefix_of(target)
-    :choice(cases, otherwise) => depends_on(otherwise, target) or any case in cases {
-      target.is_prefix_of(pattern_of(case.condition.source)) or depends_on(case.default, target)
+      target.is_prefix_of(read_for(source, place)) or read_for(source, place).is_prefix_of(target)
+    :choice(cases, otherwise) => depends_on(otherwise, place, target) or any case in cases {
+      target.is_prefix_of(read_for(case.condition.source, place))
+        or depends_on(case.default, place, target)
     }
   }
 }
 
-pub spec fn is_changed_by(source: Source, target: [Step]) -> Bool {
-  target.is_prefix_of(pattern_of(source.path))
-    or source.reading is :whole and pattern_of(source.path).is_prefix_of(target)
+// The source with the place's names for its *, and with [] for every index.
+pub spec fn read_for(source: [Step], place: [Step]) -> [Step] {
+  opaque
+
+  pattern_of(resolved(source, place))
 }
 
-// Each [] that the default reads through is a list that the target is inside.
+pub spec fn is_changed_by(source: Source, place: [Step], target: [Step]) -> Bool {
+  target.is_prefix_of(read_for(source.path, place))
+    or source.reading is :whole and read_for(source.path, place).is_prefix_of(target)
+}
+
+// The path is that of one of the default's copies or conditions.
+pub spec fn reads(default: Default, source: [Step]) -> Bool {
+  match default {
+    :nothing | :constant(_) | :name_of(_) => false
+    :copy_of(copied) => copied == source
+    :choice(cases, otherwise) => reads(otherwise, source) or any case in cases {
+      case.condition.source == source or reads(case.default, source)
+    }
+  }
+}
+
+pub spec fn is_allowed_for(source: Source, target: [Step]) -> Bool {
+  is_bound_by(source.path, target)
+    and (source.reading is not :name or source.path.last() is some(:entry))
+}
+
+// Each [] or * that the default reads through is one that the target is inside, and each name that
+// it takes is that of such an entry.
 pub spec fn reads_own_items(default: Default, target: [Step]) -> Bool {
   match default {
     :nothing | :constant(_) => true
-    :copy_of(source) => is_in_lists_of(source, target)
-    :name_of(entry) => entry.last() is some(:entry) and is_in_lists_of(entry, target)
+    :copy_of(source) => is_bound_by(source, target)
+    :name_of(entry) => entry.last() is some(:entry) and is_bound_by(entry, target)
     :choice(cases, otherwise) => reads_own_items(otherwise, target) and every case in cases {
-      is_in_lists_of(case.condition.source, target) and reads_own_items(case.default, target)
+      is_bound_by(case.condition.source, target) and reads_own_items(case.default, target)
     }
   }
 }
 
-pub spec fn is_in_lists_of(source: [Step], target: [Step]) -> Bool {
+pub spec fn is_bound_by(source: [Step], target: [Step]) -> Bool {
   every i in 0..source.size {
-    if source[i] is :each { source[..=i].is_prefix_of(target) }
+    if source[i] is :each | :entry { source[..=i].is_prefix_of(target) }
   }
 }

@@ -121,7 +121,7 @@ pub type Rules { internal readonly plan: Plan }
 
 // The rules can be in any order.
 pub fn Rules.new(rules: [Rule]) -> Rules fails BadRules {
-  claim if succeeds { plan.is_made_of(result.plan.defaults, rules) }
+  claim if succeeds { plan.is_made_of(result.plan, rules) }
   claim plan.are_well_formed(rules) == (succeeds or fails BadRules.cycle(_))
 
   Rules { plan: Plan.new(rules) }

@@ -2,9 +2,9 @@
 
 import ./default { Default, worked_out }
 import ./meaning { Place, lacks }
-import ./outline { Outline }
-import ./path { Path, Step, pattern_of }
-import ./plan { Plan, is_around }
+import ./outline as outlines { Outline, pattern_in }
+import ./path { Path, Step }
+import ./plan { Plan, is_around, is_field_pattern }
 import ./value { Value, at, child, surface }
 
 part proofs/fill
@@ -29,7 +29,9 @@ data Addition { place: Path, value: Value }
 
 // The defaults are all worked out first, since they read the record that's about to be changed.
 fn apply(edit record: Value, outline: Outline, target: [Step], default: Default) {
-  claim is_applied(old record, target, default, record)
+  proved require is_field_pattern(outline, target)
+
+  claim is_applied(old record, outline, target, default, record)
 
   additions = find_additions(record, outline, target, default)
   for done, addition in additions {
@@ -42,20 +44,21 @@ fn apply(edit record: Value, outline: Outline, target: [Step], default: Default)
       }
     }
 
-    proof gap_has_room(old record, target, addition.place)
+    proof gap_has_room(old record, outline, target, addition.place)
     add_field(edit record, addition.place, addition.value)
   }
 
   prove every place: Place {
-    surface(at(record, place.steps)) == surface(applied(old record, target, default, place.steps))
+    surface(at(record, place.steps))
+      == surface(applied(old record, outline, target, default, place.steps))
   } by {
-    if is_in_gap(old record, target, place.steps) {
-      gap_is_empty(old record, place.steps, target.size)
+    if is_in_gap(old record, outline, target, place.steps) {
+      gap_is_empty(old record, outline, place.steps, target.size)
     }
 
     if place.steps.size >= target.size {
       start = Place { steps: place.steps[..target.size] }
-      prove if is_gap_for(old record, target, start.steps)
+      prove if is_gap_for(old record, outline, target, start.steps)
           and worked_out(default, old record, start.steps) is not none {
         is_added(additions, target.size, place.steps)
       }
@@ -69,13 +72,15 @@ fn find_additions(
   target: [Step],
   default: Default,
 ) -> List<Addition> {
+  proved require is_field_pattern(outline, target)
+
   claim every addition in result {
-    is_gap_for(record, target, addition.place)
+    is_gap_for(record, outline, target, addition.place)
       and identical(worked_out(default, record, addition.place), some(addition.value))
   }
 
   claim every place: Place {
-    if is_gap_for(record, target, place.steps)
+    if is_gap_for(record, outline, target, place.steps)
         and worked_out(default, record, place.steps) is not none {
       any addition in result { addition.place == place.steps }
     }
@@ -93,9 +98,11 @@ fn find_additions(
 
 // Returns the places whose pattern is the target, at which a section lacks its field.
 pub fn find_gaps(record: Value, outline: Outline, target: [Step]) -> List<Path> {
-  claim every gap in result { is_gap_for(record, target, gap) }
+  proved require target.is_empty() or is_field_pattern(outline, target)
+
+  claim every gap in result { is_gap_for(record, outline, target, gap) }
   claim every place: Place {
-    if is_gap_for(record, target, place.steps) { result.has(place.steps) }
+    if is_gap_for(record, outline, target, place.steps) { result.has(place.steps) }
   }
 
   if target.is_empty() { return [] }
@@ -107,6 +114,14 @@ pub fn find_gaps(record: Value, outline: Outline, target: [Step]) -> List<Path> 
     (:section(fields), :entry) => {
       var gaps = List<Path>()
       for name, field in fields {
+        invariant every place: Place {
+          if is_gap_for(record, outline, target, place.steps)
+              and place.steps[0] is :field(earlier)
+              and not _rest.has(earlier) {
+            gaps.has(place.steps)
+          }
+        }
+
         step = Step.field(name)
         if outline.pattern_step(step) is :entry {
           gaps.append(gaps_under(record, outline, target, step, field))
@@ -119,7 +134,7 @@ pub fn find_gaps(record: Value, outline: Outline, target: [Step]) -> List<Path> 
       var gaps = List<Path>()
       for index, item in items {
         invariant every place: Place {
-          if is_gap_for(record, target, place.steps)
+          if is_gap_for(record, outline, target, place.steps)
               and place.steps[0] is :item(earlier)
               and earlier < index {
             gaps.has(place.steps)
@@ -143,12 +158,13 @@ fn gaps_under(
   step: Step,
   inner: Value,
 ) -> List<Path> {
-  proved require target.size > 0 and pattern_of([step]) == [target[0]]
+  proved require target.size > 0 and outline.pattern_step(step) == target[0]
+  proved require is_field_pattern(outline, target)
   proved require identical(child(record, step), some(inner))
 
-  claim every gap in result { is_gap_for(record, target, gap) }
+  claim every gap in result { is_gap_for(record, outline, target, gap) }
   claim every place: Place {
-    if is_gap_for(record, target, place.steps) and place.steps[0] == step {
+    if is_gap_for(record, outline, target, place.steps) and place.steps[0] == step {
       result.has(place.steps)
     }
   }
@@ -157,10 +173,12 @@ fn gaps_under(
   gaps = inner_gaps.map(rest => [step] + rest)
 
   prove every place: Place {
-    if is_gap_for(record, target, place.steps) and place.steps[0] == step { gaps.has(place.steps) }
+    if is_gap_for(record, outline, target, place.steps) and place.steps[0] == step {
+      gaps.has(place.steps)
+    }
   } by {
     rest = Place { steps: place.steps[1..] }
-    prove is_gap_for(inner, target[1..], rest.steps)
+    prove is_gap_for(inner, outline.inside(target[0]), target[1..], rest.steps)
   }
 
   gaps

@@ -1,8 +1,9 @@
 // What it means for a record to be the filled form of another. Nothing here is compiled.
 
 import ./default { Default, depends_on, is_met, worked_out }
+import ./outline as outlines { pattern_in }
 import ./path { Step, pattern_of, resolved }
-import ./plan { Plan, is_around }
+import ./plan { Plan, is_around, waits_for }
 import ./value { Value, at, child, surface }
 
 part proofs/meaning
@@ -78,7 +79,7 @@ pub spec fn lacks(here: Value?, step: Step) -> Bool {
 }
 
 pub spec fn default_for(plan: Plan, count: Int, record: Value, place: [Step]) -> Value? {
-  position = plan.defaults.position(pattern_of(place)) else return none
+  position = plan.defaults.position(pattern_in(plan.outline, place)) else return none
   if position < count { worked_out(plan.defaults.value_at(position), record, place) } else { none }
 }
 

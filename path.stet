@@ -128,8 +128,14 @@ pub fn resolve(source: [Step], place: [Step]) -> Path {
 
 // Of two targets that match one place, the winner has a name where they first differ.
 pub fn beats(target: [Step], other: [Step]) -> Bool {
+  claim result == is_more_specific(target, other)
+
   for position, step in target {
-    if other.get(position) != step { return step is :field(_) }
+    invariant position <= other.size
+      and is_more_specific(target, other) == is_more_specific(target[position..], other[position..])
+
+    rival = other.get(position) else return false
+    if rival != step { return step is :field(_) and rival is :entry }
   }
 
   false
@@ -173,4 +179,10 @@ pub spec fn covers(general: Step, step: Step) -> Bool {
 
 pub spec fn matches(target: [Step], place: [Step]) -> Bool {
   target.size == place.size and every i in 0..target.size { covers(target[i], place[i]) }
+}
+
+pub spec fn is_more_specific(target: [Step], other: [Step]) -> Bool {
+  if target.size == 0 or other.size == 0 { return false }
+  if target[0] == other[0] { return is_more_specific(target[1..], other[1..]) }
+  target[0] is :field(_) and other[0] is :entry
 }

@@ -1,11 +1,15 @@
 // Checks the user's rules, and puts them in the order in which they have to be applied.
 
 import graph { Graph }
-import ./default { Default, Given, depends_on, is_changed_by, is_in_lists_of, reads_own_items }
-import ./meaning
-import ./outline { Outline }
-import ./path { Path, Step }
+import ./default {
+  Default, Given, Source, depends_on, is_changed_by, is_bound_by, read_for, reads, reads_own_items,
+}
+import ./meaning { Place }
+import ./outline as outlines { Outline, fits, is_written_out, pattern_in }
+import ./path { Path, Step, is_more_specific, matches, pattern_of, resolved }
 import ./value { Value }
+
+part proofs/plan
 
 // The target is the path of the field that gets the default.
 pub data Rule { target: Path, default: Default }
@@ -42,39 +46,69 @@ pub type Plan {
 }
   claim is_in_order(@defaults)
   claim is_index_of(@inside, @defaults)
-
-// Every rule is there as it was declared, and so is each section on the way to one. There's nothing
-// else, and a section that has no rule of its own is empty.
-pub spec fn is_made_of(defaults: Map<Path, Default>, rules: [Rule]) -> Bool {
-  has_just(defaults, rules) and every rule in rules { has_sections_for(defaults, rule.target) }
-}
-
-spec fn has_just(defaults: Map<Path, Default>, rules: [Rule]) -> Bool {
-  (every rule in rules { identical(defaults.get(rule.target), some(rule.default)) })
-    and every target, default in defaults {
-      has_rule(rules, target) or is_empty_section(default) and leads_to_rule(rules, target)
+  claim every target, _ in @defaults { is_field_pattern(@outline, target) }
+  claim every place: Place {
+    if @defaults.get(pattern_in(@outline, place.steps)) is some(default) {
+      depends_as_its_pattern(@outline, default, place.steps)
     }
-}
+  }
 
-spec fn has_sections_for(defaults: Map<Path, Default>, target: [Step]) -> Bool {
-  every size in 1..target.size {
-    if is_on_the_way(target[..size], target) { defaults.has(target[..size]) }
+// Every place has just the default that the rules give it.
+pub spec fn is_made_of(plan: Plan, rules: [Rule]) -> Bool {
+  every place: Place {
+    is_default_for(plan.defaults.get(pattern_in(plan.outline, place.steps)), rules, place.steps)
   }
 }
 
-pub spec fn has_rule(rules: [Rule], target: [Step]) -> Bool {
-  any rule in rules { rule.target == target }
+// That's the winner's. Only if no rule matches is a section on the way to one empty.
+pub spec fn is_default_for(found: Default?, rules: [Rule], place: [Step]) -> Bool {
+  if has_rule(rules, place) {
+    (any rule in rules { wins(rules, rule.target, place) }) and every rule in rules {
+      if wins(rules, rule.target, place) { identical(found, some(rule.default)) }
+    }
+  } else if leads_to_rule(rules, place) {
+    found is some(default) and is_empty_section(default)
+  } else {
+    found is none
+  }
 }
 
-pub spec fn leads_to_rule(rules: [Rule], section: [Step]) -> Bool {
-  any rule in rules { is_on_the_way(section, rule.target) }
+// The target matches the place, and is more specific than any other that does.
+pub spec fn wins(rules: [Rule], target: [Step], place: [Step]) -> Bool {
+  matches(target, place) and every other in rules {
+    if matches(other.target, place) {
+      other.target == target or is_more_specific(target, other.target)
+    }
+  }
 }
 
-// The target goes through this field, and takes it to be a section and not a list.
-pub spec fn is_on_the_way(section: [Step], target: [Step]) -> Bool {
-  is_around(section, target)
-    and section.last() is some(:field(_))
-    and target[section.size] is :field(_)
+pub spec fn has_rule(rules: [Rule], place: [Step]) -> Bool {
+  any rule in rules { matches(rule.target, place) }
+}
+
+pub spec fn leads_to_rule(rules: [Rule], place: [Step]) -> Bool {
+  any rule in rules { is_on_the_way(place, rule.target) }
+}
+
+// The target goes through this field by its name, and takes it to be a section and not a list.
+pub spec fn is_on_the_way(place: [Step], target: [Step]) -> Bool {
+  0 < place.size < target.size
+    and matches(target[..place.size], place)
+    and target[place.size - 1] is :field(_)
+    and target[place.size] is :field(_) | :entry
+}
+
+pub spec fn is_field_pattern(outline: Outline, target: [Step]) -> Bool {
+  pattern_in(outline, target) == target and target.last() is some(:field(_))
+}
+
+// So an order that suits the patterns suits every entry.
+pub spec fn depends_as_its_pattern(outline: Outline, default: Default, place: [Step]) -> Bool {
+  every other: Place {
+    if depends_on(default, place, pattern_of(other.steps)) {
+      depends_on(default, pattern_in(outline, place), pattern_in(outline, other.steps))
+    }
+  }
 }
 
 pub spec fn is_empty_section(default: Default) -> Bool {
@@ -90,7 +124,7 @@ pub spec fn is_in_order(defaults: Map<Path, Default>) -> Bool {
 }
 
 pub spec fn waits_for(target: [Step], default: Default, other: [Step]) -> Bool {
-  is_around(other, target) or depends_on(default, other)
+  is_around(other, target) or depends_on(default, target, other)
 }
 
 pub spec fn is_around(outer: [Step], inner: [Step]) -> Bool {
@@ -100,7 +134,7 @@ pub spec fn is_around(outer: [Step], inner: [Step]) -> Bool {
 // Nothing is wrong with these rules, unless it's a cycle.
 pub spec fn are_well_formed(rules: [Rule]) -> Bool {
   every i, rule in rules {
-    is_well_formed(rule) and not has_rule(rules[..i], rule.target)
+    is_well_formed(rule) and every earlier in rules[..i] { earlier.target != rule.target }
   }
 }
 
@@ -111,11 +145,18 @@ spec fn is_well_formed(rule: Rule) -> Bool {
 }
 
 pub fn Plan.new(rules: [Rule]) -> Plan fails BadRules {
-  claim if succeeds { is_made_of(result.defaults, rules) }
+  claim if succeeds { is_made_of(result, rules) }
   claim are_well_formed(rules) == (succeeds or fails BadRules.cycle(_))
 
   var targets = Set<Path>()
-  for rule in rules {
+  for done, rule in rules {
+    invariant every earlier in rules[..done] { targets.has(earlier.target) }
+    invariant every target in targets {
+      any earlier in rules[..done] { earlier.target == target }
+    }
+
+    invariant are_well_formed(rules[..done])
+
     check(rule)
     if targets.has(rule.target) { fail :duplicate(path.format(rule.target)) }
     targets.add(rule.target)
@@ -123,10 +164,7 @@ pub fn Plan.new(rules: [Rule]) -> Plan fails BadRules {
 
   outline = Outline.new(paths_in(rules))
   winners = find_winners(outline, rules)
-  var declared = Map<Path, Default>()
-  for pattern, rule in winners { declared[pattern] = rule.default }
-  for rule in rules { add_sections(edit declared, outline, rule.target) }
-
+  declared = with_sections(winners, outline, rules)
   defaults = in_dependency_order(declared) catch cycle {
     // A section that's merely on the way has no declared path, and the circle closes without it.
     patterns = declared.keys()
@@ -134,6 +172,20 @@ pub fn Plan.new(rules: [Rule]) -> Plan fails BadRules {
       winner = try winners.get(patterns.get(node) else panic("a node is a pattern"))
       path.format(winner.target)
     }))
+  }
+
+  prove every place: Place {
+    is_default_for(defaults.get(pattern_in(outline, place.steps)), rules, place.steps)
+  }
+
+  prove every place: Place {
+    if defaults.get(pattern_in(outline, place.steps)) is some(default) {
+      depends_as_its_pattern(outline, default, place.steps)
+    }
+  } by {
+    if defaults.get(pattern_in(outline, place.steps)) is some(default) {
+      winner_depends_as_its_pattern(outline, rules, default, place.steps)
+    }
   }
 
   Plan { outline, defaults, inside: rules_inside(defaults) }
@@ -162,7 +214,7 @@ pub fn Plan.steps_read(self) -> Set<Step> {
 
 pub spec fn has_no_rules_inside(plan: Plan, place: [Step]) -> Bool {
   every j in 0..plan.defaults.size {
-    not is_around(path.pattern_of(place), plan.defaults.key_at(j))
+    not is_around(pattern_in(plan.outline, place), plan.defaults.key_at(j))
   }
 }
 
@@ -192,10 +244,14 @@ fn check(rule: Rule) fails BadRules {
 
 // An entry that's only read by name counts too, since it may have to be filled before the others.
 fn paths_in(rules: [Rule]) -> List<Path> {
+  claim every rule in rules { has_paths_of(result, rule) }
+
   var paths = List<Path>()
-  for rule in rules {
+  for done, rule in rules {
+    invariant every earlier in rules[..done] { has_paths_of(paths, earlier) }
+
     paths.push(rule.target)
-    for source in rule.default.sources() { paths.push(source.path) }
+    paths.append(rule.default.sources().map(source => source.path))
   }
 
   paths
@@ -204,41 +260,128 @@ fn paths_in(rules: [Rule]) -> List<Path> {
 // Returns the rule that counts for each pattern that some rule matches.
 fn find_winners(outline: Outline, rules: [Rule]) -> Map<Path, read Rule> {
   from rules
+  proved require are_outlined(outline, rules)
+
+  claim has_winners(result, outline, rules)
 
   var winners = Map<Path, read Rule>()
-  for rule in rules {
-    for pattern in outline.written_out(rule.target) {
+  for done, rule in rules {
+    invariant has_winners(winners, outline, rules[..done])
+
+    spec before = winners
+    patterns = outline.written_out(rule.target)
+    for count, pattern in patterns {
+      invariant every other: Place {
+        identical(
+          winners.get(other.steps),
+          if patterns[..count].has(other.steps) {
+            some(better(before.get(other.steps), rule))
+          } else {
+            before.get(other.steps)
+          },
+        )
+      }
+
       if winners.get(pattern) is some(other) and path.beats(other.target, rule.target) { continue }
       winners[pattern] = rule
     }
+
+    proof winners_with_one_more(before, winners, outline, rules, done)
   }
 
   winners
 }
 
-// Each section on the way to a target is empty by default, unless it has a rule of its own. That
-// is what keeps an optional section absent: its own rule gives nothing.
-fn add_sections(edit declared: Map<Path, Default>, outline: Outline, target: Path) {
-  claim every other, default in old declared { identical(declared.get(other), some(default)) }
-  claim every other, default in declared {
-    (old declared).has(other) or is_empty_section(default) and is_on_the_way(other, target)
+// Each section on the way to a target is empty by default, unless some rule matches it. That is
+// what keeps an optional section absent: its own rule gives nothing.
+fn with_sections(
+  winners: Map<Path, read Rule>,
+  outline: Outline,
+  rules: [Rule],
+) -> Map<Path, Default> {
+  proved require are_outlined(outline, rules) and are_well_formed(rules)
+  proved require has_winners(winners, outline, rules)
+
+  claim every target, _ in result { is_field_pattern(outline, target) }
+  claim every place: Place {
+    is_default_for(result.get(pattern_in(outline, place.steps)), rules, place.steps)
   }
 
-  claim has_sections_for(declared, target)
+  var declared = Map<Path, Default>()
+  for pattern, rule in winners { declared[pattern] = rule.default }
+  for done, rule in rules {
+    invariant every target, _ in declared { is_field_pattern(outline, target) }
+    invariant every place: Place {
+      is_winner_or_section(declared, winners, outline, rules[..done], place.steps)
+    }
+
+    add_sections(edit declared, outline, rule.target)
+  }
+
+  prove every place: Place {
+    is_default_for(declared.get(pattern_in(outline, place.steps)), rules, place.steps)
+  } by {
+    gives_default(declared, winners, outline, rules, place.steps)
+  }
+
+  declared
+}
+
+fn add_sections(edit declared: Map<Path, Default>, outline: Outline, target: Path) {
+  proved require fits(outline, target)
+
+  claim only_adds_sections(old declared, declared, outline)
+  claim every place: Place {
+    declared.has(pattern_in(outline, place.steps))
+      == ((old declared).has(pattern_in(outline, place.steps))
+        or is_on_the_way(place.steps, target))
+  }
 
   for size in 1..target.size {
-    if target[size - 1] is :field(_) and target[size] is :field(_) | :entry {
-      for section in outline.written_out(target[..size]) {
-        _ = declared.get_or_insert(section, :constant(:section(Map())))
-      }
+    invariant only_adds_sections(old declared, declared, outline)
+    invariant every place: Place {
+      declared.has(pattern_in(outline, place.steps))
+        == ((old declared).has(pattern_in(outline, place.steps))
+          or place.steps.size < size and is_on_the_way(place.steps, target))
     }
+
+    if target[size - 1] is :field(_) and target[size] is :field(_) | :entry {
+      proof outlines.prefix_fits(outline, target, size)
+      add_section(edit declared, outline, target[..size])
+    }
+  }
+}
+
+fn add_section(edit declared: Map<Path, Default>, outline: Outline, section: [Step]) {
+  proved require fits(outline, section) and section.last() is some(:field(_))
+
+  claim only_adds_sections(old declared, declared, outline)
+  claim every place: Place {
+    declared.has(pattern_in(outline, place.steps))
+      == ((old declared).has(pattern_in(outline, place.steps)) or matches(section, place.steps))
+  } by {
+    outlines.written_out_if_matched(outline, section, place.steps)
+  }
+
+  patterns = outline.written_out(section)
+  for done, pattern in patterns {
+    invariant only_adds_sections(old declared, declared, outline)
+    invariant every other: Place {
+      declared.has(other.steps)
+        == ((old declared).has(other.steps) or patterns[..done].has(other.steps))
+    }
+
+    proof written_out_is_for_field(outline, section, pattern)
+    _ = declared.get_or_insert(pattern, :constant(:section(Map())))
   }
 }
 
 fn in_dependency_order(declared: Map<Path, Default>) -> Map<Path, Default> fails graph.Cycle {
   claim if succeeds { is_in_order(result) }
   claim if succeeds {
-    every target: Path { identical(result.get(target), declared.get(target)) }
+    every target: Place {
+      identical(result.get(target.steps), declared.get(target.steps))
+    }
   }
 
   edges = dependencies(declared)
@@ -324,18 +467,33 @@ fn prerequisites(
   for done, source in sources {
     invariant every j in 0..declared.size {
       every earlier in sources[..done] {
-        if is_changed_by(earlier, declared.key_at(j)) { needs.has(j) }
+        if is_changed_by(earlier, target, declared.key_at(j)) { needs.has(j) }
       }
     }
 
-    pattern = path.pattern(path.resolve(source.path, target))
-    needs.append(rules_around(declared, pattern))
-    if declared.position(pattern) is some(position) { needs.push(position) }
-    if source.reading is :whole and inside.get(pattern) is some(positions) {
-      needs.extend(positions)
-    }
+    needs.append(rules_changing(declared, inside, target, source))
   }
 
+  needs
+}
+
+// The positions of the rules that could change what the target's default finds at this source.
+fn rules_changing(
+  declared: Map<Path, Default>,
+  inside: Map<Path, List<Int>>,
+  target: [Step],
+  source: Source,
+) -> List<Int> {
+  proved require is_index_of(inside, declared)
+  claim every j in 0..declared.size {
+    if is_changed_by(source, target, declared.key_at(j)) { result.has(j) }
+  }
+
+  pattern = path.pattern(path.resolve(source.path, target))
+  prove pattern == read_for(source.path, target)
+  var needs = rules_around(declared, pattern)
+  if declared.position(pattern) is some(position) { needs.push(position) }
+  if source.reading is :whole and inside.get(pattern) is some(positions) { needs.extend(positions) }
   needs
 }
 

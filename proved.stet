@@ -1,13 +1,15 @@
 // The rules in NOTES.md, as claims on functions that make the calls that a user would. This file is
 // only here for its proofs.
 
-import ./default { Default, worked_out }
+import ./default { Default, depends_on, worked_out }
 import ./defaults { Origin, Rule, Rules }
 import ./filled as marks { spells, unstated_places }
 import ./meaning { Place, default_for, fills_to, follow, is_same, is_within }
-import ./path { Step, pattern_of, spelled }
+import ./outline { pattern_in }
+import ./path { Path, Step, matches, pattern_of, spelled }
 import ./plan {
-  Plan, has_rule, is_empty_section, is_made_of, is_on_the_way, leads_to_rule, waits_for,
+  Plan, has_rule, is_around, is_default_for, is_empty_section, is_made_of, is_on_the_way,
+  leads_to_rule, waits_for, wins,
 }
 import ./value { Value, at, surface }
 
@@ -61,9 +63,9 @@ pub fn stated_value_is_never_replaced(rules: Rules, stated: Value, place: [Step]
   record
 }
 
-// What the declared rule for this place gives, if there is one.
+// What the winning rule for this place gives, if there is one.
 pub spec fn declared_default(declared: [Rule], record: Value, place: [Step]) -> Value? {
-  index = declared.find_where(rule => rule.target == pattern_of(place)) else return none
+  index = declared.find_where(rule => wins(declared, rule.target, place)) else return none
   worked_out(declared[index].default, record, place)
 }
 
@@ -90,7 +92,7 @@ pub fn absent_optional_section_stays_absent(
 ) -> Value {
   proved require at(stated, place) is none
   proved require any rule in declared {
-    rule.target == pattern_of(place) and rule.default is :nothing
+    wins(declared, rule.target, place) and rule.default is :nothing
   }
 
   claim if succeeds {
@@ -114,7 +116,7 @@ pub fn absent_field_gets_its_default(
   stated: Value,
   place: [Step],
 ) -> Value {
-  proved require index < declared.size and declared[index].target == pattern_of(place)
+  proved require index < declared.size and wins(declared, declared[index].target, place)
 
   claim if succeeds and is_left_out(declared, stated, result, place) {
     takes(result, place, declared[index].default)
@@ -150,7 +152,7 @@ pub fn ordinary_section_is_created(declared: [Rule], stated: Value, place: [Step
 }
 
 pub spec fn is_ordinary_section(declared: [Rule], place: [Step]) -> Bool {
-  leads_to_rule(declared, pattern_of(place)) and not has_rule(declared, pattern_of(place))
+  leads_to_rule(declared, place) and not has_rule(declared, place)
 }
 
 // This is the usual case, such as `log.level` from {}, with no condition on the filled record. The
@@ -163,8 +165,9 @@ pub fn field_in_absent_sections_gets_its_default(
   place: [Step],
   depth: Size,
 ) -> Value {
-  proved require index < declared.size and declared[index].target == pattern_of(place)
+  proved require index < declared.size and wins(declared, declared[index].target, place)
   proved require starts_afresh(declared, stated, place, depth)
+  proved require not declared[index].target[depth..].has(:entry)  // A * creates nothing.
 
   claim if succeeds { takes(result, place, declared[index].default) }
 
@@ -180,7 +183,7 @@ pub spec fn starts_afresh(declared: [Rule], stated: Value, place: [Step], depth:
   0 <= depth < place.size
     and meaning.lacks(at(stated, place[..depth]), place[depth])
     and every size in depth + 1..place.size {
-      place[size] is :field(_) and not has_rule(declared, pattern_of(place[..size]))
+      place[size] is :field(_) and not has_rule(declared, place[..size])
     }
 }
 
@@ -212,9 +215,12 @@ pub spec fn is_accounted_for(
   }
 }
 
-// `circle` has positions of rules. Each is inside the next one's field or reads what that may
+// The rule at `index`, written out for the entries that `place` is in.
+pub data Written { index: Size, place: Path }
+
+// Each rule of `circle` wins its place. It's inside the next one's field or reads what that may
 // change, and the last does so with the first.
-pub fn circle_is_refused(declared: [Rule], circle: [Size]) {
+pub fn circle_is_refused(declared: [Rule], circle: [Written]) {
   proved require is_circle(declared, circle)
 
   claim fails
@@ -223,16 +229,19 @@ pub fn circle_is_refused(declared: [Rule], circle: [Size]) {
   proof goes_back(declared, rules.plan, circle, circle.size - 1)
 }
 
-pub spec fn is_circle(declared: [Rule], circle: [Size]) -> Bool {
+pub spec fn is_circle(declared: [Rule], circle: [Written]) -> Bool {
   circle.size > 0
     and (every i in 1..circle.size { rule_waits_for(declared, circle[i - 1], circle[i]) })
     and rule_waits_for(declared, circle[circle.size - 1], circle[0])
 }
 
-spec fn rule_waits_for(declared: [Rule], index: Int, other: Int) -> Bool {
-  declared.get(index) is some(rule)
-    and declared.get(other) is some(needed)
-    and waits_for(rule.target, rule.default, needed.target)
+spec fn rule_waits_for(declared: [Rule], first: Written, second: Written) -> Bool {
+  rule = declared.get(first.index) else return false
+  needed = declared.get(second.index) else return false
+  field = pattern_of(second.place)
+  wins(declared, rule.target, first.place)
+    and wins(declared, needed.target, second.place)
+    and (is_around(field, pattern_of(first.place)) or depends_on(rule.default, first.place, field))
 }
 
 pub data Marked { record: Value, origin: Origin }

@@ -3,6 +3,7 @@
 
 import ./default { Given }
 import ./meaning { Place, enter, fills_to }
+import ./outline
 import ./path { Step }
 import ./plan { Plan, has_no_rules_inside }
 import ./value { Value, at, child, surface }

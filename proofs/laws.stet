@@ -109,14 +109,20 @@ proof fn gap_gets_default(plan: Plan, stated: Value, record: Value, place: [Step
   }
 }
 
+proof fn plan_has_winner(declared: [Rule], plan: Plan, index: Int, place: [Step]) {
+  require is_made_of(plan, declared)
+  require 0 <= index < declared.size and wins(declared, declared[index].target, place)
+
+  claim identical(plan.defaults.get(pattern_in(plan.outline, place)), some(declared[index].default))
+}
+
 // The plan's default is the declared one, or else an empty section on the way to one.
 proof fn plan_gives_declared(declared: [Rule], plan: Plan, record: Value, place: [Step]) {
-  require is_made_of(plan.defaults, declared)
+  require is_made_of(plan, declared)
 
   spec default = default_for(plan, plan.defaults.size, record, place)
-  spec target = pattern_of(place)
 
-  claim if has_rule(declared, target) or not leads_to_rule(declared, target) {
+  claim if has_rule(declared, place) or not leads_to_rule(declared, place) {
     identical(default, declared_default(declared, record, place))
   } else {
     default is some(:section(fields))
@@ -127,7 +133,7 @@ proof fn plan_gives_declared(declared: [Rule], plan: Plan, record: Value, place:
 
 // So the two hold the same below their own place.
 proof fn holds_as_declared(declared: [Rule], plan: Plan, record: Value, place: [Step], size: Int) {
-  require is_made_of(plan.defaults, declared), 0 < size < place.size
+  require is_made_of(plan, declared), 0 < size < place.size
 
   claim identical(
     held_by(plan, record, place, size),
@@ -142,7 +148,7 @@ proof fn gap_is_left_out(
   record: Value,
   place: [Step],
 ) {
-  require is_made_of(plan.defaults, declared), fills_to(plan, stated, record)
+  require is_made_of(plan, declared), fills_to(plan, stated, record)
   decreases place.size
 
   claim is_left_out(declared, stated, record, place) == is_gap(plan, stated, record, place)
@@ -200,10 +206,10 @@ proof fn optional_is_spelled_out(
   record: Value,
   place: [Step],
 ) {
-  require is_made_of(plan.defaults, declared), fills_to(plan, stated, record)
+  require is_made_of(plan, declared), fills_to(plan, stated, record)
   require at(stated, place) is none
   require any rule in declared {
-    rule.target == pattern_of(place) and rule.default is :nothing
+    wins(declared, rule.target, place) and rule.default is :nothing
   }
 
   claim (at(record, place) is not none) == any size in 1..place.size {
@@ -240,8 +246,8 @@ proof fn takes_declared(
   record: Value,
   place: [Step],
 ) {
-  require is_made_of(plan.defaults, declared), fills_to(plan, stated, record)
-  require 0 <= index < declared.size and declared[index].target == pattern_of(place)
+  require is_made_of(plan, declared), fills_to(plan, stated, record)
+  require 0 <= index < declared.size and wins(declared, declared[index].target, place)
 
   claim if is_left_out(declared, stated, record, place) {
     takes(record, place, declared[index].default)
@@ -267,7 +273,7 @@ proof fn section_is_created(
   record: Value,
   place: [Step],
 ) {
-  require is_made_of(plan.defaults, declared), fills_to(plan, stated, record)
+  require is_made_of(plan, declared), fills_to(plan, stated, record)
   require is_ordinary_section(declared, place)
 
   claim if is_left_out(declared, stated, record, place) { surface(at(record, place)) is :section }
@@ -289,9 +295,9 @@ proof fn gaps_all_the_way(
   depth: Int,
   size: Int,
 ) {
-  require is_made_of(plan.defaults, declared), starts_afresh(declared, stated, place, depth)
-  require 0 <= index < declared.size and declared[index].target == pattern_of(place)
-  require depth < size <= place.size
+  require is_made_of(plan, declared), starts_afresh(declared, stated, place, depth)
+  require 0 <= index < declared.size and wins(declared, declared[index].target, place)
+  require depth < size <= place.size, not declared[index].target[depth..].has(:entry)
   decreases size
 
   claim is_gap(plan, stated, record, place[..size])
@@ -301,7 +307,7 @@ proof fn gaps_all_the_way(
     follows_stated(plan, record, [], stated, outer)
   } else {
     gaps_all_the_way(declared, index, plan, stated, record, place, depth, size - 1)
-    prove is_on_the_way(pattern_of(outer), declared[index].target)
+    prove is_on_the_way(outer, declared[index].target)
     plan_gives_declared(declared, plan, record, outer)
     gap_gets_default(plan, stated, record, outer, outer.size)
   }
@@ -314,7 +320,7 @@ proof fn comes_from_a_rule(
   record: Value,
   place: [Step],
 ) {
-  require is_made_of(plan.defaults, declared), fills_to(plan, stated, record)
+  require is_made_of(plan, declared), fills_to(plan, stated, record)
   require at(stated, place) is none
 
   claim if at(record, place) is not none { is_accounted_for(declared, stated, record, place) }
@@ -326,18 +332,40 @@ proof fn comes_from_a_rule(
   plan_gives_declared(declared, plan, record, place[..last])
 }
 
-// Where a declared rule comes in the plan.
-spec fn turn_of(declared: [Rule], plan: Plan, index: Int) -> Int {
-  rule = declared.get(index) else return 0
-  plan.defaults.position(rule.target) else 0
+// Where the rule for a place comes in the plan.
+spec fn turn_of(plan: Plan, place: [Step]) -> Int {
+  plan.defaults.position(pattern_in(plan.outline, place)) else 0
+}
+
+proof fn waits_for_earlier(declared: [Rule], plan: Plan, first: Written, second: Written) {
+  require is_made_of(plan, declared), rule_waits_for(declared, first, second)
+
+  claim turn_of(plan, second.place) < turn_of(plan, first.place)
+
+  default = declared[first.index].default
+  own = pattern_in(plan.outline, first.place)
+  needed = pattern_in(plan.outline, second.place)
+  plan_has_winner(declared, plan, first.index, first.place)
+  plan_has_winner(declared, plan, second.index, second.place)
+  if is_around(pattern_of(second.place), pattern_of(first.place)) {
+    outline.pattern_keeps_prefix(plan.outline, second.place, first.place)
+  }
+
+  prove waits_for(own, default, needed)
 }
 
 // Each step around a circle goes to an earlier rule of the plan, so it can never close.
-proof fn goes_back(declared: [Rule], plan: Plan, circle: [Size], last: Int) {
-  require is_made_of(plan.defaults, declared), is_circle(declared, circle), 0 <= last < circle.size
+proof fn goes_back(declared: [Rule], plan: Plan, circle: [Written], last: Int) {
+  require is_made_of(plan, declared), is_circle(declared, circle), 0 <= last < circle.size
   decreases last
 
-  claim turn_of(declared, plan, circle[last]) < turn_of(declared, plan, circle[circle.size - 1])
+  claim turn_of(plan, circle[last].place) < turn_of(plan, circle[circle.size - 1].place)
 
+  waits_for_earlier(
+    declared,
+    plan,
+    circle[if last > 0 { last - 1 } else { circle.size - 1 }],
+    circle[last],
+  )
   if last > 0 { goes_back(declared, plan, circle, last - 1) }
 }

@@ -5,7 +5,9 @@ part of meaning
 // None of the rules from `first` on can add this place, or anything around it.
 pub spec fn is_settled(plan: Plan, first: Int, place: [Step]) -> Bool {
   every j in 0..plan.defaults.size {
-    if j >= first { not plan.defaults.key_at(j).is_prefix_of(pattern_of(place)) }
+    if j >= first {
+      not plan.defaults.key_at(j).is_prefix_of(pattern_in(plan.outline, place))
+    }
   }
 }
 
@@ -63,12 +65,43 @@ pub proof fn same_children(a: Value?, b: Value?, step: Step) {
   }
 }
 
+// At this place, the default depends on none of the rules from `first` on.
+spec fn depends_only_before(plan: Plan, first: Int, default: Default, place: [Step]) -> Bool {
+  every other: Place {
+    if depends_on(default, place, pattern_of(other.steps))
+        and plan.defaults.position(pattern_in(plan.outline, other.steps)) is some(position) {
+      position < first
+    }
+  }
+}
+
+proof fn source_is_settled(
+  plan: Plan,
+  first: Int,
+  default: Default,
+  place: [Step],
+  source: [Step],
+) {
+  require depends_only_before(plan, first, default, place)
+  require every size in 0..=source.size { depends_on(default, place, pattern_of(source)[..size]) }
+
+  claim is_settled(plan, first, source)
+
+  prove every j in 0..plan.defaults.size {
+    if plan.defaults.key_at(j).is_prefix_of(pattern_in(plan.outline, source)) { j < first }
+  } by {
+    size = plan.defaults.key_at(j).size
+    outer = Place { steps: source[..size] }
+    outlines.pattern_of_prefix(plan.outline, source, size)
+    prove pattern_of(outer.steps) == pattern_of(source)[..size]
+    prove plan.defaults.position(pattern_in(plan.outline, outer.steps)) == j
+  }
+}
+
 // A default reads only what the rules that it doesn't depend on can't change.
 proof fn same_default(plan: Plan, first: Int, default: Default, a: Value, b: Value, place: [Step]) {
   require agree_where_settled(plan, first, a, b)
-  require every j in 0..plan.defaults.size {
-    if j >= first { not depends_on(default, plan.defaults.key_at(j)) }
-  }
+  require depends_only_before(plan, first, default, place)
 
   claim is_same(worked_out(default, a, place), worked_out(default, b, place))
 
@@ -79,14 +112,16 @@ proof fn same_default(plan: Plan, first: Int, default: Default, a: Value, b: Val
       prove every rest: Place {
         surface(at(at(a, from_place), rest.steps)) == surface(at(at(b, from_place), rest.steps))
       } by {
-        prove pattern_of(from_place + rest.steps) == pattern_of(source) + pattern_of(rest.steps)
-        prove is_settled(plan, first, from_place + rest.steps)
+        prove pattern_of(from_place + rest.steps) == pattern_of(from_place) + pattern_of(rest.steps)
+        source_is_settled(plan, first, default, place, from_place + rest.steps)
         at_joined(a, from_place, rest.steps)
       }
     }
     :choice(cases, otherwise) => {
       prove every case in cases {
         is_met(case.condition, a, place) == is_met(case.condition, b, place)
+      } by {
+        source_is_settled(plan, first, default, place, resolved(case.condition.source, place))
       }
 
       taken = cases.find_where(case => is_met(case.condition, a, place))
@@ -120,7 +155,8 @@ pub proof fn same_follow(
   } else {
     inner = place + [rest[0]]
     same_children(left, right, rest[0])
-    if plan.defaults.position(pattern_of(inner)) is some(position) and position <= count {
+    if plan.defaults.position(pattern_in(plan.outline, inner)) is some(position)
+        and position <= count {
       same_default(plan, count, plan.defaults.value_at(position), a, b, inner)
     }
 
@@ -151,7 +187,7 @@ pub proof fn other_rules(
   require every j in 0..plan.defaults.size {
     if fewer <= j < more {
       plan.defaults.key_at(j).size <= place.size
-        or not plan.defaults.key_at(j).is_prefix_of(pattern_of(place + rest))
+        or not plan.defaults.key_at(j).is_prefix_of(pattern_in(plan.outline, place + rest))
     }
   }
 
@@ -162,6 +198,7 @@ pub proof fn other_rules(
 
   if rest.size > 0 {
     inner = place + [rest[0]]
+    outlines.pattern_keeps_prefix(plan.outline, inner, place + rest)
     other_rules(
       plan,
       fewer,

@@ -80,6 +80,28 @@ proof fn blank_fits(target: [Step]) {
   if target.size > 0 { blank_fits(target[1..]) }
 }
 
+pub proof fn prefix_fits(outline: Outline, target: [Step], size: Int) {
+  require fits(outline, target), 0 <= size <= target.size
+  decreases size
+
+  claim fits(outline, target[..size])
+
+  if size == 0 { return }
+  prove every step: Step {
+    if is_step_for(outline, target[0], step) { fits(outline.inside(step), target[1..size]) }
+  } by {
+    prefix_fits(outline.inside(step), target[1..], size - 1)
+  }
+}
+
+pub proof fn pattern_of_prefix(outline: Outline, place: [Step], size: Int) {
+  require 0 <= size <= place.size
+
+  claim pattern_in(outline, place[..size]) == pattern_in(outline, place)[..size]
+
+  pattern_keeps_prefix(outline, place[..size], place)
+}
+
 // A target is written out for the patterns of just those places that it matches.
 pub proof fn written_out_if_matched(outline: Outline, target: [Step], place: [Step]) {
   require fits(outline, target)
@@ -100,7 +122,7 @@ pub proof fn written_out_is_pattern(outline: Outline, target: [Step], pattern: [
   require fits(outline, target), is_written_out(outline, target, pattern)
   decreases target.size
 
-  claim pattern_in(outline, pattern) == pattern
+  claim pattern_in(outline, pattern) == pattern and matches(target, pattern)
 
   if target.size > 0 {
     written_out_is_pattern(outline.inside(pattern[0]), target[1..], pattern[1..])

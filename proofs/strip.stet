@@ -123,6 +123,7 @@ proof fn without_rules(plan: Plan, record: Value, place: [Step], start: Value, e
       at(start, rest.steps),
     )
   } by {
+    outline.pattern_keeps_prefix(plan.outline, place, place + rest.steps)
     meaning.other_rules(plan, 0, plan.defaults.size, record, place, start, rest.steps)
     meaning.no_rules(plan, record, place, start, rest.steps)
   }
