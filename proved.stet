@@ -215,6 +215,83 @@ pub spec fn is_accounted_for(
   }
 }
 
+// An entry that wasn't stated is there only if some rule has its very name, or a default around it
+// holds it.
+pub fn star_invents_no_entry(declared: [Rule], stated: Value, place: [Step]) -> Value {
+  proved require at(stated, place) is none
+  proved require every rule in declared { not is_named_by(place, rule.target) }
+
+  claim if succeeds and at(result, place) is not none {
+    any size in 1..place.size {
+      is_left_out(declared, stated, result, place[..size])
+        and at(declared_default(declared, result, place[..size]), place[size..]) is not none
+    }
+  }
+
+  filling_invents_nothing(declared, stated, place)
+}
+
+pub spec fn is_named_by(place: [Step], target: [Step]) -> Bool {
+  0 < place.size <= target.size
+    and matches(target[..place.size], place)
+    and target[place.size - 1] == place[place.size - 1]
+}
+
+pub data BothFilled { first: Value, second: Value }
+
+pub fn order_of_rules_is_ignored(first: [Rule], second: [Rule], stated: Value) -> BothFilled {
+  proved require has_all(first, second) and has_all(second, first)
+
+  claim if succeeds { is_same(result.first, result.second) }
+
+  both = only_winners_count(first, second, stated)
+  prove every place: Place { give_the_same(first, second, both.first, place.steps) } by {
+    same_rules_give_the_same(first, second, both.first, place.steps)
+  }
+
+  both
+}
+
+pub spec fn has_all(rules: [Rule], others: [Rule]) -> Bool {
+  every other in others {
+    any rule in rules { identical(rule, other) }
+  }
+}
+
+// Two sets of rules fill a record alike if their winners agree in each section that's there. So
+// rules with * can be replaced by their winners, written out for just the entries that are there.
+pub fn only_winners_count(first: [Rule], second: [Rule], stated: Value) -> BothFilled {
+  claim if succeeds { plan.are_well_formed(first) and plan.are_well_formed(second) }
+  claim if succeeds and agree_in(first, second, result.first) {
+    is_same(result.first, result.second)
+  }
+
+  first_rules = Rules.new(first)
+  second_rules = Rules.new(second)
+  record = first_rules.fill(stated).record
+  other = second_rules.fill(stated).record
+  proof agreeing_rules_fill(first, second, first_rules.plan, second_rules.plan, stated, record)
+  prove if agree_in(first, second, record) { is_same(record, other) } by {
+    meaning.filled_form_is_unique(second_rules.plan, stated, record, other)
+  }
+
+  BothFilled { first: record, second: other }
+}
+
+pub spec fn agree_in(first: [Rule], second: [Rule], record: Value) -> Bool {
+  every place: Place {
+    if place.steps.last() is some(:field(_))
+        and surface(at(record, place.steps[..place.steps.size - 1])) is :section {
+      give_the_same(first, second, record, place.steps)
+    }
+  }
+}
+
+pub spec fn give_the_same(first: [Rule], second: [Rule], record: Value, place: [Step]) -> Bool {
+  identical(declared_default(first, record, place), declared_default(second, record, place))
+    and is_ordinary_section(first, place) == is_ordinary_section(second, place)
+}
+
 // The rule at `index`, written out for the entries that `place` is in.
 pub data Written { index: Size, place: Path }
 

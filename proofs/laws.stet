@@ -332,6 +332,103 @@ proof fn comes_from_a_rule(
   plan_gives_declared(declared, plan, record, place[..last])
 }
 
+proof fn same_rules_give_the_same(first: [Rule], second: [Rule], record: Value, place: [Step]) {
+  require has_all(first, second), has_all(second, first), plan.are_well_formed(first)
+
+  claim give_the_same(first, second, record, place)
+
+  prove every rule in first {
+    wins(first, rule.target, place) == wins(second, rule.target, place)
+  }
+
+  prove every rule in second {
+    wins(first, rule.target, place) == wins(second, rule.target, place)
+  }
+
+  if first.find_where(rule => wins(first, rule.target, place)) is some(i)
+      and second.find_where(rule => wins(second, rule.target, place)) is some(j) {
+    plan.more_specific_in_turn(first[i].target, second[j].target, first[i].target)
+    prove first[i].target == second[j].target
+    prove identical(first[i], second[j])
+  }
+}
+
+proof fn agreeing_rules_fill(
+  first: [Rule],
+  second: [Rule],
+  a: Plan,
+  b: Plan,
+  stated: Value,
+  record: Value,
+) {
+  require is_made_of(a, first), is_made_of(b, second), fills_to(a, stated, record)
+
+  claim if agree_in(first, second, record) { fills_to(b, stated, record) }
+
+  if not agree_in(first, second, record) { return }
+  prove every place: Place {
+    surface(at(record, place.steps)) == surface(start_at(b, stated, record, place.steps))
+  } by {
+    same_start(first, second, a, b, stated, record, place.steps)
+    meaning.grows_at(a, a.defaults.size, record, [], stated, record, place.steps)
+    root = Place { steps: [] }
+    prove surface(at(start_at(a, stated, record, place.steps), root.steps))
+      == surface(at(start_at(b, stated, record, place.steps), root.steps))
+  }
+}
+
+proof fn same_start(
+  first: [Rule],
+  second: [Rule],
+  a: Plan,
+  b: Plan,
+  stated: Value,
+  record: Value,
+  place: [Step],
+) {
+  require is_made_of(a, first), is_made_of(b, second), fills_to(a, stated, record)
+  require agree_in(first, second, record)
+  decreases place.size
+
+  claim is_same(start_at(a, stated, record, place), start_at(b, stated, record, place))
+
+  if place.size == 0 { return }
+  outer = place[..place.size - 1]
+  step = place[place.size - 1]
+  prove outer + [step] == place
+  same_start(first, second, a, b, stated, record, outer)
+  meaning.same_children(
+    start_at(a, stated, record, outer),
+    start_at(b, stated, record, outer),
+    step,
+  )
+  meaning.follow_one_more(a, a.defaults.size, record, stated, outer, step)
+  meaning.follow_one_more(b, b.defaults.size, record, stated, outer, step)
+  if is_gap(a, stated, record, place) {
+    meaning.grows_at(a, a.defaults.size, record, [], stated, record, outer)
+    same_default(first, second, a, b, record, place)
+  }
+}
+
+proof fn same_default(
+  first: [Rule],
+  second: [Rule],
+  a: Plan,
+  b: Plan,
+  record: Value,
+  place: [Step],
+) {
+  require is_made_of(a, first), is_made_of(b, second), give_the_same(first, second, record, place)
+
+  claim is_same(
+    default_for(a, a.defaults.size, record, place),
+    default_for(b, b.defaults.size, record, place),
+  )
+
+  plan_gives_declared(first, a, record, place)
+  plan_gives_declared(second, b, record, place)
+}
+
 // Where the rule for a place comes in the plan.
 spec fn turn_of(plan: Plan, place: [Step]) -> Int {
   plan.defaults.position(pattern_in(plan.outline, place)) else 0

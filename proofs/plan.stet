@@ -30,7 +30,7 @@ proof fn one_is_more_specific(a: [Step], b: [Step], place: [Step]) {
   if place.size > 0 { one_is_more_specific(a[1..], b[1..], place[1..]) }
 }
 
-proof fn more_specific_in_turn(a: [Step], b: [Step], c: [Step]) {
+pub proof fn more_specific_in_turn(a: [Step], b: [Step], c: [Step]) {
   claim if is_more_specific(a, b) and is_more_specific(b, c) { is_more_specific(a, c) and a != c }
 
   if a.size > 0 and b.size > 0 and c.size > 0 { more_specific_in_turn(a[1..], b[1..], c[1..]) }
