@@ -31,11 +31,11 @@ routes[0].timeout, port, timeout
 ```
 
 demo/main.stet goes on to read the filled record into its own type, change it and save it with
-`strip_settings`.
+`strip_settings`. It has named entries too.
 
 ## Declaring defaults
 
-Pass the rules to `Rules.new` in any order. It refuses two rules for one field, and defaults that
+Pass the rules to `Rules.new` in any order. It refuses two rules with one path, and defaults that
 depend on themselves, and names the paths at fault.
 
 | Rule | What it does |
@@ -47,6 +47,7 @@ depend on themselves, and names the paths at fault.
 |-|-|
 | `constant(value)` | Anything that can be written as JSON. |
 | `copy_of(path)` | The other field's value once that's filled, or nothing if it's absent. |
+| `name_of(path)` | The name of the entry being filled, as text. The path ends in `*`, and begins the rule's own. |
 | `when(condition, a, otherwise: b)` | One of two defaults. Without `otherwise`, nothing if the condition fails. |
 | `choose(path, [(value, a), …], otherwise: b)` | The default of the first case that the other field equals. |
 
@@ -66,7 +67,38 @@ A path always starts from the top of the record.
 | `log.level` | A field in a section. |
 | `routes[].timeout` | In a rule, that field of every item. In its default, that field of the item being filled. |
 | `routes[0].timeout` | That field of one item. A default can read it, but it can't have a rule. |
+| `services.*.port` | In a rule, that field of every entry. In its default, that field of the entry being filled. |
 | `labels."app.kind"` | A name in JSON quotes, which it needs if it's empty or has a space, a control character or any of `.[]"*`. |
+
+## Named entries
+
+A `*` in place of a name stands for every entry of a section, whatever the file's author called it.
+It may come first, come several times and mix with `[]`, but it can't end a rule's path.
+
+```stet
+rules = Rules.new([
+  rule("services.*.host", name_of("services.*")),
+  rule("services.*.port", constant(80)),
+  rule("services.db.port", constant(5432)),
+])
+
+filled = rules.fill(Value.parse(`{"services":{"web":{}}}`))
+Console.print(filled.record.json())
+Console.print(rules.strip(filled.record).json())
+```
+```text
+{"services":{"web":{"host":"web","port":80},"db":{"host":"db","port":5432}}}
+{"services":{"web":{}}}
+```
+
+- A `*` never creates an entry. A rule that names one does, unless that entry is optional.
+- Where several rules match a field, compare their paths from the left. At the first difference, the
+  name beats the `*`. Only the winner counts, even if it gives nothing, as `optional` does.
+- In a copy or a condition, the path up to a `*` must be the same as the rule's own.
+- Rules are refused as a circle if their winners would be one for any names of entries. So
+  `profiles.*.region` may copy `profiles.default.region` only if that has a rule of its own.
+- Marks and errors give an entry's real name. `origin` and `get` refuse a `*`, and a quoted `"*"` is
+  an ordinary name.
 
 ## Filling and stripping
 
@@ -112,8 +144,9 @@ input. Don't save with `rules.strip(Value.of(settings))`, which would turn "off"
 
 ## What's proved
 
-These hold for all rules and records (proved.stet). "The same" means that every path has the same
-value.
+These hold for all records and all rules, with or without `*` (proved.stet). "The same" means that
+every path has the same value. A field's default is that of the rule that wins it, and a section is
+optional where `optional` wins.
 
 - Stripping a complete record and filling it again gives the same record. Stripping any other
   record doesn't change what it fills to.
@@ -130,11 +163,16 @@ value.
   default that holds that very section.
 - Filling invents nothing. Each value that it adds is what a declared default has there, or an
   ordinary section on the way to a rule's field. Filling a second time adds nothing.
+- A `*` invents no entry. One that you didn't state is there only if a rule has its name, or it came
+  with the default of something around it.
+- If the same rules are accepted in two orders, they fill a record the same way. So do any two sets
+  of rules that give the same values and create the same sections, in each section that's there.
 - `origin` says `:stated` exactly for what was stated, and `:supplied` for the rest of the record.
   `supplied` lists the path of each such supplied value once, in the record's order, and no other.
-- `Rules.new` refuses rules that depend on each other in a circle, two rules for one field, a target
-  that has an index or doesn't end in a name, and a `[]` for a list that the target isn't in. Any
-  other rules are accepted, unless it reports a cycle.
+- `Rules.new` refuses rules whose winners depend on each other in a circle for some names of entries,
+  two rules with one path, a target that has an index or doesn't end in a name, a source that differs
+  from the target up to a `[]` or a `*`, and a `name_of` that doesn't end in `*`. Any other rules are
+  accepted, unless it reports a cycle.
 - In the package's own code, every index is in range and every loop ends.
 
 The proofs start from a `Value` and from rules whose paths have been parsed. They assume the claims
@@ -146,18 +184,25 @@ of std and of the graph and scan packages, and say nothing about a call that pan
 - Parsing paths, and so that a path from `supplied` leads back to its value.
 - Converting to and from JSON, and the functions that build rules, such as `optional` and `choose`.
 - How a condition compares scalars, and that `==` agrees with "the same" above.
+- That rules with `*`, written out by hand for a record's entries, are accepted and fill it alike.
 - The order of a section's fields after filling and stripping.
 - Which nones `strip_settings` saves as null, when it fails, and which path it names.
 - That it leaves out a section whose default only differs by a null for a none.
 
 Random rules (tests/samples.tests) and records are compared with a plain model (tests/model.tests).
-test/large.stet runs a list of 100,000 items and a chain of 100,000 copies. Filling and
-stripping each take under a second, saving such a list takes up to three, and the script fails if
-a job takes over 15.
+test/large.stet runs 100,000 list items, as many entries and a chain of as many copies. Filling and
+stripping each take under a second. Saving takes up to 3 s for the items and 5 s for the entries.
+The script fails if a job takes over 15 s, or 30 s to save entries.
 
 `strip_settings` has to fill again to find out whether it can leave out a section that has a none
-and a default of its own. The items of a list are tried together. But if 2,000 separate rules each
+and a default of its own. Items and entries are tried together. But if 2,000 separate rules each
 have such a section that has to stay, saving takes 3 s, and that grows with the square.
+
+`Rules.new` writes each `*` out for the names that other paths have there, and several `*` multiply.
+300 rules like `test.*.size` beside 300 like `*.db.size` take 0.6 s. 14 rules that each name a
+different one of 14 levels take 0.9 s, and that more than doubles with each level. Filling copies an
+entry's name for each field that a rule supplies inside it, so a name of 10 KB around a list of
+100,000 items needs 1 GB.
 
 ## What's checked at run time
 

@@ -1,6 +1,6 @@
 // Fills in a web server's short settings, changes them, and strips them for saving again.
 
-import defaults { Rules, Value, choose, constant, copy_of, is_set, optional, rule, when }
+import defaults { Rules, Value, choose, constant, copy_of, is_set, name_of, optional, rule, when }
 import json { Json }
 
 data Settings is Json {
@@ -11,11 +11,13 @@ data Settings is Json {
   log: Logging,
   tls: Tls?,
   routes: List<Route>,
+  services: Map<Text, Service>,  // The file's author picks the names.
 }
 
 data Logging { level: Text }
 data Tls { name: Text }
 data Route is Json { path: Text, timeout: Int? }
+data Service { host: Text, port: Int }
 
 fn server_rules() -> Rules {
   Rules.new([
@@ -28,12 +30,17 @@ fn server_rules() -> Rules {
     rule("tls.name", copy_of("host")),
     rule("routes", constant(List<Route>())),
     rule("routes[].timeout", copy_of("timeout")),
+    rule("services.*.host", name_of("services.*")),
+    rule("services.*.port", constant(80)),
+    optional("services.db"),
+    rule("services.db.port", constant(5432)),
   ])
 }
 
 fn main() {
   rules = server_rules()
-  file = `{"mode":"dev","routes":[{"path":"/"},{"path":"/feed","timeout":null}]}`
+  file = `{"mode":"dev","routes":[{"path":"/"},{"path":"/feed","timeout":null}],`
+    + `"services":{"search":{},"db":{}}}`
   filled = rules.fill(Value.parse(file))
   Console.print("stated:   {file}")
   Console.print("filled:   {filled.record.json()}")
