@@ -3,7 +3,7 @@
 import ./default { Default, depends_on, is_met, worked_out }
 import ./outline as outlines { pattern_in }
 import ./path { Step, pattern_of, resolved }
-import ./plan { Plan, is_around, waits_for }
+import ./plan { Plan, is_around }
 import ./value { Value, at, child, surface }
 
 part proofs/meaning

@@ -29,11 +29,7 @@ pub fn Outline.new(paths: [Path]) -> Outline {
     return outline
   }
 
-  for done, steps in paths {
-    invariant every earlier in paths[..done] { holds(outline, pattern_of(earlier)) }
-
-    outline.add(path.pattern(steps))
-  }
+  for steps in paths { outline.add(path.pattern(steps)) }
 
   prove every steps in paths { fits(outline, pattern_of(steps)) } by {
     held_path_fits(outline, pattern_of(steps))

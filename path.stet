@@ -131,9 +131,6 @@ pub fn beats(target: [Step], other: [Step]) -> Bool {
   claim result == is_more_specific(target, other)
 
   for position, step in target {
-    invariant position <= other.size
-      and is_more_specific(target, other) == is_more_specific(target[position..], other[position..])
-
     rival = other.get(position) else return false
     if rival != step { return step is :field(_) and rival is :entry }
   }

@@ -175,10 +175,6 @@ pub fn Plan.new(rules: [Rule]) -> Plan fails BadRules {
   }
 
   prove every place: Place {
-    is_default_for(defaults.get(pattern_in(outline, place.steps)), rules, place.steps)
-  }
-
-  prove every place: Place {
     if defaults.get(pattern_in(outline, place.steps)) is some(default) {
       depends_as_its_pattern(outline, default, place.steps)
     }
@@ -247,9 +243,7 @@ fn paths_in(rules: [Rule]) -> List<Path> {
   claim every rule in rules { has_paths_of(result, rule) }
 
   var paths = List<Path>()
-  for done, rule in rules {
-    invariant every earlier in rules[..done] { has_paths_of(paths, earlier) }
-
+  for rule in rules {
     paths.push(rule.target)
     paths.append(rule.default.sources().map(source => source.path))
   }
@@ -266,6 +260,7 @@ fn find_winners(outline: Outline, rules: [Rule]) -> Map<Path, read Rule> {
 
   var winners = Map<Path, read Rule>()
   for done, rule in rules {
+    // Each place has its winner among the rules so far.
     invariant has_winners(winners, outline, rules[..done])
 
     spec before = winners
@@ -310,7 +305,7 @@ fn with_sections(
   var declared = Map<Path, Default>()
   for pattern, rule in winners { declared[pattern] = rule.default }
   for done, rule in rules {
-    invariant every target, _ in declared { is_field_pattern(outline, target) }
+    // A place without a winner is a section just if it's on the way to one of the rules so far.
     invariant every place: Place {
       is_winner_or_section(declared, winners, outline, rules[..done], place.steps)
     }
@@ -338,13 +333,6 @@ fn add_sections(edit declared: Map<Path, Default>, outline: Outline, target: Pat
   }
 
   for size in 1..target.size {
-    invariant only_adds_sections(old declared, declared, outline)
-    invariant every place: Place {
-      declared.has(pattern_in(outline, place.steps))
-        == ((old declared).has(pattern_in(outline, place.steps))
-          or place.steps.size < size and is_on_the_way(place.steps, target))
-    }
-
     if target[size - 1] is :field(_) and target[size] is :field(_) | :entry {
       proof outlines.prefix_fits(outline, target, size)
       add_section(edit declared, outline, target[..size])
@@ -365,7 +353,6 @@ fn add_section(edit declared: Map<Path, Default>, outline: Outline, section: [St
 
   patterns = outline.written_out(section)
   for done, pattern in patterns {
-    invariant only_adds_sections(old declared, declared, outline)
     invariant every other: Place {
       declared.has(other.steps)
         == ((old declared).has(other.steps) or patterns[..done].has(other.steps))
@@ -490,7 +477,6 @@ fn rules_changing(
   }
 
   pattern = path.pattern(path.resolve(source.path, target))
-  prove pattern == read_for(source.path, target)
   var needs = rules_around(declared, pattern)
   if declared.position(pattern) is some(position) { needs.push(position) }
   if source.reading is :whole and inside.get(pattern) is some(positions) { needs.extend(positions) }

@@ -7,10 +7,7 @@ import ./filled as marks { spells, unstated_places }
 import ./meaning { Place, default_for, fills_to, follow, is_same, is_within }
 import ./outline { pattern_in }
 import ./path { Path, Step, matches, pattern_of, spelled }
-import ./plan {
-  Plan, has_rule, is_around, is_default_for, is_empty_section, is_made_of, is_on_the_way,
-  leads_to_rule, waits_for, wins,
-}
+import ./plan { Plan, has_rule, is_around, is_made_of, is_on_the_way, leads_to_rule, wins }
 import ./value { Value, at, surface }
 
 part proofs/laws

@@ -50,6 +50,7 @@ fn strip_at(plan: Plan, record: Value, place: [Step], here: Value) -> Value {
     :section(fields) => {
       var kept = Map<Text, Value>()
       for name, field in fields {
+        // Each field so far is stripped, and no other has been kept.
         invariant every other: Text {
           if fields.has(other) and not _rest.has(other) {
             is_stripped(plan, record, place + [:field(other)], kept.get(other), fields[other])

@@ -337,19 +337,9 @@ proof fn same_rules_give_the_same(first: [Rule], second: [Rule], record: Value, 
 
   claim give_the_same(first, second, record, place)
 
-  prove every rule in first {
-    wins(first, rule.target, place) == wins(second, rule.target, place)
-  }
-
-  prove every rule in second {
-    wins(first, rule.target, place) == wins(second, rule.target, place)
-  }
-
   if first.find_where(rule => wins(first, rule.target, place)) is some(i)
       and second.find_where(rule => wins(second, rule.target, place)) is some(j) {
     plan.more_specific_in_turn(first[i].target, second[j].target, first[i].target)
-    prove first[i].target == second[j].target
-    prove identical(first[i], second[j])
   }
 }
 
@@ -370,7 +360,6 @@ proof fn agreeing_rules_fill(
     surface(at(record, place.steps)) == surface(start_at(b, stated, record, place.steps))
   } by {
     same_start(first, second, a, b, stated, record, place.steps)
-    meaning.grows_at(a, a.defaults.size, record, [], stated, record, place.steps)
     root = Place { steps: [] }
     prove surface(at(start_at(a, stated, record, place.steps), root.steps))
       == surface(at(start_at(b, stated, record, place.steps), root.steps))
@@ -395,7 +384,6 @@ proof fn same_start(
   if place.size == 0 { return }
   outer = place[..place.size - 1]
   step = place[place.size - 1]
-  prove outer + [step] == place
   same_start(first, second, a, b, stated, record, outer)
   meaning.same_children(
     start_at(a, stated, record, outer),
@@ -404,10 +392,7 @@ proof fn same_start(
   )
   meaning.follow_one_more(a, a.defaults.size, record, stated, outer, step)
   meaning.follow_one_more(b, b.defaults.size, record, stated, outer, step)
-  if is_gap(a, stated, record, place) {
-    meaning.grows_at(a, a.defaults.size, record, [], stated, record, outer)
-    same_default(first, second, a, b, record, place)
-  }
+  if is_gap(a, stated, record, place) { same_default(first, second, a, b, record, place) }
 }
 
 proof fn same_default(
@@ -424,9 +409,6 @@ proof fn same_default(
     default_for(a, a.defaults.size, record, place),
     default_for(b, b.defaults.size, record, place),
   )
-
-  plan_gives_declared(first, a, record, place)
-  plan_gives_declared(second, b, record, place)
 }
 
 // Where the rule for a place comes in the plan.
@@ -439,16 +421,10 @@ proof fn waits_for_earlier(declared: [Rule], plan: Plan, first: Written, second:
 
   claim turn_of(plan, second.place) < turn_of(plan, first.place)
 
-  default = declared[first.index].default
-  own = pattern_in(plan.outline, first.place)
-  needed = pattern_in(plan.outline, second.place)
   plan_has_winner(declared, plan, first.index, first.place)
-  plan_has_winner(declared, plan, second.index, second.place)
   if is_around(pattern_of(second.place), pattern_of(first.place)) {
     outline.pattern_keeps_prefix(plan.outline, second.place, first.place)
   }
-
-  prove waits_for(own, default, needed)
 }
 
 // Each step around a circle goes to an earlier rule of the plan, so it can never close.

@@ -94,7 +94,6 @@ proof fn source_is_settled(
     outer = Place { steps: source[..size] }
     outlines.pattern_of_prefix(plan.outline, source, size)
     prove pattern_of(outer.steps) == pattern_of(source)[..size]
-    prove plan.defaults.position(pattern_in(plan.outline, outer.steps)) == j
   }
 }
 

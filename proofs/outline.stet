@@ -27,12 +27,6 @@ proof fn new_part_extends(before: Outline, after: Outline, added: Step) {
   require added is not :field(_) or identical(after.inside(added), before.inside(:entry))
 
   claim extends(after, before)
-
-  prove every other: Place {
-    if holds(before, other.steps) { holds(after, other.steps) }
-  } by {
-    prove is_step_for(before, :entry, :entry)
-  }
 }
 
 // The rest of the path has been added to those of the first `count` parts that it goes through.
@@ -52,9 +46,6 @@ proof fn added_to_parts(before: Outline, after: Outline, steps: [Step]) {
   require is_added_to_first(before, after, steps, before.parts.size), before.parts.has(steps[0])
 
   claim holds(after, steps) and extends(after, before)
-
-  prove every step: Step { after.parts.position(step) == before.parts.position(step) }
-  prove every step: Step { extends(after.inside(step), before.inside(step)) }
 }
 
 proof fn held_path_fits(outline: Outline, target: [Step]) {
@@ -98,8 +89,6 @@ pub proof fn pattern_of_prefix(outline: Outline, place: [Step], size: Int) {
   require 0 <= size <= place.size
 
   claim pattern_in(outline, place[..size]) == pattern_in(outline, place)[..size]
-
-  pattern_keeps_prefix(outline, place[..size], place)
 }
 
 // A target is written out for the patterns of just those places that it matches.
@@ -111,10 +100,8 @@ pub proof fn written_out_if_matched(outline: Outline, target: [Step], place: [St
 
   if target.size == 0 or place.size == 0 { return }
   step = outline.pattern_step(place[0])
-  prove is_step_for(outline, target[0], step) == covers(target[0], place[0])
   if covers(target[0], place[0]) {
     written_out_if_matched(outline.inside(step), target[1..], place[1..])
-    prove matches(target, place) == matches(target[1..], place[1..])
   }
 }
 
@@ -137,7 +124,6 @@ pub proof fn pattern_keeps_prefix(outline: Outline, outer: [Step], inner: [Step]
   claim pattern_in(outline, outer).is_prefix_of(pattern_in(outline, inner))
 
   if outer.size == 0 { return }
-  prove pattern_of(outer)[0] == pattern_of(inner)[0]
   pattern_keeps_prefix(outline.inside(outline.pattern_step(outer[0])), outer[1..], inner[1..])
 }
 
@@ -183,7 +169,5 @@ proof fn keeps_names(outline: Outline, place: [Step]) {
 
   if place.size == 0 { return }
   step = pattern_of(place)[0]
-  prove pattern_of(place) == [step] + pattern_of(place[1..])
-  prove is_step_for(outline, step, step)
   keeps_names(outline.inside(step), place[1..])
 }

@@ -120,8 +120,6 @@ proof fn written_out_is_for_field(outline: Outline, target: [Step], pattern: [St
     is_written_out(outline, target, pattern)
 
   claim is_field_pattern(outline, pattern)
-
-  outlines.written_out_is_pattern(outline, target, pattern)
 }
 
 spec fn only_adds_sections(
@@ -210,30 +208,18 @@ proof fn pattern_depends_too(
 
   match default {
     :nothing | :constant(_) | :name_of(_) => {}
-    :copy_of(source) => {
-      prove reads(default, source)
-      pattern_reads_too(outline, target, source, place, other)
-    }
+    :copy_of(source) => pattern_reads_too(outline, target, source, place, other)
     :choice(cases, otherwise) => {
-      prove every source: Place {
-        if reads(otherwise, source.steps) { reads(default, source.steps) }
-      }
-
       pattern_depends_too(outline, target, otherwise, place, other)
       asking = cases.find_where(
         case => pattern_of(other).is_prefix_of(read_for(case.condition.source, place))
       )
       if asking is some(index) {
-        prove reads(default, cases[index].condition.source)
         pattern_reads_too(outline, target, cases[index].condition.source, place, other)
       }
 
       if cases.find_where(case => depends_on(case.default, place, pattern_of(other)))
           is some(index) {
-        prove every source: Place {
-          if reads(cases[index].default, source.steps) { reads(default, source.steps) }
-        }
-
         pattern_depends_too(outline, target, cases[index].default, place, other)
       }
     }
