@@ -1,7 +1,10 @@
 # Notes
 
 ## Open questions
-None.
+- To save a kept field, a section that had a default of its own may have to be written out. If that
+  default brought a null for a none beside the kept field, should the null be saved? It is for now,
+  so that the file fills to the same complete record as it would with nothing kept. Leaving it out
+  would be shorter, but other defaults can tell it from an absent field.
 
 ## Rules that must always hold
 1. If I strip a complete record and fill it again, I get the same record.
@@ -10,15 +13,21 @@ None.
 4. A default sees the final values of the fields that it depends on, in whatever order I declared
    them. Defaults that depend on each other in a circle are refused.
 5. A value is marked as supplied exactly when I didn't write it.
-6. Stripping leaves no value that filling would put back.
+6. Stripping leaves no value that filling would put back, apart from kept fields and the sections
+   and lists on the way to them.
 7. A field that I left out gets its default, and the ordinary sections on the way to it are created.
    Filling adds nothing else.
 8. If I strip my own settings, then fill and decode what was saved, I get the same settings.
    Otherwise stripping fails and says where.
-9. What's saved of my own settings has no value, null included, that filling would put back.
+9. What's saved of my own settings has no value, null included, that filling would put back, with
+   the same exception as in 6.
 10. Rules with `*` fill a record just as the winning rules would, written out for each entry that's
     there, in whatever order I declared them.
 11. A `*` never invents an entry, and stripping and filling again never loses or changes one.
+12. A kept field that the complete record has is always in what's stripped or saved, with the same
+    value. In saving, the complete record is what the file would fill to if nothing were kept.
+13. Declaring a field kept changes nothing about filling or its marks.
+14. With no kept fields, stripping and saving give the shortest record, with no exception to 6 or 9.
 
 ## Other rules
 - An absent section is created for its fields' defaults, unless it's declared optional.
@@ -60,7 +69,7 @@ None.
 - `strip_settings` leaves out a section whose default has a null where the settings have a none, as
   a copy of another section may. It keeps that section if the null would change another setting.
 - A field that `omits_defaults` leaves out is treated as a none is. `strip_settings` saves its value
-  only where filling would otherwise give it another.
+  only where filling would otherwise give it another, or where it's kept and filling gives it one.
 - A field that JSON skips isn't part of "the same settings". `strip_settings` succeeds whatever it
   holds, and it loads as its type's default.
 - A none isn't saved as null just to steer another field's default. If only a file with such a null
@@ -78,4 +87,9 @@ None.
 - A refused circle has the paths as they were declared. It has one twice if it goes through that rule
   for two entries.
 - Stripping leaves an entry whose fields are all defaults as `{}`, unless filling would put the entry
-  itself back.
+  itself back or it has a kept field.
+- A kept field that the complete record lacks keeps nothing, not even the sections on the way to it.
+- A section or a list that stays for a kept field no longer takes its own default. So it also states
+  whatever only that default would have given it.
+- Kept paths may repeat or overlap, and each counts. One that has an index or doesn't end in a name
+  is refused as a rule's is, with `bad_target`.
