@@ -10,6 +10,7 @@ import json { Json }
 import ./default
 import ./fill
 import ./filled
+import ./kept { Kept }
 import ./meaning { fills_to }
 import ./path
 import ./plan { Plan }
@@ -22,6 +23,7 @@ pub type Scalar = value.Scalar
 pub type Default = default.Default
 pub type Condition = default.Condition
 pub type Rule = plan.Rule
+pub type Keep = kept.Keep
 pub type Filled = filled.Filled
 pub type Origin = filled.Origin
 pub type BadPath = path.BadPath
@@ -43,6 +45,10 @@ pub fn rule(target: Str, take default: Default) -> Rule fails BadPath {
 // Declares a section that stays absent if it's left out. Its fields get their defaults only when
 // it's there.
 pub fn optional(section: Str) -> Rule fails BadPath { rule(section, :nothing) }
+
+// Declares a field that stripping and saving always keep, with all that it holds. The path is
+// written as a rule's is, and the result goes in the second list that `Rules.new` takes.
+pub fn keep(target: Str) -> Keep fails BadPath { Keep { target: path.parse(target) } }
 
 // A default that's always the same. It can be anything that can be written as JSON.
 pub fn constant<T: Json>(constant: T) -> Default fails json.Error | TooDeep {
@@ -117,14 +123,16 @@ pub BadOperand is Shown {
 }
 
 // A set of rules that has been checked, and can be used on any number of records.
-pub type Rules { internal readonly plan: Plan }
+pub type Rules { internal readonly plan: Plan, internal readonly kept: Kept }
 
-// The rules can be in any order.
-pub fn Rules.new(rules: [Rule]) -> Rules fails BadRules {
+// The rules can be in any order. So can the kept fields, which may repeat or overlap.
+pub fn Rules.new(rules: [Rule], keeps: [Keep] = []) -> Rules fails BadRules {
   claim if succeeds { plan.is_made_of(result.plan, rules) }
-  claim plan.are_well_formed(rules) == (succeeds or fails BadRules.cycle(_))
+  claim (plan.are_well_formed(rules) and keeps.all(field => plan.is_target(field.target)))
+    == (succeeds or fails BadRules.cycle(_))
 
-  Rules { plan: Plan.new(rules) }
+  for field in keeps { plan.check_target(field.target) }
+  Rules { plan: Plan.new(rules), kept: Kept.new(keeps) }
 }
 
 // Gives each absent field its default. The result has the complete record, and says which of its

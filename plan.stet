@@ -139,9 +139,11 @@ pub spec fn are_well_formed(rules: [Rule]) -> Bool {
 }
 
 spec fn is_well_formed(rule: Rule) -> Bool {
-  rule.target.last() is some(:field(_))
-    and (every step in rule.target { step is not :item(_) })
-    and reads_own_items(rule.default, rule.target)
+  is_target(rule.target) and reads_own_items(rule.default, rule.target)
+}
+
+pub spec fn is_target(target: [Step]) -> Bool {
+  target.last() is some(:field(_)) and every step in target { step is not :item(_) }
 }
 
 pub fn Plan.new(rules: [Rule]) -> Plan fails BadRules {
@@ -218,11 +220,7 @@ fn check(rule: Rule) fails BadRules {
   claim succeeds == is_well_formed(rule)
   claim never fails BadRules.cycle(_)
 
-  // Only a section's fields can be absent, so a default for a list's item could never apply. A rule
-  // for just one item would compete with the rule for all of them.
-  if rule.target.last() is not some(:field(_)) or rule.target.any(step => step is :item(_)) {
-    fail :bad_target(path.format(rule.target))
-  }
+  check_target(rule.target)
 
   // A [] or a * in a source means what's being filled, so the target has to be in that too.
   for source in rule.default.sources() {
@@ -235,6 +233,17 @@ fn check(rule: Rule) fails BadRules {
     target = path.format(rule.target)
     if source.path[last] is :each { fail :unrelated_list(target, path.format(source.path)) }
     fail :unrelated_entry(target, path.format(source.path))
+  }
+}
+
+pub fn check_target(target: [Step]) fails BadRules {
+  claim succeeds == is_target(target)
+  claim never fails BadRules.cycle(_)
+
+  // Only a section's fields can be absent, so a default for a list's item could never apply. A rule
+  // for just one item would compete with the rule for all of them.
+  if target.last() is not some(:field(_)) or target.any(step => step is :item(_)) {
+    fail :bad_target(path.format(target))
   }
 }
 
