@@ -143,8 +143,8 @@ pub fn Rules.fill(self, stated: Value) -> Filled {
   Filled.new(fill.fill(@plan, stated), stated)
 }
 
-// Removes each value that filling would put back. The record doesn't have to be complete: the
-// result fills to whatever the record itself does.
+// Removes each value that filling would put back, unless it's kept. The record doesn't have to be
+// complete: the result fills to whatever the record itself does, and has that one's kept fields.
 pub fn Rules.strip(self, record: Value) -> Value {
   claim fills_to(@plan, result, @fill(record).record)
   claim every other: Value {
@@ -153,7 +153,7 @@ pub fn Rules.strip(self, record: Value) -> Value {
 
   complete = @fill(record).record
   proof meaning.filled_is_complete(@plan, record, complete)
-  strip.strip(@plan, complete)
+  strip.strip(@plan, @kept, complete)
 }
 
 // Strips complete settings of your own type, so that filling and decoding the result gives the same

@@ -2,6 +2,7 @@
 
 import json { Json }
 import ./fill
+import ./kept as keeping
 import ./meaning
 import ./outline { Outline }
 import ./path { Path, Step }
@@ -71,7 +72,7 @@ fn shortest(plan: Plan, wanted: Wanted, take start: Value) -> Value {
 
     complete = fill.fill(plan, record)
     proof meaning.filled_is_complete(plan, record, complete)
-    short = strip.strip(plan, complete)
+    short = strip.strip(plan, keeping.nothing, complete)
     doubtful = doubtful_places(plan, wanted, complete, [], short)
     if doubtful.is_empty() { return short }
 

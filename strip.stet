@@ -2,6 +2,7 @@
 // during a fill, so the fields can be considered one at a time and in any order.
 
 import ./default { Given }
+import ./kept as keeping { Kept }
 import ./meaning { Place, enter, fills_to }
 import ./outline
 import ./path { Step }
@@ -10,7 +11,7 @@ import ./value { Value, at, child, surface }
 
 part proofs/strip
 
-pub fn strip(plan: Plan, record: Value) -> Value {
+pub fn strip(plan: Plan, kept: Kept, record: Value) -> Value {
   proved require fills_to(plan, record, record)  // The record is complete.
 
   claim fills_to(plan, result, record)
@@ -18,11 +19,12 @@ pub fn strip(plan: Plan, record: Value) -> Value {
     if fills_to(plan, other, record) { meaning.is_within(result, other) }
   }
 
-  strip_at(plan, record, [], record)
+  strip_at(plan, kept, record, [], record)
 }
 
-// Returns `here`, the record's value at `place`, without the fields that filling would put back.
-fn strip_at(plan: Plan, record: Value, place: [Step], here: Value) -> Value {
+// Returns `here`, the record's value at `place`, without the fields that filling would put back,
+// apart from those that are kept or on the way to one.
+fn strip_at(plan: Plan, kept: Kept, record: Value, place: [Step], here: Value) -> Value {
   proved require becomes(plan, record, place, here, here)
 
   claim is_shortest(plan, record, place, result, here)
@@ -38,36 +40,36 @@ fn strip_at(plan: Plan, record: Value, place: [Step], here: Value) -> Value {
   match here {
     :scalar(_) => here
     :list(items) => {
-      var kept = List<Value>()
+      var short = List<Value>()
       for index, item in items {
-        kept.push(strip_at(plan, record, place + [:item(index)], item))
+        short.push(strip_at(plan, kept, record, place + [:item(index)], item))
       }
 
       // A list is shortest if each of its items is.
-      proof shortest_by_parts(plan, record, place, :list(kept), here)
-      :list(kept)
+      proof shortest_by_parts(plan, record, place, :list(short), here)
+      :list(short)
     }
     :section(fields) => {
-      var kept = Map<Text, Value>()
+      var short = Map<Text, Value>()
       for name, field in fields {
         // Each field so far is stripped, and no other has been kept.
         invariant every other: Text {
           if fields.has(other) and not _rest.has(other) {
-            is_stripped(plan, record, place + [:field(other)], kept.get(other), fields[other])
+            is_stripped(plan, record, place + [:field(other)], short.get(other), fields[other])
           } else {
-            not kept.has(other)
+            not short.has(other)
           }
         }
 
         inner = place + [:field(name)]
-        if not is_restored(plan, record, inner, field) {
-          kept[name] = strip_at(plan, record, inner, field)
+        if kept.needs(inner, field) or not is_restored(plan, record, inner, field) {
+          short[name] = strip_at(plan, kept, record, inner, field)
         }
       }
 
       // A section is shortest if it has just the fields that wouldn't come back, each shortest.
-      proof shortest_by_parts(plan, record, place, :section(kept), here)
-      :section(kept)
+      proof shortest_by_parts(plan, record, place, :section(short), here)
+      :section(short)
     }
   }
 }
