@@ -157,10 +157,11 @@ pub fn Rules.strip(self, record: Value) -> Value {
 }
 
 // Strips complete settings of your own type, so that filling and decoding the result gives the same
-// settings. A none is saved as null where filling would otherwise give it some other value.
+// settings. A none is saved as null where filling would otherwise give it some other value. Kept
+// fields are saved as they are in the record that the file fills to.
 pub fn Rules.strip_settings<T: Json + Owned>(self, settings: T) -> Value
     fails Unsavable | json.Error | TooDeep {
   claim if succeeds { meaning.is_minimal(@plan, result) }
 
-  save.strip_settings(@plan, settings)
+  save.strip_settings(@plan, @kept, settings)
 }

@@ -2,7 +2,7 @@
 
 import json { Json }
 import ./fill
-import ./kept as keeping
+import ./kept as keeping { Kept }
 import ./meaning
 import ./outline { Outline }
 import ./path { Path, Step }
@@ -24,7 +24,7 @@ pub Unsavable is Shown {
 // and may also have any of the fields that it leaves out.
 data Wanted { written: Value, whole: Value }
 
-pub fn strip_settings<T: Json + Owned>(plan: Plan, settings: T) -> Value
+pub fn strip_settings<T: Json + Owned>(plan: Plan, kept: Kept, settings: T) -> Value
     fails Unsavable | json.Error | TooDeep {
   claim if succeeds { meaning.is_minimal(plan, result) }
 
@@ -32,7 +32,10 @@ pub fn strip_settings<T: Json + Owned>(plan: Plan, settings: T) -> Value
   wanted = Wanted { written, whole: unwritten.spelled_out<T>(written) }
   record = completed(plan, wanted, wanted.written)
   refuse_mismatch(record, wanted.written, wanted.whole)
-  saved = shortest(plan, wanted, record)
+
+  // Kept fields have no say in which nones are nulls, so the file fills as it would without them.
+  Stripped { complete, short } = shortest(plan, wanted, record)
+  saved = if kept.is_empty() { short } else { strip.strip(plan, kept, complete) }
 
   // A type's own code may read its JSON in any way, so only loading it shows what was saved.
   refuse_mismatch(Value.of(fill.fill(plan, saved).decode<T>()), wanted.written, wanted.written)
@@ -61,10 +64,13 @@ fn completed(plan: Plan, wanted: Wanted, stated: Value) -> Value {
   record
 }
 
+// A complete record, and what stripping leaves of it if nothing is kept.
+data Stripped { complete: Value, short: Value }
+
 // Plain stripping keeps a section whose default has a null where the type has a none. Other
 // defaults can tell those two apart, so only filling shows whether such a section can go.
-fn shortest(plan: Plan, wanted: Wanted, take start: Value) -> Value {
-  claim meaning.is_minimal(plan, result)
+fn shortest(plan: Plan, wanted: Wanted, take start: Value) -> Stripped {
+  claim meaning.is_minimal(plan, result.short)
 
   var record = start, last_size = Int.max_value()
   loop {
@@ -74,13 +80,13 @@ fn shortest(plan: Plan, wanted: Wanted, take start: Value) -> Value {
     proof meaning.filled_is_complete(plan, record, complete)
     short = strip.strip(plan, keeping.nothing, complete)
     doubtful = doubtful_places(plan, wanted, complete, [], short)
-    if doubtful.is_empty() { return short }
+    if doubtful.is_empty() { return Stripped { complete, short } }
 
     // Which nulls are needed depends on what's removed, so each try works them out again.
     var stated = copy short
     keep_only(edit stated, wanted.written)
     size = stated.json().size
-    if size >= last_size { return short }
+    if size >= last_size { return Stripped { complete, short } }
     last_size = size
 
     steps_read = plan.steps_read()
