@@ -4,7 +4,7 @@ import defaults { Value }
 import random
 import ./helpers { places, with_one_less }
 import ./model { ModelDefault, ModelRule }
-import ./samples { declare, random_record, random_rules, written }
+import ./samples { declare, random_kept, random_record, random_rules, written }
 
 test "filling agrees with the model, whatever the order of the rules" (seed: u64) {
   var rng = random.new(seed)
@@ -97,6 +97,29 @@ test "a complete record that has been changed comes back from stripping" (seed: 
   short = rules.strip(complete)
   expect model.fill(declared, Value.parse(short.json())) == complete
   expect with_one_less(short).all(shorter => model.fill(declared, shorter) != complete)
+}
+
+test "kept fields stay, in order, with nothing else that could be dropped" (seed: u64) {
+  var rng = random.new(seed)
+  declared = random_rules(edit rng, has_stars: each(false, true))
+  plain = declare(declared)
+  for _ in 0..4 {
+    stated = random_record(edit rng, declared)
+    complete = plain.fill(stated).record
+    kept = random_kept(edit rng, complete)
+    rules = declare(declared, kept)
+    expect rules.fill(stated).record.json() == complete.json()
+    expect rules.fill(stated).supplied() == plain.fill(stated).supplied()
+
+    short = rules.strip(stated)
+    expect model.has_kept(kept, complete, short) and plain.fill(short).record == complete
+    expect with_one_less(short).all(shorter => {
+      plain.fill(shorter).record != complete or not model.has_kept(kept, complete, shorter)
+    })
+
+    expect places(short)
+      == places(complete).filter(place => model.look_up(short, place) is not none)
+  }
 }
 
 // What the package could get wrong unnoticed, if the samples stopped depending on it.

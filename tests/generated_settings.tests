@@ -6,7 +6,7 @@ import json { Json }
 import random { Rng }
 import ./helpers { places, with_one_less }
 import ./model { ModelDefault, ModelRule }
-import ./samples { declare, random_record, random_rules, written }
+import ./samples { declare, random_kept, random_record, random_rules, written }
 
 // Any sample can be read as this type. JSON leaves out `a` and `b` if they're none. The samples'
 // third name is a key of the map, so there a null is written, and isn't the same as no key.
@@ -168,5 +168,25 @@ test "a none is saved as null only where it has to be, and nothing else could be
     for shorter in with_one_less(file) {
       expect load(declared, shorter) != settings or not needs_its_nulls(declared, shorter)
     }
+  }
+}
+
+test "saving keeps the fields of the record that the file would fill to anyway" (seed: u64) {
+  var rng = random.new(seed)
+  declared = any_rules(edit rng)
+  plain = declare(declared)
+  for _ in 0..4 {
+    settings = random_settings(edit rng, declared)
+    kept = random_kept(edit rng, plain.fill(Value.of(settings)).record)
+    rules = declare(declared, kept)
+    plain_file = plain.strip_settings(settings) catch Unsavable(_) {
+      expect rules.strip_settings(settings) fails Unsavable { .. }
+      continue
+    }
+
+    complete = model.fill(declared, plain_file)
+    file = rules.strip_settings(settings)
+    expect model.has_kept(kept, complete, file) and model.fill(declared, file) == complete
+    expect file == rules.strip(plain_file)
   }
 }

@@ -2,6 +2,7 @@
 // stated record again and again, reading the last attempt, until that stops changing.
 
 import defaults { Value }
+import ./helpers { places }
 
 // A path is a list of names, with "[]" for each item and an index such as "[2]" for one of them.
 // "*" stands for each entry, and no sample has that name.
@@ -87,6 +88,13 @@ fn matches(target: [Text], place: [Text]) -> Bool {
   }
 
   true
+}
+
+// Says whether `short` has each kept field that `complete` has, with the same value.
+pub fn has_kept(kept: [List<Text>], complete: Value, short: Value) -> Bool {
+  places(complete)
+    .filter(place => kept.any(target => matches(target, place)))
+    .all(place => look_up(short, place) == look_up(complete, place))
 }
 
 fn general(path: [Text]) -> List<Text> {

@@ -2,6 +2,7 @@
 
 import defaults { Default, Rules, Value }
 import random { Rng }
+import ./helpers { places }
 import ./model { ModelCase, ModelDefault, ModelRule, Question }
 
 const names: List<Text> = ["a", "b", "c.d"]
@@ -159,6 +160,21 @@ pub fn random_rules(edit rng: Rng, has_stars: Bool) -> List<ModelRule> {
   rules
 }
 
+// Most kept paths lead to one of the record's values, since few that are drawn blindly would.
+pub fn random_kept(edit rng: Rng, record: Value) -> List<List<Text>> {
+  fields = places(record).filter(place => not place[place.size - 1].starts_with("["))
+  List.filled_by(1 + rng.below(4), _ => {
+    var target: List<Text> = if rng.below(4) > 0 and rng.choice(fields) is some(place) {
+      place.map(step => if step.starts_with("[") { "[]" } else { step })
+    } else {
+      random_path(edit rng, ["[]"])
+    }
+
+    if rng.below(2) == 0 { add_stars(edit rng, edit target) }
+    target
+  })
+}
+
 // Says whether these are declared paths that are a circle when they're written out for some names.
 fn is_circle(rules: [ModelRule], targets: [Text]) -> Bool {
   if targets.is_empty() { return false }
@@ -179,8 +195,11 @@ fn is_circle(rules: [ModelRule], targets: [Text]) -> Bool {
 
 pub fn written(path: [Text]) -> Text { path.join(".").replace(".[", "[").replace("c.d", `"c.d"`) }
 
-pub fn declare(rules: [ModelRule]) -> Rules {
-  Rules.new(rules.map(rule => defaults.rule(written(rule.target), declare_default(rule.default))))
+pub fn declare(rules: [ModelRule], kept: [List<Text>] = []) -> Rules {
+  Rules.new(
+    rules.map(rule => defaults.rule(written(rule.target), declare_default(rule.default))),
+    kept.map(target => defaults.keep(written(target))),
+  )
 }
 
 fn declare_default(default: ModelDefault) -> Default {
