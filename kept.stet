@@ -23,7 +23,8 @@ fn Kept.add(edit self, steps: [Step]) {
   if steps.is_empty() {
     @is_whole = true
   } else {
-    @parts.get_or_insert(steps[0], nothing).add(steps[1..])
+    // allow(deep-input): the path is declared with the rules, so the program sets its depth.
+    @parts.get_or_insert(steps[0], copy nothing).add(steps[1..])
   }
 }
 

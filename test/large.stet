@@ -1,6 +1,6 @@
 // Runs records and sets of rules that are far larger than any settings file, and prints the times.
 
-import defaults { Rule, Rules, Value, constant, copy_of, is_set, name_of, rule, when }
+import defaults { Rule, Rules, Value, constant, copy_of, is_set, keep, name_of, rule, when }
 import json { Json }
 
 data Wrong { job: Text }
@@ -104,6 +104,51 @@ fn save_many_entries(count: Size) {
   )
 }
 
+data Ports is Json { routes: List<Port> }
+data NamedPorts is Json { routes: Map<Text, Port> }
+data Port { port: Int, timeout: Int }
+
+// `all` is the path of every route. The file has just the kept ports, so stripping and saving have
+// to give it back.
+fn keep_ports<T: Json + Owned>(job: Str, all: Str, kept: [Text], routes: Str) {
+  start = Clock.monotonic()
+  declared = [rule("{all}.port", constant(80)), rule("{all}.timeout", constant(30))]
+  rules = Rules.new(declared, kept.map(target => keep(target)))
+  file = Value.parse(`{"routes":` + routes + `}`)
+  complete = rules.fill(file).record
+  settings = complete.decode<T>()
+  filled_at = Clock.monotonic()
+  if rules.strip(complete) != file { fail Wrong { job } }
+  stripped_at = Clock.monotonic()
+  if rules.strip_settings(settings) != file { fail Wrong { job } }
+  saved_at = Clock.monotonic()
+  if saved_at - start > time_limit { fail TooSlow { job } }
+  Console.print(
+    "{job}: strip {(stripped_at - filled_at).ms()} ms, save {(saved_at - stripped_at).ms()} ms"
+  )
+}
+
+fn keep_many_fields(count: Size) {
+  items = "[" + List.filled(count, `{"port":80}`).join(",") + "]"
+  keep_ports<Ports>("kept in a long list", "routes[]", ["routes[].port"], items)
+
+  named = entries(count, _ => `{"port":80}`)
+  keep_ports<NamedPorts>("kept in many entries", "routes.*", ["routes.*.port"], named)
+  one_by_one = List.filled_by(count, index => "routes.r{index}.port")
+  keep_ports<NamedPorts>("kept by many paths", "routes.*", one_by_one, named)
+
+  // Every entry is searched in vain, and its name mustn't be handled again for each of its items.
+  list = Value.parse(items)
+  record = Value.section(Map.of_pairs([("n".repeat(1 << 20), list), ("other", list)]))
+  start = Clock.monotonic()
+  job = "kept nowhere"
+  if Rules.new([rule("a", constant(1))], [keep("*[].host")]).strip(record) != record {
+    fail Wrong { job }
+  }
+
+  if Clock.monotonic() - start > time_limit { fail TooSlow { job } }
+}
+
 fn main() {
   count = 100_000
   route_rules = [
@@ -141,4 +186,5 @@ fn main() {
   save_large_settings(count)
   fill_many_entries(count)
   save_many_entries(count)
+  keep_many_fields(count)
 }
