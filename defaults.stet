@@ -127,7 +127,11 @@ pub type Rules { internal readonly plan: Plan, internal readonly kept: Kept }
 
 // The rules can be in any order. So can the kept fields, which may repeat or overlap.
 pub fn Rules.new(rules: [Rule], keeps: [Keep] = []) -> Rules fails BadRules {
-  claim if succeeds { plan.is_made_of(result.plan, rules) }
+  claim if succeeds {
+    plan.is_made_of(result.plan, rules) and kept.is_tree_of(result.kept, keeps)
+  }
+
+  claim if succeeds and keeps.is_empty() { result.kept.is_empty() }
   claim (plan.are_well_formed(rules) and keeps.all(field => plan.is_target(field.target)))
     == (succeeds or fails BadRules.cycle(_))
 
@@ -146,10 +150,7 @@ pub fn Rules.fill(self, stated: Value) -> Filled {
 // Removes each value that filling would put back, unless it's kept. The record doesn't have to be
 // complete: the result fills to whatever the record itself does, and has that one's kept fields.
 pub fn Rules.strip(self, record: Value) -> Value {
-  claim fills_to(@plan, result, @fill(record).record)
-  claim every other: Value {
-    if fills_to(@plan, other, @fill(record).record) { meaning.is_within(result, other) }
-  }
+  claim meaning.is_minimal(@plan, @kept, result, @fill(record).record)
 
   complete = @fill(record).record
   proof meaning.filled_is_complete(@plan, record, complete)
@@ -161,7 +162,9 @@ pub fn Rules.strip(self, record: Value) -> Value {
 // fields are saved as they are in the record that the file fills to.
 pub fn Rules.strip_settings<T: Json + Owned>(self, settings: T) -> Value
     fails Unsavable | json.Error | TooDeep {
-  claim if succeeds { meaning.is_minimal(@plan, result) }
+  claim if succeeds {
+    any record: Value { meaning.is_minimal(@plan, @kept, result, record) }
+  }
 
   save.strip_settings(@plan, @kept, settings)
 }

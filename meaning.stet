@@ -1,6 +1,7 @@
 // What it means for a record to be the filled form of another. Nothing here is compiled.
 
 import ./default { Default, depends_on, is_met, worked_out }
+import ./kept as keeping { Kept, has_kept }
 import ./outline as outlines { pattern_in }
 import ./path { Step, pattern_of, resolved }
 import ./plan { Plan, is_around }
@@ -83,11 +84,12 @@ pub spec fn default_for(plan: Plan, count: Int, record: Value, place: [Step]) ->
   if position < count { worked_out(plan.defaults.value_at(position), record, place) } else { none }
 }
 
-// Any record that fills as this one does has to state all that it does.
-pub spec fn is_minimal(plan: Plan, stated: Value) -> Bool {
-  any record: Value {
-    fills_to(plan, stated, record) and every other: Value {
-      if fills_to(plan, other, record) { is_within(stated, other) }
+// `stated` fills to `record`, and has that one's kept fields. Any other that does both has to state
+// all that it does.
+pub spec fn is_minimal(plan: Plan, kept: Kept, stated: Value, record: Value) -> Bool {
+  fills_to(plan, stated, record) and has_kept(kept, [], stated, record) and every other: Value {
+    if fills_to(plan, other, record) and has_kept(kept, [], other, record) {
+      is_within(stated, other)
     }
   }
 }

@@ -4,6 +4,7 @@
 import ./default { Default, depends_on, worked_out }
 import ./defaults { Origin, Rule, Rules }
 import ./filled as marks { spells, unstated_places }
+import ./kept { has_kept }
 import ./meaning { Place, default_for, fills_to, follow, is_same, is_within }
 import ./outline { pattern_in }
 import ./path { Path, Step, matches, pattern_of, spelled }
@@ -39,9 +40,13 @@ pub fn filled_record_is_complete(rules: Rules, stated: Value) -> RoundTrip {
 
 pub data Rivals { filled: Value, other_filled: Value, stripped: Value }
 
-// Any record that fills the same way has to state all that the stripped one does.
+// Any record that fills the same way, and has the kept fields if there are any, has to state all
+// that the stripped one does.
 pub fn stripping_keeps_only_what_is_needed(rules: Rules, record: Value, other: Value) -> Rivals {
-  claim if is_same(result.other_filled, result.filled) { is_within(result.stripped, other) }
+  claim if is_same(result.other_filled, result.filled)
+      and (rules.kept.is_empty() or has_kept(rules.kept, [], other, result.filled)) {
+    is_within(result.stripped, other)
+  }
 
   filled = rules.fill(record).record
   other_filled = rules.fill(other).record

@@ -26,7 +26,9 @@ data Wanted { written: Value, whole: Value }
 
 pub fn strip_settings<T: Json + Owned>(plan: Plan, kept: Kept, settings: T) -> Value
     fails Unsavable | json.Error | TooDeep {
-  claim if succeeds { meaning.is_minimal(plan, result) }
+  claim if succeeds {
+    any record: Value { meaning.is_minimal(plan, kept, result, record) }
+  }
 
   written = Value.of(settings)
   wanted = Wanted { written, whole: unwritten.spelled_out<T>(written) }
@@ -70,7 +72,8 @@ data Stripped { complete: Value, short: Value }
 // Plain stripping keeps a section whose default has a null where the type has a none. Other
 // defaults can tell those two apart, so only filling shows whether such a section can go.
 fn shortest(plan: Plan, wanted: Wanted, take start: Value) -> Stripped {
-  claim meaning.is_minimal(plan, result.short)
+  claim meaning.fills_to(plan, result.complete, result.complete)
+  claim meaning.is_minimal(plan, keeping.nothing, result.short, result.complete)
 
   var record = start, last_size = Int.max_value()
   loop {

@@ -2,7 +2,7 @@
 // during a fill, so the fields can be considered one at a time and in any order.
 
 import ./default { Given }
-import ./kept as keeping { Kept }
+import ./kept as keeping { Kept, has_kept, is_needed }
 import ./meaning { Place, enter, fills_to }
 import ./outline
 import ./path { Step }
@@ -14,10 +14,7 @@ part proofs/strip
 pub fn strip(plan: Plan, kept: Kept, record: Value) -> Value {
   proved require fills_to(plan, record, record)  // The record is complete.
 
-  claim fills_to(plan, result, record)
-  claim every other: Value {
-    if fills_to(plan, other, record) { meaning.is_within(result, other) }
-  }
+  claim meaning.is_minimal(plan, kept, result, record)
 
   strip_at(plan, kept, record, [], record)
 }
@@ -27,12 +24,12 @@ pub fn strip(plan: Plan, kept: Kept, record: Value) -> Value {
 fn strip_at(plan: Plan, kept: Kept, record: Value, place: [Step], here: Value) -> Value {
   proved require becomes(plan, record, place, here, here)
 
-  claim is_shortest(plan, record, place, result, here)
+  claim is_shortest(plan, kept, record, place, result, here)
 
   // Stopping where the rules do gives `place` no more steps than they have, whatever the record
   // holds.
   if not plan.reaches_inside(place) {
-    proof shortest_without_rules(plan, record, place, here)
+    proof shortest_without_rules(plan, kept, record, place, here)
     return here
   }
 
@@ -46,7 +43,7 @@ fn strip_at(plan: Plan, kept: Kept, record: Value, place: [Step], here: Value) -
       }
 
       // A list is shortest if each of its items is.
-      proof shortest_by_parts(plan, record, place, :list(short), here)
+      proof shortest_by_parts(plan, kept, record, place, :list(short), here)
       :list(short)
     }
     :section(fields) => {
@@ -55,7 +52,14 @@ fn strip_at(plan: Plan, kept: Kept, record: Value, place: [Step], here: Value) -
         // Each field so far is stripped, and no other has been kept.
         invariant every other: Text {
           if fields.has(other) and not _rest.has(other) {
-            is_stripped(plan, record, place + [:field(other)], short.get(other), fields[other])
+            is_stripped(
+              plan,
+              kept,
+              record,
+              place + [:field(other)],
+              short.get(other),
+              fields[other],
+            )
           } else {
             not short.has(other)
           }
@@ -67,8 +71,8 @@ fn strip_at(plan: Plan, kept: Kept, record: Value, place: [Step], here: Value) -
         }
       }
 
-      // A section is shortest if it has just the fields that wouldn't come back, each shortest.
-      proof shortest_by_parts(plan, record, place, :section(short), here)
+      // A section is shortest if it has just the fields that have to stay, each shortest.
+      proof shortest_by_parts(plan, kept, record, place, :section(short), here)
       :section(short)
     }
   }

@@ -1,4 +1,4 @@
-// Why stripping gives the shortest record that fills to the original.
+// Why stripping gives the shortest record that fills to the original and has its kept fields.
 
 part of strip
 
@@ -22,18 +22,36 @@ spec fn comes_back(plan: Plan, record: Value, place: [Step], wanted: Value) -> B
   becomes(plan, record, place, meaning.default_for(plan, plan.defaults.size, record, place), wanted)
 }
 
-spec fn is_shortest(plan: Plan, record: Value, place: [Step], short: Value, whole: Value) -> Bool {
-  becomes(plan, record, place, short, whole) and every other: Value {
-    if becomes(plan, record, place, other, whole) { meaning.is_within(short, other) }
-  }
+spec fn is_shortest(
+  plan: Plan,
+  kept: Kept,
+  record: Value,
+  place: [Step],
+  short: Value,
+  whole: Value,
+) -> Bool {
+  becomes(plan, record, place, short, whole)
+    and has_kept(kept, place, short, whole)
+    and every other: Value {
+      if becomes(plan, record, place, other, whole) and has_kept(kept, place, other, whole) {
+        meaning.is_within(short, other)
+      }
+    }
 }
 
 // What stripping leaves of a field.
-spec fn is_stripped(plan: Plan, record: Value, place: [Step], kept: Value?, field: Value) -> Bool {
-  match kept {
-    none => comes_back(plan, record, place, field)
-    some(short) =>
-      not comes_back(plan, record, place, field) and is_shortest(plan, record, place, short, field)
+spec fn is_stripped(
+  plan: Plan,
+  kept: Kept,
+  record: Value,
+  place: [Step],
+  left: Value?,
+  field: Value,
+) -> Bool {
+  can_go = comes_back(plan, record, place, field) and not is_needed(kept, place, field)
+  match left {
+    none => can_go
+    some(short) => not can_go and is_shortest(plan, kept, record, place, short, field)
   }
 }
 
@@ -65,6 +83,7 @@ proof fn by_parts(plan: Plan, record: Value, place: [Step], start: Value?, end: 
 
 spec fn has_shortest_parts(
   plan: Plan,
+  kept: Kept,
   record: Value,
   place: [Step],
   short: Value,
@@ -72,37 +91,53 @@ spec fn has_shortest_parts(
 ) -> Bool {
   match (short, whole) {
     (:scalar(a), :scalar(b)) => a == b
-    (:list(kept), :list(items)) => kept.size == items.size and every i in 0..items.size {
-      is_shortest(plan, record, place + [:item(i)], kept[i], items[i])
+    (:list(left), :list(items)) => left.size == items.size and every i in 0..items.size {
+      is_shortest(plan, kept, record, place + [:item(i)], left[i], items[i])
     }
-    (:section(kept), :section(fields)) => every name: Text {
+    (:section(left), :section(fields)) => every name: Text {
       match fields.get(name) {
-        some(field) => is_stripped(plan, record, place + [:field(name)], kept.get(name), field)
-        none => not kept.has(name)
+        some(field) =>
+          is_stripped(plan, kept, record, place + [:field(name)], left.get(name), field)
+        none => not left.has(name)
       }
     }
     else => false
   }
 }
 
-proof fn shortest_by_parts(plan: Plan, record: Value, place: [Step], short: Value, whole: Value) {
+proof fn shortest_by_parts(
+  plan: Plan,
+  kept: Kept,
+  record: Value,
+  place: [Step],
+  short: Value,
+  whole: Value,
+) {
   require becomes(plan, record, place, whole, whole),
-    has_shortest_parts(plan, record, place, short, whole)
+    has_shortest_parts(plan, kept, record, place, short, whole)
 
-  claim is_shortest(plan, record, place, short, whole)
+  claim is_shortest(plan, kept, record, place, short, whole)
 
   by_parts(plan, record, place, whole, whole)
   prove every step: Step { part_becomes(plan, record, place, short, whole, step) }
+  keeping.has_kept_by_parts(kept, place, short, whole)
+  prove every step: Step {
+    has_kept(kept, place + [step], child(short, step), child(whole, step))
+  }
 
   prove every other: Value {
-    if becomes(plan, record, place, other, whole) { meaning.is_within(short, other) }
+    if becomes(plan, record, place, other, whole) and has_kept(kept, place, other, whole) {
+      meaning.is_within(short, other)
+    }
   } by {
+    keeping.has_kept_by_parts(kept, place, other, whole)
     prove every rest: Place {
       if at(short, rest.steps) is not none { at(other, rest.steps) is not none }
     } by {
       if rest.steps.size > 0 {
         step = rest.steps[0]
         prove part_becomes(plan, record, place, other, whole, step)
+        prove has_kept(kept, place + [step], child(other, step), child(whole, step))
         prove child(short, step) is not none
         prove child(other, step) is not none
         prove meaning.is_within(child(short, step), child(other, step))
@@ -129,10 +164,10 @@ proof fn without_rules(plan: Plan, record: Value, place: [Step], start: Value, e
   }
 }
 
-proof fn shortest_without_rules(plan: Plan, record: Value, place: [Step], here: Value) {
+proof fn shortest_without_rules(plan: Plan, kept: Kept, record: Value, place: [Step], here: Value) {
   require has_no_rules_inside(plan, place)
 
-  claim is_shortest(plan, record, place, here, here)
+  claim is_shortest(plan, kept, record, place, here, here)
 
   prove every other: Value {
     if becomes(plan, record, place, other, here) { meaning.is_within(here, other) }
