@@ -131,6 +131,10 @@ pub fn Rules.new(rules: [Rule], keeps: [Keep] = []) -> Rules fails BadRules {
     plan.is_made_of(result.plan, rules) and kept.is_tree_of(result.kept, keeps)
   }
 
+  claim if succeeds {
+    Plan.new(rules) returns made and identical(result.plan, made)
+  }
+
   claim if succeeds and keeps.is_empty() { result.kept.is_empty() }
   claim (plan.are_well_formed(rules) and keeps.all(field => plan.is_target(field.target)))
     == (succeeds or fails BadRules.cycle(_))
@@ -163,7 +167,8 @@ pub fn Rules.strip(self, record: Value) -> Value {
 pub fn Rules.strip_settings<T: Json + Owned>(self, settings: T) -> Value
     fails Unsavable | json.Error | TooDeep {
   claim if succeeds {
-    any record: Value { meaning.is_minimal(@plan, @kept, result, record) }
+    save.stripped_plainly(@plan, settings) returns plain
+      and meaning.is_minimal(@plan, @kept, result, plain.complete)
   }
 
   save.strip_settings(@plan, @kept, settings)

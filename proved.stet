@@ -1,14 +1,16 @@
 // The rules in NOTES.md, as claims on functions that make the calls that a user would. This file is
 // only here for its proofs.
 
+import json { Json }
 import ./default { Default, depends_on, worked_out }
-import ./defaults { Origin, Rule, Rules }
+import ./defaults { Keep, Origin, Rule, Rules }
 import ./filled as marks { spells, unstated_places }
-import ./kept { has_kept }
+import ./kept { has_kept, leads_to }
 import ./meaning { Place, default_for, fills_to, follow, is_same, is_within }
 import ./outline { pattern_in }
 import ./path { Path, Step, matches, pattern_of, spelled }
 import ./plan { Plan, has_rule, is_around, is_made_of, is_on_the_way, leads_to_rule, wins }
+import ./save
 import ./value { Value, at, surface }
 
 part proofs/laws
@@ -52,6 +54,76 @@ pub fn stripping_keeps_only_what_is_needed(rules: Rules, record: Value, other: V
   other_filled = rules.fill(other).record
   proof fills_to_same(rules.plan, other, other_filled, filled)
   Rivals { filled, other_filled, stripped: rules.strip(record) }
+}
+
+// `short` has the same value as `complete` at each place that a kept path matches. So it has
+// nothing where that has nothing.
+pub spec fn keeps_all(keeps: [Keep], short: Value, complete: Value) -> Bool {
+  every place: Place {
+    if any keep in keeps { matches(keep.target, place.steps) } {
+      is_same(at(short, place.steps), at(complete, place.steps))
+    }
+  }
+}
+
+pub fn stripping_keeps_just_the_kept_fields(
+  declared: [Rule],
+  keeps: [Keep],
+  record: Value,
+  other: Value,
+) -> Rivals {
+  claim if succeeds { keeps_all(keeps, result.stripped, result.filled) }
+  claim if succeeds
+      and is_same(result.other_filled, result.filled)
+      and keeps_all(keeps, other, result.filled) {
+    is_within(result.stripped, other)
+  }
+
+  rules = Rules.new(declared, keeps)
+  filled = rules.fill(record).record
+  other_filled = rules.fill(other).record
+  stripped = rules.strip(record)
+  proof kept_are_the_same(keeps, rules, stripped, filled)
+  proof fills_to_same(rules.plan, other, other_filled, filled)
+  proof same_are_kept(keeps, rules, other, filled)
+  Rivals { filled, other_filled, stripped }
+}
+
+pub data Saved { file: Value, filled: Value, plain_filled: Value }
+
+// The complete record is the one that the file would fill to if nothing were kept.
+pub fn saving_keeps_the_kept_fields<T: Json + Owned>(
+  declared: [Rule],
+  keeps: [Keep],
+  settings: T,
+) -> Saved {
+  claim if succeeds { keeps_all(keeps, result.file, result.filled) }
+  claim if succeeds { is_same(result.filled, result.plain_filled) }
+
+  rules = Rules.new(declared, keeps)
+  plain = Rules.new(declared)
+  file = rules.strip_settings(settings)
+  plain_file = plain.strip_settings(settings)
+  filled = rules.fill(file).record
+  plain_filled = plain.fill(plain_file).record
+  spec complete = save.stripped_plainly(rules.plan, settings).complete
+  proof meaning.filled_form_is_unique(rules.plan, file, filled, complete)
+  proof meaning.filled_form_is_unique(rules.plan, plain_file, plain_filled, complete)
+  proof kept_are_the_same(keeps, rules, file, filled)
+  Saved { file, filled, plain_filled }
+}
+
+// The marks are worked out from the two records in a `Filled`, so they're the same too.
+pub fn keeping_changes_no_filling(
+  declared: [Rule],
+  keeps: [Keep],
+  stated: Value,
+) -> ProofOnly<Bool> {
+  claim if succeeds { result }
+
+  with_kept = Rules.new(declared, keeps).fill(stated)
+  plain = Rules.new(declared).fill(stated)
+  proof_only(identical(with_kept, plain))
 }
 
 // A scalar is unchanged, a list keeps its size, and a section is still a section.

@@ -27,21 +27,30 @@ data Wanted { written: Value, whole: Value }
 pub fn strip_settings<T: Json + Owned>(plan: Plan, kept: Kept, settings: T) -> Value
     fails Unsavable | json.Error | TooDeep {
   claim if succeeds {
-    any record: Value { meaning.is_minimal(plan, kept, result, record) }
+    stripped_plainly(plan, settings) returns plain
+      and meaning.is_minimal(plan, kept, result, plain.complete)
   }
 
+  // Kept fields have no say in which nones are nulls, so the file fills as it would without them.
+  Stripped { written, complete, short } = stripped_plainly(plan, settings)
+  saved = if kept.is_empty() { short } else { strip.strip(plan, kept, complete) }
+
+  // A type's own code may read its JSON in any way, so only loading it shows what was saved.
+  refuse_mismatch(Value.of(fill.fill(plan, saved).decode<T>()), written, written)
+  saved
+}
+
+// What the type writes, the complete record that's read as the same settings, and what stripping
+// leaves of that if nothing is kept.
+pub data Stripped { written: Value, complete: Value, short: Value }
+
+pub fn stripped_plainly<T: Json + Owned>(plan: Plan, settings: T) -> Stripped
+    fails Unsavable | json.Error | TooDeep {
   written = Value.of(settings)
   wanted = Wanted { written, whole: unwritten.spelled_out<T>(written) }
   record = completed(plan, wanted, wanted.written)
   refuse_mismatch(record, wanted.written, wanted.whole)
-
-  // Kept fields have no say in which nones are nulls, so the file fills as it would without them.
-  Stripped { complete, short } = shortest(plan, wanted, record)
-  saved = if kept.is_empty() { short } else { strip.strip(plan, kept, complete) }
-
-  // A type's own code may read its JSON in any way, so only loading it shows what was saved.
-  refuse_mismatch(Value.of(fill.fill(plan, saved).decode<T>()), wanted.written, wanted.written)
-  saved
+  shortest(plan, wanted, record)
 }
 
 fn refuse_mismatch(found: Value, least: Value, most: Value) fails Unsavable {
@@ -66,12 +75,9 @@ fn completed(plan: Plan, wanted: Wanted, stated: Value) -> Value {
   record
 }
 
-// A complete record, and what stripping leaves of it if nothing is kept.
-data Stripped { complete: Value, short: Value }
-
 // Plain stripping keeps a section whose default has a null where the type has a none. Other
 // defaults can tell those two apart, so only filling shows whether such a section can go.
-fn shortest(plan: Plan, wanted: Wanted, take start: Value) -> Stripped {
+fn shortest(plan: Plan, take wanted: Wanted, take start: Value) -> Stripped {
   claim meaning.fills_to(plan, result.complete, result.complete)
   claim meaning.is_minimal(plan, keeping.nothing, result.short, result.complete)
 
@@ -83,13 +89,13 @@ fn shortest(plan: Plan, wanted: Wanted, take start: Value) -> Stripped {
     proof meaning.filled_is_complete(plan, record, complete)
     short = strip.strip(plan, keeping.nothing, complete)
     doubtful = doubtful_places(plan, wanted, complete, [], short)
-    if doubtful.is_empty() { return Stripped { complete, short } }
+    if doubtful.is_empty() { return Stripped { written: wanted.written, complete, short } }
 
     // Which nulls are needed depends on what's removed, so each try works them out again.
     var stated = copy short
     keep_only(edit stated, wanted.written)
     size = stated.json().size
-    if size >= last_size { return Stripped { complete, short } }
+    if size >= last_size { return Stripped { written: wanted.written, complete, short } }
     last_size = size
 
     steps_read = plan.steps_read()

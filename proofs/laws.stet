@@ -36,6 +36,53 @@ proof fn follows_stated(plan: Plan, record: Value, place: [Step], here: Value?, 
   }
 }
 
+proof fn kept_are_the_same(keeps: [Keep], rules: Rules, short: Value, complete: Value) {
+  require kept.is_tree_of(rules.kept, keeps)
+  require fills_to(rules.plan, short, complete), has_kept(rules.kept, [], short, complete)
+
+  claim keeps_all(keeps, short, complete)
+
+  prove every place: Place {
+    if any keep in keeps { matches(keep.target, place.steps) } {
+      is_same(at(short, place.steps), at(complete, place.steps))
+    }
+  } by {
+    prove every rest: Place {
+      surface(at(at(short, place.steps), rest.steps))
+        == surface(at(at(complete, place.steps), rest.steps))
+    } by {
+      inner = Place { steps: place.steps + rest.steps }
+      prove any keep in keeps { leads_to(keep.target, inner.steps) }
+      prove kept.is_kept(rules.kept, inner.steps)
+      keeps_stated(rules.plan, short, complete, inner.steps)
+      meaning.at_joined(short, place.steps, rest.steps)
+      meaning.at_joined(complete, place.steps, rest.steps)
+    }
+  }
+}
+
+proof fn same_are_kept(keeps: [Keep], rules: Rules, short: Value, complete: Value) {
+  require kept.is_tree_of(rules.kept, keeps)
+
+  claim if keeps_all(keeps, short, complete) { has_kept(rules.kept, [], short, complete) }
+
+  if not keeps_all(keeps, short, complete) { return }
+  prove every place: Place {
+    every keep in keeps {
+      if leads_to(keep.target, place.steps) {
+        surface(at(short, place.steps)) == surface(at(complete, place.steps))
+      }
+    }
+  } by {
+    field = Place { steps: place.steps[..keep.target.size] }
+    rest = Place { steps: place.steps[keep.target.size..] }
+    prove matches(keep.target, field.steps)
+    prove is_same(at(short, field.steps), at(complete, field.steps))
+    meaning.at_joined(short, field.steps, rest.steps)
+    meaning.at_joined(complete, field.steps, rest.steps)
+  }
+}
+
 // The value that filling starts from at a place, before anything inside it is filled.
 spec fn start_at(plan: Plan, stated: Value, record: Value, place: [Step]) -> Value? {
   follow(plan, plan.defaults.size, record, [], stated, place)
