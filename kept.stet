@@ -19,12 +19,7 @@ pub fn Kept.new(keeps: [Keep]) -> Kept {
   claim if keeps.is_empty() { result.is_empty() }
 
   var kept = nothing
-  for done, keep in keeps {
-    invariant is_tree_of(kept, keeps[..done])
-    invariant done > 0 or kept.is_empty()
-
-    kept.add(keep.target)
-  }
+  for keep in keeps { kept.add(keep.target) }
 
   kept
 }

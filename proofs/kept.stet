@@ -27,8 +27,6 @@ proof fn added_to_part(before: Kept, after: Kept, steps: [Step]) {
       rest = Place { steps: place.steps[1..] }
       prove leads_to(steps, place.steps)
         == (covers(steps[0], place.steps[0]) and leads_to(steps[1..], rest.steps))
-      prove is_kept_under(after, steps[0], rest.steps)
-        == (is_kept_under(before, steps[0], rest.steps) or leads_to(steps[1..], rest.steps))
     }
   }
 }

@@ -53,10 +53,8 @@ proof fn kept_are_the_same(keeps: [Keep], rules: Rules, short: Value, complete: 
     } by {
       inner = Place { steps: place.steps + rest.steps }
       prove any keep in keeps { leads_to(keep.target, inner.steps) }
-      prove kept.is_kept(rules.kept, inner.steps)
       keeps_stated(rules.plan, short, complete, inner.steps)
       meaning.at_joined(short, place.steps, rest.steps)
-      meaning.at_joined(complete, place.steps, rest.steps)
     }
   }
 }
@@ -76,10 +74,7 @@ proof fn same_are_kept(keeps: [Keep], rules: Rules, short: Value, complete: Valu
   } by {
     field = Place { steps: place.steps[..keep.target.size] }
     rest = Place { steps: place.steps[keep.target.size..] }
-    prove matches(keep.target, field.steps)
-    prove is_same(at(short, field.steps), at(complete, field.steps))
     meaning.at_joined(short, field.steps, rest.steps)
-    meaning.at_joined(complete, field.steps, rest.steps)
   }
 }
 

@@ -121,9 +121,6 @@ proof fn shortest_by_parts(
   by_parts(plan, record, place, whole, whole)
   prove every step: Step { part_becomes(plan, record, place, short, whole, step) }
   keeping.has_kept_by_parts(kept, place, short, whole)
-  prove every step: Step {
-    has_kept(kept, place + [step], child(short, step), child(whole, step))
-  }
 
   prove every other: Value {
     if becomes(plan, record, place, other, whole) and has_kept(kept, place, other, whole) {
