@@ -2,7 +2,8 @@
 
 Programs want complete settings, and people want short files. You declare defaults, which may be
 constants, copies of other fields or choices that depend on them. `fill` completes a sparse record
-and marks what it supplied. `strip` removes each value that filling would put back.
+and marks what it supplied. `strip` removes each value that filling would put back, apart from
+the fields that you ask it to keep.
 
 Add the package with `stet add DIR local/defaults`, where DIR is this folder.
 
@@ -31,7 +32,7 @@ routes[0].timeout, port, timeout
 ```
 
 demo/main.stet goes on to read the filled record into its own type, change it and save it with
-`strip_settings`. It has named entries too.
+`strip_settings`. It has named entries and a kept field too.
 
 ## Declaring defaults
 
@@ -100,6 +101,33 @@ Console.print(rules.strip(filled.record).json())
 - Marks and errors give an entry's real name. `origin` and `get` refuse a `*`, and a quoted `"*"` is
   an ordinary name.
 
+## Kept fields
+
+Some fields should be in the file even when they're at their default, such as a `version`. Pass
+those to `Rules.new` in a second list.
+
+```stet
+rules = Rules.new(
+  [rule("version", constant(3)), rule("log.level", constant("warn")), rule("log.size", constant(9))],
+  [keep("version"), keep("log.level"), keep("owner")],
+)
+
+Console.print(rules.strip(Value.parse(`{}`)).json())
+```
+```text
+{"version":3,"log":{"level":"warn"}}
+```
+
+- `strip` and `strip_settings` write a kept field with the value that it has in the complete record,
+  even if nobody stated it. A section or a list is kept with all that it holds.
+- The sections and lists on the way to it stay too. One that stays no longer takes its own default,
+  so it also states whatever only that default would have given it.
+- If the complete record doesn't have the field, nothing is written for it. Filling and its marks
+  are the same whatever is kept.
+- A path is written as a rule's is, and refused where a rule's would be: with `BadPath` by `keep`, or
+  with `bad_target` by `Rules.new`. The field needn't have a rule. Paths may repeat or overlap, and
+  each counts, so a name doesn't beat a `*` here.
+
 ## Filling and stripping
 
 | Call | What it returns |
@@ -107,7 +135,7 @@ Console.print(rules.strip(filled.record).json())
 | `rules.fill(record)` | A `Filled`, whose `record` is complete. |
 | `filled.origin(path)` | `:stated`, `:supplied` or `:absent`. |
 | `filled.supplied()` | The path of each value that was supplied. |
-| `rules.strip(record)` | The shortest record that fills as this one does. It needn't be complete. |
+| `rules.strip(record)` | The shortest record that fills as this one does, and has the kept fields. It needn't be complete. |
 | `rules.strip_settings(settings)` | A record to save for complete settings of your own type, or a failure if it wouldn't load as they are. |
 
 Neither `fill` nor `strip` can fail, and neither validates. Fields that have no rule pass through.
@@ -135,6 +163,11 @@ It's saved as null where filling would otherwise give that field something other
 left out everywhere else. Other defaults see those nulls, as they do any stated value. A null that
 your type writes by itself counts as stated too.
 
+Kept fields come from the record that the file would fill to if nothing were kept, and the file
+still fills to that. So a kept none that gets no default is left out, and so is such a field under
+`omits_defaults`. Where a default gives a none its null, that null is saved if it's kept, or if it
+came with the default of a section that now has to stay.
+
 Some settings can't be saved, such as a map without a key that a rule supplies. The call then fails
 with `Unsavable`, whose `path` is that of a field at fault. A field that your type's JSON skips isn't
 saved or checked.
@@ -144,14 +177,17 @@ input. Don't save with `rules.strip(Value.of(settings))`, which would turn "off"
 
 ## What's proved
 
-These hold for all records and all rules, with or without `*` (proved.stet). "The same" means that
-every path has the same value. A field's default is that of the rule that wins it, and a section is
-optional where `optional` wins.
+These hold for all records and all rules, with or without `*` or kept fields (proved.stet). "The
+same" means that every path has the same value. A field's default is that of the rule that wins it,
+and a section is optional where `optional` wins.
 
 - Stripping a complete record and filling it again gives the same record. Stripping any other
   record doesn't change what it fills to.
-- Stripping keeps a value only if every record that fills the same way has to state one there.
-  That holds of what `strip_settings` returns too.
+- Stripping leaves a value only if every record that fills the same way, and has the kept fields if
+  there are any, has to state one there. That holds of what `strip_settings` returns too.
+- A kept field has the same value in what's stripped or saved as in the complete record, and is
+  absent if it's absent there. What's saved fills to the same record whether or not fields are kept.
+- Declaring fields kept changes neither the filled record nor its marks.
 - Filling never replaces a stated value. A scalar is unchanged, a list keeps its size, and a section
   keeps its fields.
 - A field that's left out of a section gets its default, with all that the default holds. That's
@@ -170,9 +206,9 @@ optional where `optional` wins.
 - `origin` says `:stated` exactly for what was stated, and `:supplied` for the rest of the record.
   `supplied` lists the path of each such supplied value once, in the record's order, and no other.
 - `Rules.new` refuses rules whose winners depend on each other in a circle for some names of entries,
-  two rules with one path, a target that has an index or doesn't end in a name, a source that differs
-  from the target up to a `[]` or a `*`, and a `name_of` that doesn't end in `*`. Any other rules are
-  accepted, unless it reports a cycle.
+  two rules with one path, a target or a kept path that has an index or doesn't end in a name, a
+  source that differs from the target up to a `[]` or a `*`, and a `name_of` that doesn't end in `*`.
+  Any other rules are accepted, unless it reports a cycle.
 - In the package's own code, every index is in range and every loop ends.
 
 The proofs start from a `Value` and from rules whose paths have been parsed. They assume the claims
@@ -188,11 +224,13 @@ of std and of the graph and scan packages, and say nothing about a call that pan
 - The order of a section's fields after filling and stripping.
 - Which nones `strip_settings` saves as null, when it fails, and which path it names.
 - That it leaves out a section whose default only differs by a null for a none.
+- That keeping fields doesn't make it fail.
 
 Random rules (tests/samples.tests) and records are compared with a plain model (tests/model.tests).
 test/large.stet runs 100,000 list items, as many entries and a chain of as many copies. Filling and
 stripping each take under a second. Saving takes up to 3 s for the items and 5 s for the entries.
-The script fails if a job takes over 15 s, or 30 s to save entries.
+The script fails if a job takes over 15 s, or 30 s to save entries. Keeping a field of each costs
+about what stripping it does, whether by one path or by 100,000, and saving then strips once more.
 
 `strip_settings` has to fill again to find out whether it can leave out a section that has a none
 and a default of its own. Items and entries are tried together. But if 2,000 separate rules each

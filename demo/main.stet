@@ -1,6 +1,8 @@
 // Fills in a web server's short settings, changes them, and strips them for saving again.
 
-import defaults { Rules, Value, choose, constant, copy_of, is_set, name_of, optional, rule, when }
+import defaults {
+  Rules, Value, choose, constant, copy_of, is_set, keep, name_of, optional, rule, when,
+}
 import json { Json }
 
 data Settings is Json {
@@ -20,7 +22,7 @@ data Route is Json { path: Text, timeout: Int? }
 data Service { host: Text, port: Int }
 
 fn server_rules() -> Rules {
-  Rules.new([
+  declared = [
     rule("mode", constant("live")),
     rule("host", constant("localhost")),
     rule("port", when(is_set("tls"), constant(443), otherwise: constant(80))),
@@ -34,7 +36,10 @@ fn server_rules() -> Rules {
     rule("services.*.port", constant(80)),
     optional("services.db"),
     rule("services.db.port", constant(5432)),
-  ])
+  ]
+
+  // Each service's port is saved even if it's the default.
+  Rules.new(declared, [keep("services.*.port")])
 }
 
 fn main() {

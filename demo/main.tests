@@ -1,6 +1,6 @@
 import system { FakeLog, FakeStdout }
 
-test "the demo marks what it supplied, and saves only what it has to" {
+test "the demo marks what it supplied, and saves only what it has to or was told to keep" {
   var stdout = FakeStdout.new()
   code = with Console = edit stdout, Log = FakeLog.new() { main() }
   expect code == 0
@@ -11,5 +11,5 @@ test "the demo marks what it supplied, and saves only what it has to" {
       + "services.db.host, services.db.port, host, port, timeout, log, log.level"
   expect lines[3]
     == `to save:  {"mode":"dev","tls":{},"routes":[{"path":"/"},{"path":"/feed","timeout":null}],`
-      + `"services":{"search":{},"db":{}}}`
+      + `"services":{"search":{"port":80},"db":{"port":5432}}}`
 }
