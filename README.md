@@ -107,11 +107,13 @@ Some fields should be in the file even when they're at their default, such as a 
 those to `Rules.new` in a second list.
 
 ```stet
-rules = Rules.new(
-  [rule("version", constant(3)), rule("log.level", constant("warn")), rule("log.size", constant(9))],
-  [keep("version"), keep("log.level"), keep("owner")],
-)
+declared = [
+  rule("version", constant(3)),
+  rule("log.level", constant("warn")),
+  rule("log.size", constant(9)),
+]
 
+rules = Rules.new(declared, [keep("version"), keep("log.level"), keep("owner")])
 Console.print(rules.strip(Value.parse(`{}`)).json())
 ```
 ```text
@@ -124,9 +126,9 @@ Console.print(rules.strip(Value.parse(`{}`)).json())
   so it also states whatever only that default would have given it.
 - If the complete record doesn't have the field, nothing is written for it. Filling and its marks
   are the same whatever is kept.
-- A path is written as a rule's is, and refused where a rule's would be: with `BadPath` by `keep`, or
-  with `bad_target` by `Rules.new`. The field needn't have a rule. Paths may repeat or overlap, and
-  each counts, so a name doesn't beat a `*` here.
+- A path is written as a rule's is, and refused where a rule's would be: with `BadPath` by `keep`,
+  or with `bad_target` by `Rules.new`. The field needn't have a rule. Paths may repeat or overlap,
+  and each counts, so a name doesn't beat a `*` here.
 
 ## Filling and stripping
 
@@ -207,8 +209,8 @@ and a section is optional where `optional` wins.
   `supplied` lists the path of each such supplied value once, in the record's order, and no other.
 - `Rules.new` refuses rules whose winners depend on each other in a circle for some names of entries,
   two rules with one path, a target or a kept path that has an index or doesn't end in a name, a
-  source that differs from the target up to a `[]` or a `*`, and a `name_of` that doesn't end in `*`.
-  Any other rules are accepted, unless it reports a cycle.
+  source that differs from the target up to a `[]` or a `*`, and a `name_of` that doesn't end in
+  `*`. Any other rules are accepted, unless it reports a cycle.
 - In the package's own code, every index is in range and every loop ends.
 
 The proofs start from a `Value` and from rules whose paths have been parsed. They assume the claims
