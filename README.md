@@ -180,13 +180,14 @@ input. Don't save with `rules.strip(Value.of(settings))`, which would turn "off"
 ## What's proved
 
 These hold for all records and all rules, with or without `*` or kept fields (proved.stet). "The
-same" means that every path has the same value. A field's default is that of the rule that wins it,
-and a section is optional where `optional` wins.
+same" means that every path has the same value. A field's default is that of the rule that wins it.
+A section is optional where `optional` wins, and ordinary if it's on the way to a rule's field and
+has no rule of its own.
 
 - Stripping a complete record and filling it again gives the same record. Stripping any other
   record doesn't change what it fills to.
-- Stripping leaves a value only if every record that fills the same way, and has the kept fields if
-  there are any, has to state one there. That holds of what `strip_settings` returns too.
+- What's stripped or saved has only the values that it needs in order to fill as it does, and to
+  hold the kept fields.
 - A kept field has the same value in what's stripped or saved as in the complete record, and is
   absent if it's absent there. What's saved fills to the same record whether or not fields are kept.
 - Declaring fields kept changes neither the filled record nor its marks.
@@ -200,18 +201,25 @@ and a section is optional where `optional` wins.
 - An optional section that you didn't state is there only if a section or list around it took a
   default that holds that very section.
 - Filling invents nothing. Each value that it adds is what a declared default has there, or an
-  ordinary section on the way to a rule's field. Filling a second time adds nothing.
+  ordinary section. Filling a second time adds nothing.
 - A `*` invents no entry. One that you didn't state is there only if a rule has its name, or it came
   with the default of something around it.
-- If the same rules are accepted in two orders, they fill a record the same way. So do any two sets
-  of rules that give the same values and create the same sections, in each section that's there.
+- If the same rules are accepted in two orders, they fill a record the same way. So do two sets of
+  rules whose defaults and ordinary sections differ only inside sections that the filled record
+  doesn't have.
 - `origin` says `:stated` exactly for what was stated, and `:supplied` for the rest of the record.
   `supplied` lists the path of each such supplied value once, in the record's order, and no other.
-- `Rules.new` refuses rules whose winners depend on each other in a circle for some names of entries,
-  two rules with one path, a target or a kept path that has an index or doesn't end in a name, a
-  source that differs from the target up to a `[]` or a `*`, and a `name_of` that doesn't end in
-  `*`. Any other rules are accepted, unless it reports a cycle.
+- `Rules.new` refuses each of these, and accepts anything else unless it reports a cycle:
+  - winning rules that depend on each other in a circle, for some names of entries
+  - two rules with one path
+  - a rule's path or a kept path that has an index, or doesn't end in a name
+  - a default that reads through a `[]` or a `*` that its own field isn't inside
+  - a `name_of` whose path doesn't end in `*`
 - In the package's own code, every index is in range and every loop ends.
+
+The proofs about saving cover only calls that succeed, and there the complete record is the one that
+the saved file fills to. That it loads as your settings is checked on every call. It can lack a field
+that your type's JSON leaves out, even a kept one, and a shorter file may load as the same settings.
 
 The proofs start from a `Value` and from rules whose paths have been parsed. They assume the claims
 of std and of the graph and scan packages, and say nothing about a call that panics.
