@@ -61,3 +61,80 @@ README.md and NOTES.md allow each of these, but they could hurt a user.
    `"routes":[{"retry":{}},{}]` is saved as `"routes":[{},{}],"staging":[{},{"retry":{"limit":null}}]`.
    That loads as the same settings, but it's longer, and a route that the author adds to the file
    no longer reaches `staging`.
+
+## 2027-01-06, at 16ee3ed (the user's own types, refusals and large sets of rules)
+
+I found four bugs, all in loading or saving the user's own type. I found no panic, and no wrong
+answer from `Rules.new`, `fill` or `strip`.
+
+### What I tried
+- 40,000 random sets of rules against a model of my own, with odd names such as an empty one, a NUL
+  and a byte-order mark, and conditions on -0 and 2^53 + 1. The 17,733 that were refused each named
+  a real circle, in order. The rest filled as the model did and came back from stripping, and every
+  path from `supplied` led to a supplied value.
+- Loading and saving 32 kinds of field under `omits_defaults`, untagged and doubly tagged variants,
+  flattened ones, `AsText`, `Deque`, `Set`, `removed` names and records that have a `version`.
+- Broken JSON, repeated names, a million levels of nesting, and README.md's three printed examples
+  from another project.
+- Long choices, thousands of optional sections and named entries, a circle of 100,000 rules, and
+  100,000 flattened or unknown members.
+
+### Bugs
+1. **A default is put through its type's `upgrade`, so 500 loads as 500,000.** Here `delay` has gone
+   from seconds to milliseconds, as `stet doc HOW.migrate` says to do it. The one rule is
+   `rule("retry", constant(Retry { delay: 500 }))`. Fill `{}`, and decode it as `Settings`.
+   ```text
+   data Settings { retry: Retry }
+   Settings is Json { is_saved = true }
+   data RetryV1 is Json { delay: u32 }
+   data Retry { delay: Int }
+   Retry is Json {
+     version = 2
+     fn upgrade(take old: RetryV1) -> Retry { Retry { delay: Int(old.delay) * 1000 } }
+   }
+   ```
+   - Right: a delay of 500. A field that's left out gets its default (NOTES.md, rule 7), and this
+     one was given as a value of today's type.
+   - Seen: 500000, with no warning. `strip_settings` then writes that into the file, as
+     `{"retry":{"stet_version":2,"delay":500000}}`. `rule("retry.delay", constant(500))` does the same.
+2. **Saving silently loses an entry of a flattened map that has a field's name.** `version` is 3 and
+   `*.port` is 80. Load `{"web":{}}`, add a service named "version" with the port 8080, and save.
+   ```text
+   data Settings is Json { version: Int, services: Flat<Map<Text, Service>> }
+   data Service { port: Int }
+   ```
+   - Right: a failure that names `version`, since no file can bring these settings back (rule 8).
+     README.md says that the check compares JSON, but it and NOTES.md excuse only a skipped field.
+   - Seen: `strip_settings` succeeds with `{"web":{}}`, which loads without the new service.
+3. **A file loads but can't be saved, if an entry has the name of another case's value.** The one
+   rule is that `pools.*.timeout` is 30. Load `{"pools":{"large":{"timeout":null}}}`, and save it.
+   ```text
+   data Settings is Json { pools: Pools }
+   type Pools = preset(Preset) | custom(Map<Text, Pool>)
+   Pools is Json { tag = :untagged }
+   type Preset = small | large
+   data Pool { timeout: Int? }
+   ```
+   - Right: the same file, since a none stays none at any depth. An entry named "big" gives that.
+   - Seen: `Unsavable`, with the path `pools.large.timeout`. A record's field can fail likewise: with
+     `detailed(Sinks) | simple(Sink)`, where `Sinks` has a section `file` and `Sink` has a case
+     `file`, a none in that section can't be saved. With the two cases in the other order, it can.
+4. **A misspelled setting is reported on the wrong line.** This one is minor. The type has `host`,
+   and line 3 of the file says `"hots": "a"`. Parse, fill and decode it, as README.md shows.
+   - Right: line 3, or no line.
+   - Seen: "line 1: hots isn't allowed here. Did you mean host?" An unknown name that's like no
+     field gets only a place, as in "line 1: the name at column 2 isn't allowed here".
+
+### For the owner to decide
+1. **Should saving leave out a default that the type spells another way?** With `constant(1.5)` for
+   a `Decimal(2)` and `constant("2027-01-01T00:00:00Z")` for a `Moment`, `{}` is loaded and saved as
+   `{"price":1.50,"at":"2027-01-01T00:00:00.000Z"}`. NOTES.md allows that, but the author changed
+   nothing, and their file no longer follows those defaults.
+2. **Do thousands of cases or rules have to be fast on a long list?** README.md gives no cost for
+   them. These times are for 100,000 items, and `strip` takes about as long as `fill`.
+   - A `choose` with 250 cases fills in 0.8 s, and one with 10,000 in about 30 s.
+   - 100 optional sections in each item, with ten defaults each, fill in 7 s, and 1,000 in 65 s.
+     Only 100 of the items had such a section.
+3. **May files come from strangers?** The cost of long names that README.md mentions lets a small
+   file use up memory. With a default for `sites.*.routes[].ttl`, a file of 120 KB, whose one site
+   has a name of 30 KB and 30,000 routes, took 1.7 GB to fill, strip and list the marks of.
