@@ -132,3 +132,37 @@ test "a field that omits_defaults leaves out is saved only if filling would chan
     path: "labels.a",
   }
 }
+
+data Pooled is Json { pools: Pools }
+type Pools = preset(Preset) | custom(Map<Text, Pool>)
+type Preset = small | large
+data Pool { timeout: Int? }
+
+Pools is Json { tag = :untagged }
+
+fn saved_again<T: Json + Owned + Equal>(target: Str, file: Str) -> Text {
+  rules = Rules.new([rule(target, constant(30))])
+  saved(rules, rules.fill(Value.parse(file)).record.decode<T>()).json()
+}
+
+test "in an entry that's named as a word of another untagged case is" {
+  file = each(`{"pools":{"large":{"timeout":null}}}`, `{"pools":"large"}`)
+  expect saved_again<Pooled>("pools.*.timeout", file) == file
+  expect saved_again<Pooled>("pools.*.timeout", `{"pools":{"large":{"timeout":30}}}`)
+    == `{"pools":{"large":{}}}`
+}
+
+data Logged<T: Json> is Json { log: T }
+type SectionFirst = detailed(Sinks) | simple(Sink)
+type WordFirst = simple(Sink) | detailed(Sinks)
+data Sinks { file: Pool }
+type Sink = file | console
+
+SectionFirst is Json { tag = :untagged }
+WordFirst is Json { tag = :untagged }
+
+test "in a field that's named as a word of another untagged case is, in either order" {
+  file = `{"log":{"file":{"timeout":null}}}`
+  expect saved_again<Logged<WordFirst>>("log.file.timeout", file) == file
+  expect saved_again<Logged<SectionFirst>>("log.file.timeout", file) == file
+}
