@@ -166,3 +166,46 @@ test "in a field that's named as a word of another untagged case is, in either o
   expect saved_again<Logged<WordFirst>>("log.file.timeout", file) == file
   expect saved_again<Logged<SectionFirst>>("log.file.timeout", file) == file
 }
+
+type Either<A: Json, B: Json> = first(A) | second(B)
+
+Either<A: Json, B: Json> is Json { tag = :untagged }
+
+fn outcome<T: Json + Owned + Equal + Copy>(target: Str, held: T) -> Text {
+  saved_with(target, held) catch Unsavable(error) { "{error}" }
+}
+
+fn expect_alike_beside<Other: Json + Owned + Equal + Copy, T: Json + Owned + Equal + Copy>(
+  target: Str,
+  held: T,
+) {
+  alone = outcome(target, held)
+  expect outcome(target, Either<T, Other>.first(held)) == alone
+  expect outcome(target, Either<Other, T>.second(held)) == alone
+}
+
+// These words are all the names that the sections below have.
+type Word = file | timeout | most | one | two | kind | limited | own | a
+
+fn expect_section_alike<T: Json + Owned + Equal + Copy>(held: T) {
+  target = each("held.most", "held.*.most", "held.*.timeout", "held.*[].most")
+  expect_alike_beside<Word, T>(target, held)
+  expect_alike_beside<List<Pool>, T>(target, held)
+  expect_alike_beside<(Int, Pool), T>(target, held)
+  expect_alike_beside<T, List<Limit>>("held[].most", [off])
+}
+
+test "an untagged case is saved as its value is alone, whatever the other case and their order" {
+  match each(0..6) {
+    0 => expect_section_alike(Sinks { file: Pool { timeout: none } })
+    1 => expect_section_alike(Map<Text, Limit>.of(Word.all, word => (word.name, off)))
+    2 => expect_section_alike(each(Named.one(off), Named.two(0, off)))
+    3 => expect_section_alike(Tagged.limited(off))
+    4 => expect_section_alike(Hidden { limit: off })
+    else => expect_section_alike(Flattened {
+      limit: Flat(off),
+      own: Empty {},
+      others: Flat(Map.of_pairs([("a", off)])),
+    })
+  }
+}
