@@ -75,7 +75,7 @@ fn Parts.add(edit self, types: [Declared], shape: Written, here: Value) fails js
         } else if variant.is_untagged {
           // At most one case is a list and one a section, so they add different parts.
           @add(types, held, here)
-        } else {
+        } else if not case.values.is_empty() {  // A case that holds nothing is text, not a field.
           @fields[case.name] = held
         }
       }
