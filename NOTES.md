@@ -60,6 +60,9 @@
   and `equals` only its own spelling.
 - `Value.parse`, `Value.of` and `decode` have the JSON reader's limits, such as 100 levels of
   nesting, and fail beyond them.
+- The `path` of an unknown field is one that `get` accepts. The message has the same path, with `'`
+  for `"`, up to a log line's 1,000 bytes. Any other failure from `decode` keeps std's path and
+  message, which shows an entry's name as `*`.
 - `Value.parse`, `Value.of` and paths refuse half of a surrogate pair, such as a lone `\ud83d`,
   which a Text can't hold.
 - `strip_settings` fails if a rule supplies a field that the type doesn't have, or a none whose type

@@ -153,6 +153,9 @@ stripping and filling again can change that order. Data whose order matters belo
 
 `value.get(path)` looks up one value.
 
+A failure from `decode` has no line, column or offset. For an unknown field, its `path` is that
+field's whole path, and it reads `"log.timeuot": isn't allowed here. Did you mean timeout?`
+
 ## Saving your own type
 
 ```stet
