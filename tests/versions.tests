@@ -1,6 +1,7 @@
 // Loading a type that converts the old versions of its sections.
 
 import defaults { Rule, Rules, Value, constant, copy_of, rule }
+import format { Flat }
 import json { Json }
 import ./helpers { filled, loaded, saved }
 
@@ -63,4 +64,49 @@ test "a copy isn't converted, and a copy of an old section is refused" {
   expect load<BackedUp>(rules, `{"retry":{"stet_version":2,"delay":700}}`) == both(700, 700)
   expect load<BackedUp>(rules, `{"retry":{"delay":2},"backup":{"delay":3}}`) == both(2000, 3000)
   expect_refused<BackedUp>(rules, `{"retry":{"delay":2}}`, "backup")
+}
+
+data Unsaved<T: Json> is Json { held: T }
+data Holder<T: Json> { held: T }
+
+Holder<T: Json> is Json { is_saved = true }
+
+// The default is written with no versions, as any type is that isn't saved.
+fn expect_unconverted<T: Json + Owned + Equal + Copy>(held: T) {
+  default = Value.of(Unsaved { held }).get("held") else panic("it was written")
+  expect load<Holder<T>>(Rules.new([rule("held", constant(default))]), `{}`).held == held
+}
+
+type Named = one(Retry) | two(Int, Retry)
+type Tagged = timed(Retry) | never_again
+type Untagged = count(Int) | timed(Retry)
+type Distinct = distinct Retry
+type Hidden { retry: Retry }
+data Flattened { client: Flat<Client>, others: Flat<Map<Text, Retry>> }
+
+Tagged is Json { tag = :member("kind") }
+Untagged is Json { tag = :untagged }
+
+Hidden is StandIn {
+  fn stand_in(self) -> Retry { @retry }
+  fn from_stand_in(take retry: Retry) -> Hidden? { Hidden { retry } }
+}
+
+test "a default isn't converted, in whatever shape it's held" {
+  retry = Retry { delay: 500 }
+  named = Map<Text, Retry>.of_pairs([("a", retry)])
+  expect_unconverted<List<List<Retry>>>([[retry], [retry, retry]])
+  expect_unconverted(Set.of([retry]))
+  expect_unconverted((0, retry))
+  expect_unconverted(named)
+  expect_unconverted(Map.of_pairs([(retry, retry)]))
+  expect_unconverted<Box<Retry>?>(Box.of(retry))
+  expect_unconverted(Frozen.of(retry))
+  expect_unconverted(json.AsText(retry))
+  expect_unconverted(Distinct(retry))
+  expect_unconverted(Hidden { retry })
+  expect_unconverted<List<Named>>([:one(retry), :two(0, retry)])
+  expect_unconverted<List<Tagged>>([:timed(retry), :never_again])
+  expect_unconverted<List<Untagged>>([:timed(retry), :count(1)])
+  expect_unconverted(Flattened { client: Flat(Client { retry }), others: Flat(named) })
 }
