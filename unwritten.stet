@@ -1,9 +1,9 @@
 // Finds the fields that a type leaves out of its JSON. The JSON alone can't tell a none from a key
 // that a map doesn't have, so this reads it beside the type's layout.
 
-import decimal
-import format { Declared, Laid, Member, TimeUnit, Written }
+import format { Declared, Written }
 import json { Json }
+import ./parts { Parts }
 import ./value { Value }
 
 // `written` is the JSON of a T. This adds each field that was left out: a null for a none, and the
@@ -19,110 +19,20 @@ fn spell_out(types: [Declared], shape: Written, edit here: Value) fails json.Err
   max_depth 256  // This is format.all_levels, past which nothing is written.
 
   if here is :scalar(_) { return }
-  var parts = Parts {}
-  parts.add(types, shape, here)
+  parts = Parts.new(types, shape, here)
   match edit here {
     :scalar(_) => {}
     :list(items) => for index in 0..items.size {
-      inner = parts.positions.get(index) else parts.each_item else continue
+      inner = parts.item(index) else continue
       spell_out(types, inner, edit items[index])
     }
     :section(fields) => {
       for position in 0..fields.size {
-        inner = parts.fields.get(fields.key_at(position)) else parts.other_fields else continue
+        inner = parts.field(fields.key_at(position)) else continue
         spell_out(types, inner, edit fields.value_at(position))
       }
 
       for name, meant in parts.if_left_out { _ = fields.get_or_insert(name, meant) }
     }
   }
-}
-
-// The shapes of one value's items or fields, and what it means if a field is left out.
-data Parts {
-  positions: List<Written> = [],
-  each_item: Written? = none,
-  fields: Map<Text, Written> = Map(),
-  other_fields: Written? = none,
-  if_left_out: Map<Text, Value> = Map(),
-}
-
-// Several types can share one value, as a record and those that are flattened into it do.
-fn Parts.add(edit self, types: [Declared], shape: Written, here: Value) fails json.Error | TooDeep {
-  max_depth 256
-
-  match shape {
-    :optional(inner) | :boxed(inner) | :frozen(inner) | :flat(inner) => @add(types, inner, here)
-    :list(item, _) | :slice(item, _) | :array(item, _, _) | :set(item) => @each_item = item
-    :tuple(items) => @positions = items
-    :map(key, entry, _, :pairs) => @each_item = Written.tuple([key, entry])
-    :map(_, entry, _, _) => @other_fields = entry
-    :named(index) => match laid_out(types, index) {
-      :wrapper(inner, _, _) | :stand_in(inner, _) => @add(types, inner, here)
-      :record(record) => for member in record.members {
-        if member.role is :flat {
-          @add(types, member.value, here)
-        } else {
-          @add_member(types, member)
-        }
-      }
-      :variant(variant) => for case in variant.cases {
-        held = if case.values is [only] { only } else { Written.tuple(case.values) }
-        if variant.tag is some(tag) {
-          if value.find(here, [:field(tag)]) == :scalar(:text(case.name)) {
-            @add(types, held, here)
-          }
-        } else if variant.is_untagged {
-          // At most one case is a list and one a section, so they add different parts.
-          @add(types, held, here)
-        } else if not case.values.is_empty() {  // A case that holds nothing is text, not a field.
-          @fields[case.name] = held
-        }
-      }
-      else => {}
-    }
-    else => {}
-  }
-}
-
-fn Parts.add_member(edit self, types: [Declared], member: Member) fails json.Error | TooDeep {
-  if member.role is not :value { return }
-  @fields[member.name] = member.value
-
-  // The other kinds of optional that are left out don't read a null as none.
-  if member.presence is :omits_none {
-    @if_left_out[member.name] = :scalar(:null)
-  } else if member.omits_default and omitted(types, member.value, member.default) is some(default) {
-    @if_left_out[member.name] = default
-  }
-}
-
-// Returns the JSON of a default that isn't written, which is a single value or else empty.
-fn omitted(types: [Declared], shape: Written, default: format.Scalar?) -> Value?
-    fails json.Error | TooDeep {
-  max_depth 256
-
-  if shape is :named(index) and laid_out(types, index) is :wrapper(inner, _, _) {
-    return omitted(types, inner, default)
-  }
-
-  match (default, shape) {
-    (some(:bool(flag)), _) => Value.of(flag)
-    (some(:int(number)), _) => Value.of(number)
-    (some(:uint(number)), _) => Value.of(number)
-    (some(:float(number)), _) => Value.of(number)
-    (some(:text(text)), _) => Value.of(text)
-    (some(:moment(moment)), _) => Value.of(moment)
-    (some(:decimal(micros, _)), :seconds) => Value.parse(TimeUnit.seconds.count_text(micros))
-    (some(:decimal(units, places)), _) => Value.parse(decimal.text(units, places))
-    (some(:duration(micros)), _) => Value.parse(TimeUnit.milliseconds.count_text(micros))
-    (none, :list(_, _) | :set(_) | :map(_, _, _, :pairs)) => Value.list([])
-    (none, :map(_, _, _, _)) => Value.section(Map())
-    (none, :bytes | :ascii) => Value.of("")
-    else => none
-  }
-}
-
-fn laid_out(types: [Declared], index: Int) -> read Laid {
-  (types.get(index) else panic("a layout has each type that it names")).laid
 }
