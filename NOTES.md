@@ -1,10 +1,7 @@
 # Notes
 
 ## Open questions
-- To save a kept field, a section that had a default of its own may have to be written out. If that
-  default brought a null for a none beside the kept field, should the null be saved? It is for now,
-  so that the file fills to the same complete record as it would with nothing kept. Leaving it out
-  would be shorter, but other defaults can tell it from an absent field.
+None.
 
 ## Rules that must always hold
 1. If I strip a complete record and fill it again, I get the same record.
@@ -17,8 +14,8 @@
    and lists on the way to them.
 7. A field that I left out gets its default, and the ordinary sections on the way to it are created.
    Filling adds nothing else.
-8. If I strip my own settings, then fill and decode what was saved, I get the same settings.
-   Otherwise stripping fails and says where.
+8. If I save my own settings and load what was saved, I get the same settings, within the limits in
+   README.md. Otherwise saving fails and says where.
 9. What's saved of my own settings has no value, null included, that filling would put back, with
    the same exception as in 6.
 10. Rules with `*` fill a record just as the winning rules would, written out for each entry that's
@@ -28,6 +25,7 @@
     value. In saving, the complete record is what the file would fill to if nothing were kept.
 13. Declaring a field kept changes nothing about filling or its marks.
 14. With no kept fields, stripping and saving give the shortest record, with no exception to 6 or 9.
+15. `load_settings` never converts a default as if it were an old value.
 
 ## Other rules
 - An absent section is created for its fields' defaults, unless it's declared optional.
@@ -65,6 +63,13 @@
   message, which shows an entry's name as `*`.
 - `Value.parse`, `Value.of` and paths refuse half of a surrogate pair, such as a lone `\ud83d`,
   which a Text can't hold.
+- In a file with no old section, a supplied section is in today's version, whatever `stet_version`
+  came with it. In an old file, one without today's is refused, even if it's only a constant.
+- A rule for a stated section's `stet_version` counts as if the file had said it.
+- `load_settings` reports a mistake in a value that the file states, such as a misspelled name, in
+  place of `Unloadable` if the type's reader comes to that mistake before any other.
+- `strip_settings` writes the `stet_version` of each section that has one, even if all its fields
+  are defaults, unless filling would put that version back.
 - `strip_settings` fails if a rule supplies a field that the type doesn't have, or a none whose type
   doesn't read null as none, such as a `T??` or a `Value?`. So it does for a none that's left out by
   JSON code written by hand, which it can't see into.
@@ -94,5 +99,7 @@
 - A kept field that the complete record lacks keeps nothing, not even the sections on the way to it.
 - A section or a list that stays for a kept field no longer takes its own default. So it also states
   whatever only that default would have given it.
+- That includes a null for a none beside the kept field, so that the file fills to the same record
+  with or without kept fields.
 - Kept paths may repeat or overlap, and each counts. One that has an index or doesn't end in a name
   is refused as a rule's is, with `bad_target`.

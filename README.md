@@ -31,8 +31,14 @@ routes[0].timeout, port, timeout
 {"routes":[{},{"timeout":0}]}
 ```
 
-demo/main.stet goes on to read the filled record into its own type, change it and save it with
-`strip_settings`. It has named entries and a kept field too.
+With a type of your own, loading and saving are one call each.
+
+```stet
+settings = rules.load_settings<Settings>(Value.parse(file))
+to_save = rules.strip_settings(settings).json()
+```
+
+demo/main.stet does both. It has named entries and a kept field too.
 
 ## Declaring defaults
 
@@ -138,6 +144,7 @@ Console.print(rules.strip(Value.parse(`{}`)).json())
 | `filled.origin(path)` | `:stated`, `:supplied` or `:absent`. |
 | `filled.supplied()` | The path of each value that was supplied. |
 | `rules.strip(record)` | The shortest record that fills as this one does, and has the kept fields. It needn't be complete. |
+| `rules.load_settings<Settings>(record)` | The filled record as your own type, or a failure if it can't be read as that. |
 | `rules.strip_settings(settings)` | A record to save for complete settings of your own type, or a failure if it wouldn't load as they are. |
 
 Neither `fill` nor `strip` can fail, and neither validates. Fields that have no rule pass through.
@@ -148,20 +155,38 @@ stripping and filling again can change that order. Data whose order matters belo
 | To convert | In | Out |
 |-|-|-|
 | JSON text | `Value.parse(text)` | `value.json()` |
-| Your own type | `Value.of(settings)` | `value.decode<Settings>()`, which refuses an unknown field |
+| Your own type | `Value.of(settings)` | `value.decode<Settings>()`, but load a file with `load_settings` |
 | A `json.Tree` | `Value.from_tree(tree)` | `value.tree()` |
 
 `value.get(path)` looks up one value.
 
-A failure from `decode` has no line, column or offset. For an unknown field, its `path` is that
-field's whole path, and it reads `"log.timeuot": isn't allowed here. Did you mean timeout?`
+## Loading your own type
+
+`load_settings` fills a file and reads it as your type, which needs nothing beyond its `is Json`.
+
+It refuses an unknown field, as `decode` does, with a `json.Error` whose `path` is that field's whole
+path. That reads `"log.timeuot": isn't allowed here. Did you mean timeout?` Their failures have no
+line, column or offset.
+
+A type that says `is_saved` may convert the old versions of its sections (`stet doc HOW.migrate`).
+A stated section with no `stet_version` is version 1, and that includes the whole file. Write your
+defaults for today's version.
+
+- In a file that states no section in an old version, nothing is converted.
+- What a file states in an old version is converted.
+- **An old file may not load.** If a supplied value in it would be converted too, the call fails with
+  `Unloadable`, whose `path` is that value's. So such a file has to state each field with a default
+  in its old sections, and each section with versions that it would otherwise be given. That section
+  can be just `{"stet_version":2}`, with today's version, and then takes its defaults.
+- Rules see the file before it's converted. So a condition on an old value, or a copy of one in a
+  field that isn't converted, has the old unit.
+- The call can't see a section with versions that's read by JSON code written by hand.
+
+**Don't load such a type in two steps,** as `rules.fill(file).record.decode<Settings>()`. Filling
+knows nothing of versions, so a section that it supplies is read as version 1, and a default of
+500 ms can silently load as 500,000. For a type with no versions, the two steps give the same answer.
 
 ## Saving your own type
-
-```stet
-settings = rules.fill(Value.parse(file)).record.decode<Settings>()
-to_save = rules.strip_settings(settings).json()
-```
 
 `strip_settings` needs nothing on your type beyond its `is Json`. A none stays none, at any depth.
 It's saved as null where filling would otherwise give that field something other than null, and is
@@ -235,6 +260,8 @@ of std and of the graph and scan packages, and say nothing about a call that pan
 - How a condition compares scalars, and that `==` agrees with "the same" above.
 - That rules with `*`, written out by hand for a record's entries, are accepted and fill it alike.
 - The order of a section's fields after filling and stripping.
+- What `load_settings` converts, when it refuses a file, and which path it names.
+- That a failure names an unknown field by its whole path, and gives no line.
 - Which nones `strip_settings` saves as null, when it fails, and which path it names.
 - That it leaves out a section whose default only differs by a null for a none.
 - That keeping fields doesn't make it fail.

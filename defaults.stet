@@ -11,6 +11,7 @@ import ./default
 import ./fill
 import ./filled
 import ./kept { Kept }
+import ./load
 import ./meaning { fills_to }
 import ./path
 import ./plan { Plan }
@@ -28,6 +29,7 @@ pub type Filled = filled.Filled
 pub type Origin = filled.Origin
 pub type BadPath = path.BadPath
 pub type BadRules = plan.BadRules
+pub type Unloadable = load.Unloadable
 pub type Unsavable = save.Unsavable
 
 // The parts of a rule. The functions below build them, so most programs never name these.
@@ -159,6 +161,13 @@ pub fn Rules.strip(self, record: Value) -> Value {
   complete = @fill(record).record
   proof meaning.filled_is_complete(@plan, record, complete)
   strip.strip(@plan, @kept, complete)
+}
+
+// Fills a file and decodes it as your own type. If that converts old versions of its sections, only
+// what the file states is converted. An old file is refused if a supplied value would be as well.
+pub fn Rules.load_settings<T: Json + Owned>(self, file: Value) -> T
+    fails Unloadable | json.Error | TooDeep {
+  load.load_settings<T>(@plan, file)
 }
 
 // Strips complete settings of your own type, so that filling and decoding the result gives the same

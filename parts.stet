@@ -5,13 +5,15 @@ import format { Declared, Laid, Member, TimeUnit, Written }
 import json
 import ./value { Value }
 
-// The shapes of one value's items or fields, and what it means if a field is left out.
+// The shapes of one value's items or fields, and what it means if a field is left out. `version` is
+// today's, for a section whose type has had others.
 pub data Parts {
   positions: List<Written> = [],
   each_item: Written? = none,
   fields: Map<Text, Written> = Map(),
   other_fields: Written? = none,
   if_left_out: Map<Text, Value> = Map(),
+  version: Value? = none,
 }
 
 pub fn Parts.new(types: [Declared], shape: Written, here: Value) -> Parts
@@ -41,11 +43,14 @@ fn Parts.add(edit self, types: [Declared], shape: Written, here: Value) fails js
     :map(_, entry, _, _) => @other_fields = entry
     :named(index) => match laid_out(types, index) {
       :wrapper(inner, _, _) | :stand_in(inner, _) => @add(types, inner, here)
-      :record(record) => for member in record.members {
-        if member.role is :flat {
-          @add(types, member.value, here)
-        } else {
-          @add_member(types, member)
+      :record(record) => {
+        if record.version > 1 and here is :section(_) { @version = Value.of(record.version) }
+        for member in record.members {
+          if member.role is :flat {
+            @add(types, member.value, here)
+          } else {
+            @add_member(types, member)
+          }
         }
       }
       :variant(variant) => for case in variant.cases {

@@ -32,7 +32,8 @@ pub fn Value.of<T: Json>(value: T) -> Value fails json.Error | TooDeep {
 
 // Reads the value as your own type. A field that T doesn't have is an error, so that a misspelled
 // setting isn't silently passed over in favor of its default. An error has no line or offset,
-// since a value doesn't keep the text that it came from.
+// since a value doesn't keep the text that it came from. For a file that has to be filled, use
+// `Rules.load_settings`, since this may take a supplied section for an old version and convert it.
 pub fn Value.decode<T: Json + Owned>(self) -> T fails json.Error {
   json.decode_strict<T>(@json()) catch error { fail @without_position<T>(error) }
 }

@@ -52,7 +52,7 @@ fn main() {
   Console.print("supplied: {filled.supplied().join(", ")}")
 
   // With TLS on, 443 is the default port, so neither it nor the name has to be saved.
-  var settings = filled.record.decode<Settings>()
+  var settings = rules.load_settings<Settings>(Value.parse(file))
   settings.tls = Tls { name: settings.host }
   settings.port = 443
   Console.print("to save:  {rules.strip_settings(settings).json()}")

@@ -1,10 +1,10 @@
 // Only what a file states in an old version is converted, tried on random rules and files.
 
-import defaults { Unsavable, Value }
+import defaults { Unloadable, Unsavable, Value }
 import format { Flat }
 import json { Json }
 import random { Rng }
-import ./helpers { loaded, places }
+import ./helpers { places }
 import ./samples { declare, random_record, random_rules, written }
 import ./model
 
@@ -67,8 +67,8 @@ test "no supplied value is converted, and only an old file is ever refused" (see
     })
 
     is_old = not old_sections(file).is_empty()
-    settings = loaded<Setting>(rules, file) catch error {
-      expect is_old and at_risk.any(place => "{error}".contains(" {written(place)}, "))
+    settings = rules.load_settings<Setting>(file) catch Unloadable(error) {
+      expect is_old and at_risk.map(written).has(error.path)
       continue
     }
 
@@ -80,6 +80,6 @@ test "no supplied value is converted, and only an old file is ever refused" (see
     }
 
     to_save = rules.strip_settings(settings) catch Unsavable(_) { continue }
-    expect loaded<Setting>(rules, to_save) == settings
+    expect rules.load_settings<Setting>(to_save) == settings
   }
 }

@@ -17,14 +17,10 @@ pub fn expect_round_trip(rules: Rules, stated: Str, complete: Str) {
   expect rules.strip(Value.parse(complete)) == Value.parse(stated)
 }
 
-// Loads the file as README.md shows.
-pub fn loaded<T: Json + Owned>(rules: Rules, file: Value) -> T {
-  rules.fill(file).record.decode<T>()
-}
-
-// Also checks that what's saved loads as the same settings.
+// Also checks that what's saved loads as the same settings, in one call or in two steps.
 pub fn saved<T: Json + Owned + Equal>(rules: Rules, settings: T) -> Value {
   file = rules.strip_settings(settings)
+  expect rules.load_settings<T>(Value.parse(file.json())) == settings
   expect rules.fill(Value.parse(file.json())).record.decode<T>() == settings
   file
 }

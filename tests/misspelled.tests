@@ -8,14 +8,19 @@ import random { Rng }
 data Server is Json { host: Text, port: Int, log: Logging? }
 data Logging { timeout: Int? }
 
-fn refusal<T: Json + Owned>(rules: Rules, file: Value) -> json.Error {
-  _ = rules.fill(file).record.decode<T>() catch error { return error }
+fn refusal<T: Json + Owned>(rules: Rules, file: Value, is_one_call: Bool) -> json.Error {
+  {
+    _ = if is_one_call { rules.load_settings<T>(file) } else { rules.fill(file).record.decode<T>() }
+  } catch json.Error(error) {
+    return error
+  }
+
   panic("the file was loaded")
 }
 
 fn told_about(third_line: Str) -> Text {
   rules = Rules.new([rule("host", constant("h")), rule("port", constant(80))])
-  error = refusal<Server>(rules, Value.parse("\{\n\n  {third_line}\n}"))
+  error = refusal<Server>(rules, Value.parse("\{\n\n  {third_line}\n}"), each(true, false))
   expect error.offset is none
   "{error}"
 }
@@ -86,7 +91,8 @@ test "an unknown field's whole path is given, wherever it is and whatever its na
     place = "{field}{step}.{place}"
   }
 
-  error = refusal<Site>(Rules.new([rule("list[].inner.host", constant("h"))]), file)
+  rules = Rules.new([rule("list[].inner.host", constant("h"))])
+  error = refusal<Site>(rules, file, each(true, false))
   expect error.path == place and error.offset is none
 
   shown: LogLine = "{place.replace(`"`, "'")}"

@@ -1,9 +1,9 @@
 // Loading a type that converts the old versions of its sections.
 
-import defaults { Rule, Rules, Value, constant, copy_of, rule }
+import defaults { Rule, Rules, Unloadable, Value, constant, copy_of, rule }
 import format { Flat }
 import json { Json }
-import ./helpers { filled, loaded, saved }
+import ./helpers { filled, saved }
 
 data RetryV1 is Json { delay: u32 }  // In seconds.
 data Retry { delay: Int }            // In milliseconds.
@@ -25,13 +25,14 @@ fn delay_rules(more_rules: [Rule] = []) -> Rules {
 
 // Also checks that the settings come back from saving.
 fn load<T: Json + Owned + Equal>(rules: Rules, file: Str) -> T {
-  settings = loaded<T>(rules, Value.parse(file))
-  expect loaded<T>(rules, saved(rules, settings)) == settings
+  settings = rules.load_settings<T>(Value.parse(file))
+  _ = saved(rules, settings)
   settings
 }
 
 fn expect_refused<T: Json + Owned>(rules: Rules, file: Str, path: Str) {
-  _ = loaded<T>(rules, Value.parse(file)) catch error {
+  _ = rules.load_settings<T>(Value.parse(file)) catch Unloadable(error) {
+    expect error.path == path
     expect "{error}"
       == "this file has a section in an old version, so it has to state {path}, "
         + "whose default would be converted too"
@@ -66,10 +67,79 @@ test "a copy isn't converted, and a copy of an old section is refused" {
   expect_refused<BackedUp>(rules, `{"retry":{"delay":2}}`, "backup")
 }
 
+test "an old file may take the defaults that aren't converted, and no others" {
+  rules = delay_rules([rule("backup.delay", constant(600))])
+  expect load<BackedUp>(rules, `{"retry":{"delay":2},"backup":{"stet_version":2}}`)
+    == both(2000, 600)
+  expect_refused<BackedUp>(rules, `{"retry":{"delay":2}}`, "backup")
+}
+
+test "a mistake in an old file is reported before the default that it may have brought" {
+  (fields, message) = each(
+    (`{"dealy":2}`, `"retry.dealy": isn't allowed here. Did you mean delay?`),
+    (`{"stet_version":3}`, `"retry.stet_version": isn't a version that can be read here`),
+  )
+  _ = load<Client>(delay_rules(), `{"retry":` + fields + `}`) catch json.Error(error) {
+    expect "{error}" == message
+    return
+  }
+
+  expect false
+}
+
+test "a default that the old version can't read is refused as any other is" {
+  rules = Rules.new([rule("retry.delay", constant(-1))])
+  expect_refused<Client>(rules, `{"retry":{}}`, "retry.delay")
+}
+
+// This is a third version of Retry, in microseconds.
+data Pause { delay: Int }
+data Pauses { retry: Retry, pause: Pause }
+
+Pauses is Json { is_saved = true }
+
+Pause is Json {
+  version = 3
+  fn upgrade(take old: Retry) -> Pause { Pause { delay: old.delay * 1000 } }
+}
+
+test "a supplied section is in today's version, whichever came with it" {
+  rules = delay_rules([rule("pause", copy_of("retry"))])
+  expect load<Pauses>(rules, `{"retry":{"stet_version":2,"delay":7}}`).pause.delay == 7
+}
+
+test "a rule can give a stated section its version" {
+  rules =
+    delay_rules([rule("retry.stet_version", constant(2)), rule("pause.stet_version", constant(2))])
+  expect load<Pauses>(rules, `{"retry":{},"pause":{"delay":7}}`)
+    == Pauses { retry: Retry { delay: 500 }, pause: Pause { delay: 7000 } }
+}
+
+data OuterV1 is Json { retry: Retry }
+data Outer { retry: Retry }
+
+Outer is Json {
+  is_saved = true
+  version = 2
+  fn upgrade(take old: OuterV1) -> Outer { Outer { retry: Retry { delay: old.retry.delay + 1 } } }
+}
+
+test "the whole file can be an old section, and all that's in one is converted" {
+  expect load<Outer>(delay_rules(), `{"stet_version":2}`).retry.delay == 500
+  expect load<Outer>(delay_rules(), `{"retry":{"delay":2}}`).retry.delay == 2001
+  expect_refused<Outer>(delay_rules(), `{}`, "retry")
+  expect_refused<Outer>(delay_rules(), `{"retry":{"stet_version":2}}`, "retry.delay")
+}
+
 data Unsaved<T: Json> is Json { held: T }
 data Holder<T: Json> { held: T }
 
 Holder<T: Json> is Json { is_saved = true }
+
+test "a type that isn't saved has no old versions" {
+  rules = Rules.new([rule("held.delay", constant(500))])
+  expect load<Unsaved<Retry>>(rules, each(`{}`, `{"held":{}}`)).held.delay == 500
+}
 
 // The default is written with no versions, as any type is that isn't saved.
 fn expect_unconverted<T: Json + Owned + Equal + Copy>(held: T) {
