@@ -188,10 +188,18 @@ knows nothing of versions, so a section that it supplies is read as version 1, a
 
 ## Saving your own type
 
-`strip_settings` needs nothing on your type beyond its `is Json`. A none stays none, at any depth.
-It's saved as null where filling would otherwise give that field something other than null, and is
-left out everywhere else. Other defaults see those nulls, as they do any stated value. A null that
-your type writes by itself counts as stated too.
+What `strip_settings` returns loads as the same settings. It needs nothing on your type beyond its
+`is Json`, so it only sees what that JSON has. Two things are therefore lost with no failure:
+
+- **An entry of a flattened map that has a field's name,** such as a service named "version" beside
+  a field `version`. JSON doesn't write it, nor one that's named as a tag, a `removed` field or
+  `stet_version`. Rule such names out in the key's type, as in `Text where it != "version"`, or load
+  what's about to be saved and compare it with `==`.
+- A field that your type's JSON skips.
+
+A none stays none, at any depth. It's saved as null where filling would otherwise give that field
+something other than null, and is left out everywhere else. Other defaults see those nulls, as they
+do any stated value. A null that your type writes by itself counts as stated too.
 
 Kept fields come from the record that the file would fill to if nothing were kept, and the file
 still fills to that. So a kept none that gets no default is left out, and so is such a field under
@@ -199,8 +207,7 @@ still fills to that. So a kept none that gets no default is left out, and so is 
 came with the default of a section that now has to stay.
 
 Some settings can't be saved, such as a map without a key that a rule supplies. The call then fails
-with `Unsavable`, whose `path` is that of a field at fault. A field that your type's JSON skips isn't
-saved or checked.
+with `Unsavable`, whose `path` is that of a field at fault.
 
 `Value.of` leaves out a none, so filling gives it its default. That suits a type that holds sparse
 input. Don't save with `rules.strip(Value.of(settings))`, which would turn "off" into the default.
@@ -285,7 +292,8 @@ entry's name for each field that a rule supplies inside it, so a name of 10 KB a
 ## What's checked at run time
 
 `strip_settings` fills and decodes what it's about to return, and fails unless that's written as the
-same JSON as your settings are. So that rule is checked on every call, and isn't proved.
+same JSON as your settings are. So that rule is checked on every call, and isn't proved. The check
+can't see what that JSON leaves out: a skipped field, or a flattened entry with a field's name.
 
 A call panics if a record or a default is nested so deeply that the stack runs out. `Rules.new`
 panics if the rules have over 2^30 dependencies.

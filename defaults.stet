@@ -172,7 +172,8 @@ pub fn Rules.load_settings<T: Json + Owned>(self, file: Value) -> T
 
 // Strips complete settings of your own type, so that filling and decoding the result gives the same
 // settings. A none is saved as null where filling would otherwise give it some other value. Kept
-// fields are saved as they are in the record that the file fills to.
+// fields are saved as they are in the record that the file fills to. What the type's JSON never
+// shows is lost: a skipped field, or an entry of a flattened map that has a field's name.
 pub fn Rules.strip_settings<T: Json + Owned>(self, settings: T) -> Value
     fails Unsavable | json.Error | TooDeep {
   claim if succeeds {

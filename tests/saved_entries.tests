@@ -1,6 +1,7 @@
 // Saving the user's own type, when its maps hold named entries.
 
 import defaults { Rules, Unsavable, Value, constant, copy_of, equals, rule, when }
+import format { Flat }
 import json { Json }
 import ./helpers { saved }
 import ./names { service_rules }
@@ -52,4 +53,39 @@ test "a section with a copied null is saved in just the entries that need it" {
   routes = `{"a":{},"main":{"retry":{"delay":1}},"b":{"retry":{}},"c":{}}`
   file = Value.parse(`{"retry":{"limit":null},"routes":` + routes + `}`)
   expect saved(rules, rules.fill(file).record.decode<Client>()) == file
+}
+
+data Fleet is Json { version: Int, services: Flat<Map<Text, Port>> }
+data Port { port: Int }
+
+fn fleet_rules() -> Rules {
+  Rules.new([rule("version", constant(3)), rule("*.port", constant(80))])
+}
+
+fn with_service(name: Str) -> Fleet {
+  var fleet = fleet_rules().load_settings<Fleet>(Value.parse(`{"web":{}}`))
+  fleet.services.value[name] = Port { port: 8080 }
+  fleet
+}
+
+test "the entries of a flattened map are saved beside the record's fields" {
+  expect saved(fleet_rules(), with_service("api")) == Value.parse(`{"web":{},"api":{"port":8080}}`)
+}
+
+// This is a limit that README.md gives. If JSON comes to show such an entry, saving should fail.
+test "JSON shows nothing of an entry that has a field's name, so only == finds that it's lost" {
+  fleet = with_service("version")
+  var without = copy fleet
+  _ = without.services.value.swap_remove("version")
+  expect json.encode(fleet) == json.encode(without)
+  expect fleet_rules().load_settings<Fleet>(fleet_rules().strip_settings(fleet)) != fleet
+}
+
+type ServiceName = Text where it != "version"
+data SafeFleet is Json { version: Int, services: Flat<Map<ServiceName, Port>> }
+
+test "a map's key type can rule that name out" {
+  expect ServiceName.of("version") is none
+  file = Value.parse(`{"web":{},"version":4}`)
+  expect saved(fleet_rules(), fleet_rules().load_settings<SafeFleet>(file)) == file
 }
