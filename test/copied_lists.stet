@@ -1,18 +1,31 @@
 // Saves long lists that are copied, and prints the times. A null that one item takes from its
 // default then changes a setting outside that item.
 
-import defaults { Rule, Rules, Value, constant, copy_of, rule }
+import defaults { Rule, Rules, Value, constant, copy_of, is_set, rule, when }
 import json { Json }
 
 data Wrong { job: Text }
 data TooSlow { job: Text }
 
 data Staged<Routes: Json> is Json { retry: Retry, routes: Routes, staging: Routes }
+
+data Chained is Json {
+  retry: Retry,
+  routes: List<Route>,
+  staging: List<Route>,
+  canary: List<Route>,
+}
+
+data Spread is Json { retry: Retry, routes: List<Route>, sites: List<Site> }
+data Site { routes: List<Route> }
 data Route { retry: Retry, mode: Text? }
 data Retry { limit: Int?, delay: Int? }
 
+// Each job takes a few seconds at most, and many minutes if it turns quadratic.
+const time_limit = 30s
+
 // The file turns `retry.limit` off, and is as short as it can be, so saving has to give it back.
-fn save<T: Json + Owned>(job: Str, declared: [Rule], fields: Str, limit: Duration) {
+fn save<T: Json + Owned>(job: Str, declared: [Rule], fields: Str, limit: Duration = time_limit) {
   rules = Rules.new(declared + [rule("retry.limit", constant(3))])
   file = Value.parse(`{"retry":{"limit":null},` + fields + `}`)
   start = Clock.monotonic()
@@ -24,6 +37,10 @@ fn save<T: Json + Owned>(job: Str, declared: [Rule], fields: Str, limit: Duratio
 
 fn items(count: Size, item: Str) -> Text { "[" + List.filled(count, item).join(",") + "]" }
 
+fn entries(count: Size, entry: Str) -> Text {
+  `{` + List.filled_by(count, index => "\"r{index}\":{entry}").join(",") + `}`
+}
+
 // `each` is the path from a list or a section to all of its routes.
 fn staging_rules(each: Str) -> List<Rule> {
   [
@@ -33,7 +50,78 @@ fn staging_rules(each: Str) -> List<Rule> {
   ]
 }
 
+// It has to keep its empty section, or else its copy would have a null in place of the limit.
+const route = `{"retry":{}}`
+
+fn save_each_collection(count: Size) {
+  save<Staged<List<List<Route>>>>(
+    "lists in a list",
+    staging_rules("[][]"),
+    `"routes":` + items(100, items(count / 100, route)),
+  )
+  save<Staged<Map<Text, List<Route>>>>(
+    "lists in entries",
+    staging_rules(".*[]"),
+    `"routes":` + entries(count / 2, items(2, route)),
+  )
+  save<Staged<Site>>(
+    "a list in a section",
+    staging_rules(".routes[]"),
+    `"routes":{"routes":` + items(count, route) + `}`,
+  )
+}
+
+fn save_each_way_of_copying(count: Size) {
+  shared_retry = rule("routes[].retry", copy_of("retry"))
+  copied = rule("staging", copy_of("routes"))
+  routes = `"routes":` + items(count, route)
+  save<Staged<List<Route>>>(
+    "every other route",
+    [
+      shared_retry,
+      copied,
+      rule("staging[].retry.limit", when(is_set("staging[].mode"), constant(1))),
+    ],
+    `"routes":` + items(count / 2, `{"mode":"a","retry":{}},{}`),
+  )
+  save<Chained>(
+    "a choice of copies",
+    [
+      shared_retry,
+      copied,
+      rule("canary", when(is_set("staging"), copy_of("staging"), otherwise: copy_of("routes"))),
+      rule("canary[].retry.limit", constant(1)),
+    ],
+    routes,
+  )
+  save<Spread>(
+    "a copy in each of 100 sites",
+    [
+      shared_retry,
+      rule("sites[].routes", copy_of("routes")),
+      rule("sites[].routes[].retry.limit", constant(1)),
+    ],
+    `"routes":` + items(count / 20, route) + `,"sites":` + items(100, `{}`),
+  )
+}
+
 fn main() {
-  routes = `"routes":` + items(10_000, `{"retry":{}}`)
-  save<Staged<List<Route>>>("10,000 routes", staging_rules("[]"), routes, 10s)
+  save<Staged<List<Route>>>(
+    "10,000 routes",
+    staging_rules("[]"),
+    `"routes":` + items(10_000, route),
+    10s,
+  )
+  save<Staged<List<Route>>>(
+    "100,000 routes",
+    staging_rules("[]"),
+    `"routes":` + items(100_000, route),
+  )
+  save<Staged<Map<Text, Route>>>(
+    "100,000 entries",
+    staging_rules(".*"),
+    `"routes":` + entries(100_000, route),
+  )
+  save_each_collection(20_000)
+  save_each_way_of_copying(20_000)
 }

@@ -79,13 +79,17 @@ fn any_rules(edit rng: Rng) -> List<ModelRule> {
       else => :when(field, :equals("null"), :optional, :constant(Value.of(0)))
     }
 
-    longer = rules + [ModelRule { target, default }]
-    if not rules.any(rule => rule.target == target) and not model.has_cycle(longer) {
-      rules = longer
-    }
+    rules = with_rule(rules, ModelRule { target, default })
   }
 
   rules
+}
+
+// Adds the rule, unless it would be refused.
+fn with_rule(rules: List<ModelRule>, added: ModelRule) -> List<ModelRule> {
+  longer = rules + [added]
+  is_refused = rules.any(rule => rule.target == added.target) or model.has_cycle(longer)
+  if is_refused { rules } else { longer }
 }
 
 fn pick(edit rng: Rng, paths: [List<Text>]) -> List<Text> { paths[rng.below(paths.size)] }
@@ -155,6 +159,13 @@ fn needs_its_nulls(rules: [ModelRule], file: Value) -> Bool {
   })
 }
 
+fn expect_shortest(rules: [ModelRule], settings: Setting, file: Value) {
+  expect needs_its_nulls(rules, file)
+  for shorter in with_one_less(file) {
+    expect load(rules, shorter) != settings or not needs_its_nulls(rules, shorter)
+  }
+}
+
 test "a none is saved as null only where it has to be, and nothing else could be left out" (
   seed: u64,
 ) {
@@ -164,11 +175,59 @@ test "a none is saved as null only where it has to be, and nothing else could be
   for _ in 0..4 {
     settings = random_settings(edit rng, declared)
     file = rules.strip_settings(settings) catch Unsavable(_) { continue }
-    expect needs_its_nulls(declared, file)
-    for shorter in with_one_less(file) {
-      expect load(declared, shorter) != settings or not needs_its_nulls(declared, shorter)
-    }
+    expect_shortest(declared, settings, file)
   }
+}
+
+// Each route takes a copy of `a`, and the routes are copied in turn. The copies have rules of their
+// own, which a null in `a` may upset.
+fn copying_rules(edit rng: Rng, all: Text, one: Text) -> List<ModelRule> {
+  var rules: List<ModelRule> = [
+    ModelRule { target: ["a", "a"], default: :constant(Value.of(1)) },
+    ModelRule { target: ["c.d", all, "a"], default: :copy_of(["a"]) },
+    ModelRule { target: ["b", "a"], default: :copy_of(["c.d"]) },
+    ModelRule { target: ["b", "b"], default: :copy_of(pick(edit rng, [["c.d"], ["b", "a"]])) },
+  ]
+  for _ in 0..1 + rng.below(4) {
+    route = pick(edit rng, [["b", "a", all], ["b", "b", all], ["b", "b", all], ["c.d", all]])
+    asked = pick(edit rng, [route + ["b"], route + ["a", "a"], ["b", "a", one, "a", "a"]])
+    default: ModelDefault = match rng.below(3) {
+      0 => :constant(Value.of(0))
+      1 => :when(asked, :is_set, :constant(Value.of(0)), :optional)
+      else => :when(asked, :equals("null"), :optional, :constant(Value.of(0)))
+    }
+
+    target = route + pick(edit rng, [["a", "a"], ["a", "a"], ["a", "b"], ["b"]])
+    rules = with_rule(rules, ModelRule { target, default })
+  }
+
+  rules
+}
+
+test "what's saved is as short as it can be when the items or entries are copied" (seed: u64) {
+  var rng = random.new(seed)
+  is_list = each(true, false)
+  declared = if is_list {
+    copying_rules(edit rng, "[]", "[0]")
+  } else {
+    copying_rules(edit rng, "*", "a")
+  }
+
+  usual =
+    pick(edit rng, [[`{"a":{}}`, `{"a":{},"b":1}`], [`{}`, `{"a":{},"b":1}`], [`{}`, `{"a":{}}`]])
+  routes = List.filled_by(2 + rng.below(4), _ => Value.parse(usual[rng.below(2)]))
+  held: Value = if is_list {
+    :list(routes)
+  } else {
+    names = ["other", "a", "c.d", "another", "b"]
+    :section(Map.of_pairs(List.filled_by(routes.size, index => ("{names[index]}", routes[index]))))
+  }
+
+  stated = Value.section(Map.of_pairs([("a", Value.parse(`{"a":null}`)), ("c.d", held)]))
+  settings = load(declared, stated)
+  file = declare(declared).strip_settings(settings)
+  expect load(declared, file) == settings
+  expect_shortest(declared, settings, file)
 }
 
 test "saving keeps the fields of the record that the file would fill to anyway" (seed: u64) {
