@@ -280,8 +280,10 @@ The script fails if a job takes over 15 s, or 30 s to save entries. Keeping a fi
 about what stripping it does, whether by one path or by 100,000, and saving then strips once more.
 
 `strip_settings` has to fill again to find out whether it can leave out a section that has a none
-and a default of its own. Items and entries are tried together. But if 2,000 separate rules each
-have such a section that has to stay, saving takes 3 s, and that grows with the square.
+and a default of its own. Items and entries are tried together, even if their list is copied.
+test/copied_lists.stet loads and saves 100,000 such routes in about 2 s. But if 2,000 separate rules
+each have such a section that has to stay, saving takes 3 s, and that grows with the square. A list
+that's copied into the items of its own copy may be filled again for each of those items.
 
 `Rules.new` writes each `*` out for the names that other paths have there, and several `*` multiply.
 300 rules like `test.*.size` beside 300 like `*.db.size` take 0.6 s. 14 rules that each name a

@@ -181,16 +181,50 @@ fn remove_from_group(plan: Plan, wanted: Wanted, edit stated: Value, places: [Pa
   :would_give(record) = try_removing(plan, wanted, edit stated, places) else return
   if places.size == 1 { return }
 
-  // An item or an entry that came out wrong needs its own field. If none did, the harm was done
-  // elsewhere.
+  // A field can only change its own item or entry, which is its holder, and the copies of that. So
+  // it's needed if a value came out wrong that no other holder could have changed.
   depth = steps_to_tell_apart(places)
-  rest = places.filter(place => wanted.is_met(record, place.first_items(depth)))
+  holders = Set<Path>.of(places.map(place => place.first_items(depth)))
+  var at_fault = Set<Path>(), wrong = Path()
+  _ = any_mismatch(record, wanted.written, wanted.whole, edit wrong, place => {
+    if only_holder(plan, stated, holders, depth, place) is some(holder) { at_fault.add(holder) }
+    false
+  })
 
-  // allow(deep-input): the rest all come out right, so the next call has to halve them or return.
+  rest = places.filter(place => not at_fault.has(place.first_items(depth)))
+
+  // allow(deep-input): the rest seldom do any harm, so the next call nearly always returns.
   if rest.size < places.size { return remove_from_group(plan, wanted, edit stated, rest) }
   half = places.size / 2
   remove_from_group(plan, wanted, edit stated, places[..half])
   remove_from_group(plan, wanted, edit stated, places[half..])
+}
+
+// Follows the copies that may have brought the value at `place` back to the holders, whose paths
+// have `depth` steps. Returns none unless they all lead to the same one.
+fn only_holder(plan: Plan, stated: Value, holders: Set<Path>, depth: Size, place: [Step]) -> Path? {
+  var found = Set<Path>(), origins = Set<Path>.of([place])
+
+  // A copy only reads what earlier rules have filled.
+  for _ in 0..=plan.defaults.size {
+    var earlier = Set<Path>()
+    for origin in origins {
+      if holders.has(origin.first_items(depth)) {
+        found.add(origin.first_items(depth))
+        continue
+      }
+
+      for size in 1..origin.size {
+        if find(stated, origin[..size]) is not none { continue }
+        for source in plan.copied_to(origin[..size]) { earlier.add(source + origin[size..]) }
+      }
+    }
+
+    if earlier.is_empty() { break }
+    origins = earlier
+  }
+
+  if found.keys() is [holder] { holder } else { none }
 }
 
 // Returns the number of steps up to the last one in which any of these places differ.
@@ -215,47 +249,54 @@ fn try_removing(plan: Plan, wanted: Wanted, edit stated: Value, places: [Path]) 
   }
 
   record = completed(plan, wanted, shorter)
-  if not wanted.is_met(record, []) { return :would_give(record) }
+  if mismatch(record, wanted.written, wanted.whole) is not none { return :would_give(record) }
   stated = shorter
   :removed
 }
 
-fn Wanted.is_met(self, record: Value, place: [Step]) -> Bool {
-  find(record, place) is some(found)
-    and mismatch(found, find(@written, place), find(@whole, place)) is none
-}
-
 // Finds a place at which `found` lacks a value that `least` has, or has one that `most` doesn't.
 fn mismatch(found: Value, least: read Value?, most: read Value?) -> Path? {
-  match (found, most) {
-    (:scalar(scalar), some(:scalar(allowed))) if scalar == allowed => none
-    (:list(items), some(:list(allowed))) if items.size == allowed.size => {
-      for index, item in items {
-        step = Step.item(index)
-        if mismatch(item, find_inside(least, step), allowed[index]) is some(rest) {
-          return [step] + rest
-        }
-      }
+  var place = Path()
+  if any_mismatch(found, least, most, edit place, _ => true) { place } else { none }
+}
 
-      none
+// Goes through all such places until `accepts` takes one, and then leaves `place` at that one.
+fn any_mismatch(
+  found: Value,
+  least: read Value?,
+  most: read Value?,
+  edit place: Path,
+  accepts: fn([Step]) -> Bool,
+) -> Bool {
+  match (found, most) {
+    (:scalar(scalar), some(:scalar(allowed))) if scalar == allowed => {}
+    (:list(items), some(:list(allowed))) if items.size == allowed.size => for index, item in items {
+      needed = find_inside(least, :item(index))
+      place.push(:item(index))
+      if any_mismatch(item, needed, allowed[index], edit place, accepts) { return true }
+      _ = place.pop()
     }
     (:section(fields), some(:section(allowed))) => {
       for name, field in fields {
         step = Step.field(name)
-        if mismatch(field, find_inside(least, step), allowed.get(name)) is some(rest) {
-          return [step] + rest
-        }
+        needed = find_inside(least, step)
+        place.push(step)
+        if any_mismatch(field, needed, allowed.get(name), edit place, accepts) { return true }
+        _ = place.pop()
       }
 
-      :section(needed) = try least else return none
+      some(:section(needed)) = least else return false
       for name, _ in needed {
-        if not fields.has(name) { return [:field(name)] }
+        if fields.has(name) { continue }
+        place.push(:field(name))
+        if accepts(place) { return true }
+        _ = place.pop()
       }
-
-      none
     }
-    else => Path()
+    else => return accepts(place)
   }
+
+  false
 }
 
 // Removes each field, at any depth, that `other` doesn't have.

@@ -55,3 +55,23 @@ test "an item that needs its section doesn't make those that read it keep theirs
   mode = rule("routes[].mode", when(equals("routes[0].retry.delay", 1), constant("slow")))
   expect_saved_as_it_was(`[{"retry":{"delay":1}},{},{}]`, [mode])
 }
+
+data Staged is Json { retry: Retry, routes: List<Route>, staging: List<StagedRoute> }
+data StagedRoute { retry: Retry, mode: Text?, fallbacks: List<Route>? }
+
+test "a route isn't blamed for another whose copy is inside its own" {
+  rules = Rules.new([
+    rule("retry.limit", constant(3)),
+    rule("routes[].retry", copy_of("retry")),
+    rule("staging", copy_of("routes")),
+    rule("staging[].fallbacks", when(equals("staging[].mode", "main"), copy_of("routes"))),
+    rule(
+      "staging[].fallbacks[].retry.limit",
+      when(equals("staging[].fallbacks[].mode", "spare"), constant(1)),
+    ),
+  ])
+
+  routes = `[{"mode":"main"},{"mode":"spare","retry":{}},{},{"mode":"spare","retry":{}}]`
+  file = Value.parse(`{"retry":{"limit":null},"routes":` + routes + `}`)
+  expect saved(rules, rules.load_settings<Staged>(file)) == file
+}
