@@ -1,5 +1,5 @@
-// Saves long lists that are copied, and prints the times. A null that one item takes from its
-// default then changes a setting outside that item.
+// Saves long lists that are copied, and prints the times. In most of these, a null that one item
+// takes from its default would change a setting outside that item.
 
 import defaults { Rule, Rules, Value, constant, copy_of, is_set, rule, when }
 import json { Json }
@@ -105,6 +105,18 @@ fn save_each_way_of_copying(count: Size) {
   )
 }
 
+data Gate is Json { retry: Retry, allow: List<Text>, routes: List<GatedRoute> }
+data GatedRoute { allow: List<Text>? }
+
+// No route gets the list, so its size mustn't count once for each of them.
+fn save_refused_copies(count: Size) {
+  save<Gate>(
+    "a long list that each route turns off",
+    [rule("routes[].allow", copy_of("allow"))],
+    `"allow":` + items(count / 2, `"example"`) + `,"routes":` + items(count, `{"allow":null}`),
+  )
+}
+
 fn main() {
   save<Staged<List<Route>>>(
     "10,000 routes",
@@ -124,4 +136,5 @@ fn main() {
   )
   save_each_collection(20_000)
   save_each_way_of_copying(20_000)
+  save_refused_copies(100_000)
 }
