@@ -64,10 +64,15 @@ fn completed(plan: Plan, wanted: Wanted, stated: Value) -> Value {
   var record = copy stated
   for target, default in plan.defaults {
     for gap in fill.find_gaps(record, plan.outline, target) {
-      given = copy (default.evaluate(record, gap) else continue).value()
+      given = default.evaluate(record, gap) else continue
       is_unwritten =
         find(wanted.written, gap) is none and find(stated, gap[..gap.size - 1]) is not none
-      added = if is_unwritten { find(wanted.whole, gap) else Value.scalar(:null) } else { given }
+      added = if is_unwritten {
+        copy (find(wanted.whole, gap) else Value.scalar(:null))
+      } else {
+        copy given.value()
+      }
+
       edit_section(edit record, gap, (fields, name) => fields[name] = added)
     }
   }
