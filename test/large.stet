@@ -149,6 +149,29 @@ fn keep_many_fields(count: Size) {
   if Clock.monotonic() - start > time_limit { fail TooSlow { job } }
 }
 
+data PauseV1 is Json { delay: u32 }
+data Pause { delay: Int }
+data PausedRoute { pause: Pause }
+data Pauses { routes: List<PausedRoute> }
+
+Pauses is Json { is_saved = true }
+
+Pause is Json {
+  version = 2
+  fn upgrade(take old: PauseV1) -> Pause { Pause { delay: Int(old.delay) * 1000 } }
+}
+
+fn load_versions(job: Str, count: Size, route: Str, delay: Int) {
+  rules = Rules.new([rule("routes[].pause.delay", constant(500))])
+  file = Value.parse(`{"routes":[` + List.filled(count, route).join(",") + `]}`)
+  start = Clock.monotonic()
+  routes = rules.load_settings<Pauses>(file).routes
+  took = Clock.monotonic() - start
+  if routes.count(loaded => loaded.pause.delay == delay) != count { fail Wrong { job } }
+  if took > time_limit { fail TooSlow { job } }
+  Console.print("{job}: load {took.ms()} ms")
+}
+
 fn main() {
   count = 100_000
   route_rules = [
@@ -187,4 +210,6 @@ fn main() {
   fill_many_entries(count)
   save_many_entries(count)
   keep_many_fields(count)
+  load_versions("many supplied sections", count, `{}`, 500)
+  load_versions("many old sections", count, `{"pause":{"delay":2}}`, 2000)
 }
