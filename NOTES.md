@@ -25,7 +25,8 @@ None.
     value. In saving, the complete record is what the file would fill to if nothing were kept.
 13. Declaring a field kept changes nothing about filling or its marks.
 14. With no kept fields, stripping and saving give the shortest record, with no exception to 6 or 9.
-15. `load_settings` never converts a default as if it were an old value.
+15. `load_settings` never converts a default as if it were an old value, within the limits in
+    README.md.
 
 ## Other rules
 - An absent section is created for its fields' defaults, unless it's declared optional.
@@ -98,8 +99,7 @@ None.
   itself back or it has a kept field.
 - A kept field that the complete record lacks keeps nothing, not even the sections on the way to it.
 - A section or a list that stays for a kept field no longer takes its own default. So it also states
-  whatever only that default would have given it.
-- That includes a null for a none beside the kept field, so that the file fills to the same record
-  with or without kept fields.
+  whatever only that default would have given it. That includes a null for a none beside the kept
+  field, so that the file fills to the same record with or without kept fields.
 - Kept paths may repeat or overlap, and each counts. One that has an index or doesn't end in a name
   is refused as a rule's is, with `bad_target`.

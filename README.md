@@ -164,9 +164,9 @@ stripping and filling again can change that order. Data whose order matters belo
 
 `load_settings` fills a file and reads it as your type, which needs nothing beyond its `is Json`.
 
-It refuses an unknown field, as `decode` does, with a `json.Error` whose `path` is that field's whole
-path. That reads `"log.timeuot": isn't allowed here. Did you mean timeout?` Their failures have no
-line, column or offset.
+Both it and `decode` refuse an unknown field, with a `json.Error` whose `path` is that field's whole
+path. That reads `"log.timeuot": isn't allowed here. Did you mean timeout?` A `Value` doesn't keep
+the file's text, so neither call gives a line, a column or an offset.
 
 A type that says `is_saved` may convert the old versions of its sections (`stet doc HOW.migrate`).
 A stated section with no `stet_version` is version 1, and that includes the whole file. Write your
@@ -174,17 +174,17 @@ defaults for today's version.
 
 - In a file that states no section in an old version, nothing is converted.
 - What a file states in an old version is converted.
-- **An old file may not load.** If a supplied value in it would be converted too, the call fails with
-  `Unloadable`, whose `path` is that value's. So such a file has to state each field with a default
-  in its old sections, and each section with versions that it would otherwise be given. That section
-  can be just `{"stet_version":2}`, with today's version, and then takes its defaults.
+- **An old file may not load.** If a supplied value in it would be converted too, the call fails
+  with `Unloadable`, whose `path` is that value's. So such a file has to state each field that has a
+  default in its old sections. It also has to state any section with versions that would otherwise
+  be supplied. Today's version is enough, as in `{"stet_version":2}`, which then takes its defaults.
 - Rules see the file before it's converted. So a condition on an old value, or a copy of one in a
   field that isn't converted, has the old unit.
-- The call can't see a section with versions that's read by JSON code written by hand.
+- The call can't see into JSON code that's written by hand, so that may still convert a default.
 
 **Don't load such a type in two steps,** as `rules.fill(file).record.decode<Settings>()`. Filling
 knows nothing of versions, so a section that it supplies is read as version 1, and a default of
-500 ms can silently load as 500,000. For a type with no versions, the two steps give the same answer.
+500 ms can silently load as 500,000. For a type with no versions, both ways give the same answer.
 
 ## Saving your own type
 
