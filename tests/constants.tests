@@ -1,5 +1,5 @@
 import defaults { BadPath, Rules, Value, constant, optional, rule }
-import ./helpers { filled }
+import ./helpers { expect_round_trip, filled }
 
 test "an absent field gets its default, and other fields are left as they are" {
   rules = Rules.new([rule("host", constant("localhost")), rule("port", constant(80))])
@@ -74,6 +74,12 @@ test "a value of another shape than the rules expect is left alone" {
   rules = Rules.new([rule("log.level", constant(1)), rule("routes[].ttl", constant(1))])
   stated = each(`{"log":false,"routes":{}}`, `{"log":[{}],"routes":["a",[{}]]}`, "7")
   expect filled(rules, stated) == stated
+}
+
+test "rules may take one field for both a section and a list" {
+  rules = Rules.new([rule("routes.tls", constant(true)), rule("routes[].port", constant(80))])
+  expect_round_trip(rules, `{}`, `{"routes":{"tls":true}}`)
+  expect_round_trip(rules, `{"routes":[{}]}`, `{"routes":[{"port":80}]}`)
 }
 
 // Otherwise the rule would be for some other field, and a tls section would be created after all.

@@ -75,3 +75,24 @@ test "a route isn't blamed for another whose copy is inside its own" {
   file = Value.parse(`{"retry":{"limit":null},"routes":` + routes + `}`)
   expect saved(rules, rules.load_settings<Staged>(file)) == file
 }
+
+data Mirrored is Json { retry: Retry, routes: List<Route>, staging: List<Route> }
+
+test "the sections that are saved needn't be those that the file's author wrote" {
+  rules = Rules.new([
+    rule("retry.limit", constant(3)),
+    rule("routes[].retry", copy_of("retry")),
+    rule("staging", copy_of("routes")),
+    rule("staging[].retry.limit", constant(1)),
+  ])
+
+  file = Value.parse(`{"retry":{"limit":null},"routes":[{"retry":{}},{}]}`)
+  settings = rules.load_settings<Mirrored>(file)
+  expect Value.of(settings) == Value.parse(
+    `{"retry":{},"routes":[{"retry":{}},{"retry":{}}],`
+      + `"staging":[{"retry":{"limit":1}},{"retry":{}}]}`
+  )
+  expect saved(rules, settings) == Value.parse(
+    `{"retry":{"limit":null},"routes":[{},{}],"staging":[{},{"retry":{"limit":null}}]}`
+  )
+}

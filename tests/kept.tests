@@ -88,6 +88,11 @@ test "a field is kept in each item" {
   )
 }
 
+test "a kept path that takes a list for a section is accepted, and keeps nothing in it" {
+  rules = keeping([rule("routes[].port", constant(80))], ["routes.*.port", "routes.port"])
+  expect_stripped(rules, `{"routes":[{"port":80}]}`, `{"routes":[{}]}`)
+}
+
 fn services_keeping(paths: [Text]) -> Rules {
   declared = [
     rule("services.*.host", name_of("services.*")),

@@ -71,6 +71,16 @@ test "saving fails if a rule supplies a key that was removed from a map" {
     == "these settings can't be saved, since labels.team wouldn't load as it is now"
 }
 
+type Usd = Decimal(2)
+data Priced is Json { price: Usd }
+
+test "a default that the type spells another way is saved" {
+  rules = Rules.new([rule("price", constant(1.5))])
+  settings = rules.load_settings<Priced>(Value.parse(`{}`))
+  expect settings.price == 1.50
+  expect saved(rules, settings).json() == `{"price":1.50}`
+}
+
 data Sparse is Json { timeout: Int? }
 
 test "a none that Value.of leaves out still gets its default" {

@@ -74,6 +74,39 @@ test "an old file may take the defaults that aren't converted, and no others" {
   expect_refused<BackedUp>(rules, `{"retry":{"delay":2}}`, "backup")
 }
 
+test "a section that's stated with just today's version doesn't take its own default" {
+  rules = delay_rules([rule("backup", copy_of("retry"))])
+  file = `{"retry":{"delay":2},"backup":{"stet_version":2}}`
+  expect load<BackedUp>(rules, file) fails json.Error(error)
+    and "{error}" == `"backup.delay": is needed`
+}
+
+data Waiting { retry: Retry, wait: Int }
+
+Waiting is Json { is_saved = true }
+
+test "a copy of an old value, in a field that isn't converted, keeps the old unit" {
+  rules = delay_rules([rule("wait", copy_of("retry.delay"))])
+  expect load<Waiting>(rules, `{}`) == Waiting { retry: Retry { delay: 500 }, wait: 500 }
+
+  settings = load<Waiting>(rules, `{"retry":{"delay":2}}`)
+  expect settings == Waiting { retry: Retry { delay: 2000 }, wait: 2 }
+  expect saved(rules, settings) == Value.parse(`{"retry":{"stet_version":2,"delay":2000},"wait":2}`)
+}
+
+data Tries { tries: List<Retry> }
+
+Tries is Json { is_saved = true }
+
+test "each item of a list is in its own version" {
+  rules = Rules.new([rule("tries[].delay", constant(500))])
+  settings = load<Tries>(rules, `{"tries":[{"delay":2},{"stet_version":2}]}`)
+  expect settings.tries == [Retry { delay: 2000 }, Retry { delay: 500 }]
+  expect saved(rules, settings)
+    == Value.parse(`{"tries":[{"stet_version":2,"delay":2000},{"stet_version":2}]}`)
+  expect_refused<Tries>(rules, `{"tries":[{"delay":2},{}]}`, "tries[1].delay")
+}
+
 test "a mistake in an old file is reported before the default that it may have brought" {
   (fields, message) = each(
     (`{"dealy":2}`, `"retry.dealy": isn't allowed here. Did you mean delay?`),
