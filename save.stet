@@ -1,6 +1,8 @@
 // Strips settings of the user's own type, whose JSON leaves out a field that's none.
 
 import json { Json }
+import ./bounds { Bounds }
+import ./edits { edit_section, keep_only }
 import ./fill
 import ./kept as keeping { Kept }
 import ./meaning
@@ -9,7 +11,7 @@ import ./path { Path, Step }
 import ./plan { Plan }
 import ./strip
 import ./unwritten
-import ./value { Value, find, find_inside }
+import ./value { Value, find }
 
 // The path is that of a field which wouldn't be read back as it is.
 pub data Unsavable { path: Text }
@@ -24,6 +26,8 @@ pub Unsavable is Shown {
 // and may also have any of the fields that it leaves out.
 data Wanted { written: Value, whole: Value }
 
+fn Wanted.bounds(self) -> Bounds { Bounds { required: @written, allowed: @whole } }
+
 pub fn strip_settings<T: Json + Owned>(plan: Plan, kept: Kept, settings: T) -> Value
     fails Unsavable | json.Error | TooDeep {
   claim if succeeds {
@@ -36,7 +40,7 @@ pub fn strip_settings<T: Json + Owned>(plan: Plan, kept: Kept, settings: T) -> V
   saved = if kept.is_empty() { short } else { strip.strip(plan, kept, complete) }
 
   // A type's own code may read its JSON in any way, so only loading it shows what was saved.
-  refuse_mismatch(Value.of(fill.fill(plan, saved).decode<T>()), written, written)
+  refuse_mismatch(Bounds.exactly(written), Value.of(fill.fill(plan, saved).decode<T>()))
   saved
 }
 
@@ -49,12 +53,12 @@ pub fn stripped_plainly<T: Json + Owned>(plan: Plan, settings: T) -> Stripped
   written = Value.of(settings)
   wanted = Wanted { written, whole: unwritten.spelled_out<T>(written) }
   record = completed(plan, wanted, wanted.written)
-  refuse_mismatch(record, wanted.written, wanted.whole)
+  refuse_mismatch(wanted.bounds(), record)
   shortest(plan, wanted, record)
 }
 
-fn refuse_mismatch(found: Value, least: Value, most: Value) fails Unsavable {
-  if mismatch(found, least, most) is some(place) { fail Unsavable { path: path.format(place) } }
+fn refuse_mismatch(bounds: Bounds, found: Value) fails Unsavable {
+  bounds.for_each_mismatch(found, place => fail Unsavable { path: path.format(place) })
 }
 
 // Fills `stated`, which is some of what the type writes. But if one of its sections lacks a field
@@ -144,7 +148,7 @@ fn Wanted.might_do(self, place: [Step], default: Value) -> Bool {
   // Plain stripping removes such a section, once the fields inside it have gone.
   if default is :section(fields) and fields.is_empty() { return false }
   whole = find(@whole, place)
-  mismatch(default, none, whole) is none and find(@written, place) != whole
+  Bounds.at_most(whole).allow(default) and find(@written, place) != whole
 }
 
 // The fields of a group are in items or entries that can't read each other.
@@ -190,10 +194,9 @@ fn remove_from_group(plan: Plan, wanted: Wanted, edit stated: Value, places: [Pa
   // it's needed if a value came out wrong that no other holder could have changed.
   depth = steps_to_tell_apart(places)
   holders = Set<Path>.of(places.map(place => place.first_items(depth)))
-  var at_fault = Set<Path>(), wrong = Path()
-  _ = any_mismatch(record, wanted.written, wanted.whole, edit wrong, place => {
+  var at_fault = Set<Path>()
+  wanted.bounds().for_each_mismatch(record, place => {
     if only_holder(plan, stated, holders, depth, place) is some(holder) { at_fault.add(holder) }
-    false
   })
 
   rest = places.filter(place => not at_fault.has(place.first_items(depth)))
@@ -254,83 +257,7 @@ fn try_removing(plan: Plan, wanted: Wanted, edit stated: Value, places: [Path]) 
   }
 
   record = completed(plan, wanted, shorter)
-  if mismatch(record, wanted.written, wanted.whole) is not none { return :would_give(record) }
+  if not wanted.bounds().allow(record) { return :would_give(record) }
   stated = shorter
   :removed
-}
-
-// Finds a place at which `found` lacks a value that `least` has, or has one that `most` doesn't.
-fn mismatch(found: Value, least: read Value?, most: read Value?) -> Path? {
-  var place = Path()
-  if any_mismatch(found, least, most, edit place, _ => true) { place } else { none }
-}
-
-// Goes through all such places until `accepts` takes one, and then leaves `place` at that one.
-fn any_mismatch(
-  found: Value,
-  least: read Value?,
-  most: read Value?,
-  edit place: Path,
-  accepts: fn([Step]) -> Bool,
-) -> Bool {
-  match (found, most) {
-    (:scalar(scalar), some(:scalar(allowed))) if scalar == allowed => {}
-    (:list(items), some(:list(allowed))) if items.size == allowed.size => for index, item in items {
-      needed = find_inside(least, :item(index))
-      place.push(:item(index))
-      if any_mismatch(item, needed, allowed[index], edit place, accepts) { return true }
-      _ = place.pop()
-    }
-    (:section(fields), some(:section(allowed))) => {
-      for name, field in fields {
-        step = Step.field(name)
-        needed = find_inside(least, step)
-        place.push(step)
-        if any_mismatch(field, needed, allowed.get(name), edit place, accepts) { return true }
-        _ = place.pop()
-      }
-
-      some(:section(needed)) = least else return false
-      for name, _ in needed {
-        if fields.has(name) { continue }
-        place.push(:field(name))
-        if accepts(place) { return true }
-        _ = place.pop()
-      }
-    }
-    else => return accepts(place)
-  }
-
-  false
-}
-
-// Removes each field, at any depth, that `other` doesn't have.
-fn keep_only(edit here: Value, other: Value) {
-  match (edit here, other) {
-    (:list(items), :list(others)) => for index, item in others {
-      if edit items.get(index) is some(kept) { keep_only(edit kept, item) }
-    }
-    (:section(fields), :section(others)) => {
-      fields.retain((name, _) => others.has(name))
-      for name, field in others {
-        if edit fields.get(name) is some(kept) { keep_only(edit kept, field) }
-      }
-    }
-    else => {}
-  }
-}
-
-// Calls `change` with the section that the field at `place` belongs in, and that field's name, if
-// there's such a section.
-fn edit_section(edit here: Value, place: [Step], change: fn(edit Map<Text, Value>, Str)) {
-  match (edit here, place) {
-    (:section(fields), [:field(name)]) => change(edit fields, name)
-    (:section(fields), [:field(name), ..]) => if edit fields.get(name) is some(field) {
-      edit_section(edit field, place[1..], change)
-    }
-    (:list(items), [:item(index), ..]) => if edit items.get(index) is some(item) {
-      edit_section(edit item, place[1..], change)
-    }
-    else => {}
-  }
 }
