@@ -204,19 +204,6 @@ pub fn Plan.reaches_inside(self, place: [Step]) -> Bool {
   @inside.has(@outline.pattern(place))
 }
 
-// Returns each place that the default for the field at `place` may copy.
-pub fn Plan.copied_to(self, place: [Step]) -> List<Path> {
-  default = @defaults.get(@outline.pattern(place)) else return []
-  copies = default.sources().filter(source => source.reading is :whole)
-  copies.map(source => path.resolve(source.path, place))
-}
-
-// Returns each step that some default reads through, such as the [0] of `routes[0].timeout`.
-pub fn Plan.steps_read(self) -> Set<Step> {
-  sources = @defaults.values().flat_map(default => default.sources())
-  Set.of(sources.flat_map(source => source.path))
-}
-
 pub spec fn has_no_rules_inside(plan: Plan, place: [Step]) -> Bool {
   every j in 0..plan.defaults.size {
     not is_around(pattern_in(plan.outline, place), plan.defaults.key_at(j))
