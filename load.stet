@@ -1,10 +1,10 @@
 // Loads a file as the user's own type, which may convert the old versions of its sections. A
 // section with no version is read as the first, and filling knows nothing of versions.
 
-import format { Declared, Written, version_member }
+import format { version_member }
 import json { Json }
 import ./fill
-import ./parts { Parts }
+import ./layout
 import ./path { Path, Step }
 import ./plan { Plan }
 import ./value { Value, find, find_inside }
@@ -21,9 +21,8 @@ pub Unloadable is Shown {
 
 pub fn load_settings<T: Json + Owned>(plan: Plan, file: Value) -> T
     fails Unloadable | json.Error | TooDeep {
-  layout = format.layout<T, json.Format>
-  var record = fill.fill(plan, file), survey = Survey {}
-  if layout.has_versions { survey.visit(layout.types, layout.root, edit record, file) }
+  var record = fill.fill(plan, file)
+  survey = update_supplied_versions<T>(edit record, file)
   if survey.has_old_section and survey.first_supplied is some(place) {
     // The file's own mistake comes first, since a misspelled name may be why a default was needed.
     _ = record.decode<T>() catch error {
@@ -41,47 +40,33 @@ fn is_as_stated(text: Str, record: Value, file: Value) -> Bool {
   find(file, place) is some(stated) and find(record, place) == stated
 }
 
-// What the type would convert if it read the record just as that was filled. `place` is that of the
-// value being visited.
-data Survey { place: Path = [], has_old_section: Bool = false, first_supplied: Path? = none }
+// What the type would have converted if it had read the record just as that was filled.
+data Survey { has_old_section: Bool = false, first_supplied: Path? = none }
 
-// Also puts each supplied section in today's version, unless it's inside an old one.
-fn Survey.visit(edit self, types: [Declared], shape: Written, edit here: Value, stated: read Value?)
+// Puts each supplied section in today's version, unless it's inside an old one that the file
+// states.
+fn update_supplied_versions<T: Json>(edit record: Value, file: Value) -> Survey
     fails json.Error | TooDeep {
-  max_depth 256  // This is format.all_levels, past which nothing is read.
-
-  if here is :scalar(_) { return }
-  parts = Parts.new(types, shape, here)
-  if parts.version is some(today) and find_inside(here, :field(version_member)) != today {
-    if @first_supplied is none and find_supplied(here, stated) is some(rest) {
-      @first_supplied = @place + rest
+  var survey = Survey {}
+  if not format.layout<T, json.Format>.has_versions { return survey }
+  layout.walk<T>(edit record, file, (here, visit) => {
+    today = visit.level.version else return :go_inside
+    if find_inside(here, :field(version_member)) == today { return :go_inside }
+    if survey.first_supplied is none and find_supplied(here, visit.stated) is some(rest) {
+      survey.first_supplied = visit.place + rest
     }
 
     // Today's layout says nothing of what's inside an old section.
-    if stated is not none {
-      @has_old_section = true
-      return
+    if visit.stated is not none {
+      survey.has_old_section = true
+      return :skip_inside
     }
 
     if edit here is :section(fields) { fields[version_member] = today }
-  }
+    :go_inside
+  })
 
-  match edit here {
-    :scalar(_) => {}
-    :list(items) => for index in 0..items.size {
-      inner = parts.item(index) else continue
-      @place.push(:item(index))
-      @visit(types, inner, edit items[index], find_inside(stated, :item(index)))
-      _ = @place.pop()
-    }
-    :section(fields) => for position in 0..fields.size {
-      inner = parts.field(fields.key_at(position)) else continue
-      step = Step.field(fields.key_at(position))
-      @place.push(step)
-      @visit(types, inner, edit fields.value_at(position), find_inside(stated, step))
-      _ = @place.pop()
-    }
-  }
+  survey
 }
 
 // Finds a value that wasn't stated, which may be `here` itself. A version that a rule supplies

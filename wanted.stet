@@ -4,9 +4,9 @@ import json { Json }
 import ./bounds { Bounds }
 import ./edits { edit_section }
 import ./fill
+import ./layout
 import ./path { Step }
 import ./plan { Plan }
-import ./unwritten
 import ./value { Value, find }
 
 // `written` is what the type writes, and `whole` also has each field that it leaves out.
@@ -14,7 +14,23 @@ pub data Wanted { written: Value, whole: Value }
 
 pub fn Wanted.of<T: Json>(settings: T) -> Wanted fails json.Error | TooDeep {
   written = Value.of(settings)
-  Wanted { written, whole: unwritten.spelled_out<T>(written) }
+  Wanted { written, whole: spelled_out<T>(written) }
+}
+
+// Adds each field that a T's JSON leaves out: a null for a none, and the type's own default under
+// `omits_defaults`. That takes the type's layout, since the JSON alone can't tell a none from a key
+// that a map doesn't have.
+fn spelled_out<T: Json>(written: Value) -> Value fails json.Error | TooDeep {
+  var whole = copy written
+  layout.walk<T>(edit whole, none, (here, visit) => {
+    if edit here is :section(fields) {
+      for name, meant in visit.level.if_left_out { _ = fields.get_or_insert(name, meant) }
+    }
+
+    :go_inside
+  })
+
+  whole
 }
 
 // Each such record has all that the type writes, and may have any of the fields that it leaves out.

@@ -1,13 +1,61 @@
-// Reads one level of some JSON beside the layout of the user's type.
+// Reads some JSON beside the layout of the user's type.
 
 import decimal
 import format { Declared, Laid, Member, TimeUnit, Written }
-import json
-import ./value { Value }
+import json { Json }
+import ./path { Path, Step }
+import ./value { Value, find_inside }
+
+// A list or a section that a walk has come to. `stated` is what the file has at its place.
+pub data Visit { level: read Level, place: [Step], stated: read Value? }
+
+pub type Next = go_inside | skip_inside
+
+// Calls `visit` for each list and section of `record` that T has a shape for, from the outside in.
+// `file` is what the record was filled from, if anything.
+pub fn walk<T: Json>(edit record: Value, file: read Value?, visit: fn(edit Value, Visit) -> Next)
+    fails json.Error | TooDeep {
+  layout = format.layout<T, json.Format>
+  var place = Path()
+  walk_at(layout.types, layout.root, edit place, edit record, file, visit)
+}
+
+fn walk_at(
+  types: [Declared],
+  shape: Written,
+  edit place: Path,
+  edit here: Value,
+  stated: read Value?,
+  visit: fn(edit Value, Visit) -> Next,
+) fails json.Error | TooDeep {
+  max_depth 256  // This is format.all_levels, past which nothing is read or written.
+
+  if here is :scalar(_) { return }
+  level = Level.new(types, shape, here)
+  if visit(edit here, Visit { level, place, stated }) is :skip_inside { return }
+  match edit here {
+    :scalar(_) => {}
+    :list(items) => for index in 0..items.size {
+      inner = level.item(index) else continue
+      stated_item = find_inside(stated, :item(index))
+      place.push(:item(index))
+      walk_at(types, inner, edit place, edit items[index], stated_item, visit)
+      _ = place.pop()
+    }
+    :section(fields) => for position in 0..fields.size {
+      inner = level.field(fields.key_at(position)) else continue
+      step = Step.field(fields.key_at(position))
+      stated_field = find_inside(stated, step)
+      place.push(step)
+      walk_at(types, inner, edit place, edit fields.value_at(position), stated_field, visit)
+      _ = place.pop()
+    }
+  }
+}
 
 // The shapes of one value's items or fields, and what it means if a field is left out. `version` is
 // today's, for a section whose type has had others.
-pub data Parts {
+pub data Level {
   positions: List<Written> = [],
   each_item: Written? = none,
   fields: Map<Text, Written> = Map(),
@@ -16,23 +64,22 @@ pub data Parts {
   version: Value? = none,
 }
 
-pub fn Parts.new(types: [Declared], shape: Written, here: Value) -> Parts
-    fails json.Error | TooDeep {
-  var parts = Parts {}
-  parts.add(types, shape, here)
-  parts
+fn Level.new(types: [Declared], shape: Written, here: Value) -> Level fails json.Error | TooDeep {
+  var level = Level {}
+  level.add(types, shape, here)
+  level
 }
 
-pub fn Parts.item(self, index: Size) -> read Written? { @positions.get(index) else @each_item }
+fn Level.item(self, index: Size) -> read Written? { @positions.get(index) else @each_item }
 
-pub fn Parts.field(self, name: Str) -> read Written? {
+fn Level.field(self, name: Str) -> read Written? {
   from self
 
   @fields.get(name) else @other_fields
 }
 
 // Several types can share one value, as a record and those that are flattened into it do.
-fn Parts.add(edit self, types: [Declared], shape: Written, here: Value) fails json.Error | TooDeep {
+fn Level.add(edit self, types: [Declared], shape: Written, here: Value) fails json.Error | TooDeep {
   max_depth 256
 
   match shape {
@@ -60,7 +107,7 @@ fn Parts.add(edit self, types: [Declared], shape: Written, here: Value) fails js
             @add(types, held, here)
           }
         } else if variant.is_untagged {
-          // At most one case is a list and one a section, so they add different parts.
+          // At most one case is a list and one a section, so neither undoes what the other adds.
           @add(types, held, here)
         } else if not case.values.is_empty() {  // A case that holds nothing is text, not a field.
           @fields[case.name] = held
@@ -72,7 +119,7 @@ fn Parts.add(edit self, types: [Declared], shape: Written, here: Value) fails js
   }
 }
 
-fn Parts.add_member(edit self, types: [Declared], member: Member) fails json.Error | TooDeep {
+fn Level.add_member(edit self, types: [Declared], member: Member) fails json.Error | TooDeep {
   if member.role is not :value { return }
   @fields[member.name] = member.value
 
