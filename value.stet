@@ -1,7 +1,8 @@
 // The records that are filled and stripped, and their conversions to and from JSON.
 
 import json { Json, Tree }
-import ./path { BadPath, Path, Step }
+import ./decoding
+import ./path { BadPath, Step }
 
 // A number keeps its spelling, so that none is ever rounded. 1 and 1.0 aren't `==`.
 pub type Scalar = null | bool(Bool) | number(json.Number) | text(Text)
@@ -34,45 +35,7 @@ pub fn Value.of<T: Json>(value: T) -> Value fails json.Error | TooDeep {
 // setting isn't silently passed over in favor of its default. An error has no line or offset,
 // since a value doesn't keep the text that it came from. For a file that has to be filled, use
 // `Rules.load_settings`, since this may take a supplied section for an old version and convert it.
-pub fn Value.decode<T: Json + Owned>(self) -> T fails json.Error {
-  json.decode_strict<T>(@json()) catch error { fail @without_position<T>(error) }
-}
-
-// In text, std reports an unknown field by its line, and cuts its path short. In a tree, it gives
-// the same reason with no line, and every other reason as it is.
-fn Value.without_position<T: Json + Owned>(self, take error: json.Error) -> json.Error {
-  _ = @tree().root().decode_strict<T>() catch in_tree {
-    if "{in_tree.reason}" != "{error.reason}" and error.offset is some(offset) {
-      place = path.format(@place_at(offset))
-
-      // The message puts the path in double quotes, and would escape any that it had.
-      return json.Error { ..in_tree, path: place }.with_logged_path("{place.replace(`"`, "'")}")
-    }
-  }
-
-  json.Error { ..error, offset: none }
-}
-
-// Returns the place of the innermost value whose text includes this byte of `json()`.
-fn Value.place_at(self, offset: Size) -> Path {
-  var rest = Size.of(offset - 1) else return []  // This is past the opening bracket.
-  match self {
-    :scalar(_) => {}
-    :list(items) => for index, item in items {
-      size = item.json().size
-      if rest < size { return [:item(index)] + item.place_at(rest) }
-      rest = Size.of(rest - size - ",".size) else break
-    }
-    :section(fields) => for name, field in fields {
-      rest = Size.of(rest - json.quote(name).size - ":".size) else break
-      size = field.json().size
-      if rest < size { return [:field(name)] + field.place_at(rest) }
-      rest = Size.of(rest - size - ",".size) else break
-    }
-  }
-
-  []
-}
+pub fn Value.decode<T: Json + Owned>(self) -> T fails json.Error { decoding.decode<T>(self) }
 
 // Returns JSON text with no whitespace, which json.pretty can indent.
 pub fn Value.json(self) -> Text { @tree().json() }
