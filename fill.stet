@@ -2,9 +2,10 @@
 
 import ./default { Default, worked_out }
 import ./meaning { Place, lacks }
+import ./order { is_around }
 import ./outline as outlines { Outline, pattern_in }
 import ./path { Path, Step }
-import ./plan { Plan, is_around, is_field_pattern }
+import ./plan { Plan, is_field_pattern }
 import ./value { Value, at, child, surface }
 
 part proofs/fill

@@ -2,9 +2,10 @@
 
 import ./default { Default, depends_on, is_met, worked_out }
 import ./kept as keeping { Kept, has_kept }
+import ./order { is_around }
 import ./outline as outlines { pattern_in }
 import ./path { Step, pattern_of, resolved }
-import ./plan { Plan, is_around }
+import ./plan { Plan }
 import ./value { Value, at, child, surface }
 
 part proofs/meaning

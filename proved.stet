@@ -7,9 +7,10 @@ import ./defaults { Keep, Origin, Rule, Rules }
 import ./filled as marks { spells, unstated_places }
 import ./kept { has_kept, leads_to }
 import ./meaning { Place, default_for, fills_to, follow, is_same, is_within }
+import ./order { is_around }
 import ./outline { pattern_in }
 import ./path { Path, Step, matches, pattern_of, spelled }
-import ./plan { Plan, has_rule, is_around, is_made_of, is_on_the_way, leads_to_rule, wins }
+import ./plan { Plan, has_rule, is_made_of, is_on_the_way, leads_to_rule, wins }
 import ./save
 import ./value { Value, at, surface }
 
