@@ -15,6 +15,7 @@ import ./load
 import ./meaning { fills_to }
 import ./path
 import ./plan { Plan }
+import ./rule as declared
 import ./save
 import ./strip
 import ./value
@@ -23,12 +24,12 @@ pub type Value = value.Value
 pub type Scalar = value.Scalar
 pub type Default = default.Default
 pub type Condition = default.Condition
-pub type Rule = plan.Rule
+pub type Rule = declared.Rule
 pub type Keep = kept.Keep
 pub type Filled = filled.Filled
 pub type Origin = filled.Origin
 pub type BadPath = path.BadPath
-pub type BadRules = plan.BadRules
+pub type BadRules = declared.BadRules
 pub type Unloadable = load.Unloadable
 pub type Unsavable = save.Unsavable
 
@@ -138,10 +139,10 @@ pub fn Rules.new(rules: [Rule], keeps: [Keep] = []) -> Rules fails BadRules {
   }
 
   claim if succeeds and keeps.is_empty() { result.kept.is_empty() }
-  claim (plan.are_well_formed(rules) and keeps.all(field => plan.is_target(field.target)))
+  claim (declared.are_well_formed(rules) and keeps.all(field => declared.is_target(field.target)))
     == (succeeds or fails BadRules.cycle(_))
 
-  for field in keeps { plan.check_target(field.target) }
+  for field in keeps { declared.check_target(field.target) }
   Rules { plan: Plan.new(rules), kept: Kept.new(keeps) }
 }
 

@@ -7,35 +7,10 @@ import ./meaning { Place }
 import ./order { in_dependency_order, is_around, is_in_order, is_index_of, rules_inside }
 import ./outline as outlines { Outline, fits, is_written_out, pattern_in }
 import ./path { Path, Step, is_more_specific, matches, pattern_of, resolved }
+import ./rule { BadRules, Rule, are_well_formed, check_rules, is_well_formed }
 import ./value { Value }
 
 part proofs/plan
-
-// The target is the path of the field that gets the default.
-pub data Rule { target: Path, default: Default }
-
-// Each case holds the paths at fault.
-pub type BadRules =
-  | duplicate(Text)
-  | bad_target(Text)
-  | unrelated_list(target: Text, source: Text)
-  | unrelated_entry(target: Text, source: Text)
-  | not_an_entry(target: Text, source: Text)
-  | cycle(List<Text>)  // Each depends on the next, and the last on the first.
-
-pub BadRules is Shown {
-  fn text(self) -> Text {
-    match self {
-      :duplicate(target) => "{target} has more than one rule"
-      :bad_target(target) => "{target} can't have a rule: it must end in a name, and have no index"
-      :unrelated_list(target, source) => "{target} reads {source}, but isn't inside that list"
-      :unrelated_entry(target, source) =>
-        "{target} reads {source}, but they differ up to its last *"
-      :not_an_entry(target, source) => "{target} takes the name of {source}, which must end in *"
-      :cycle(targets) => "these defaults depend on themselves: {targets.join(", ")}"
-    }
-  }
-}
 
 // The winning default for each of the outline's patterns. A rule comes after those for the sections
 // around it, and after any that could change what it reads.
@@ -115,39 +90,11 @@ pub spec fn is_empty_section(default: Default) -> Bool {
   default is :constant(:section(fields)) and fields.size == 0
 }
 
-// Nothing is wrong with these rules, unless it's a cycle.
-pub spec fn are_well_formed(rules: [Rule]) -> Bool {
-  every i, rule in rules {
-    is_well_formed(rule) and every earlier in rules[..i] { earlier.target != rule.target }
-  }
-}
-
-spec fn is_well_formed(rule: Rule) -> Bool {
-  is_target(rule.target) and reads_own_items(rule.default, rule.target)
-}
-
-pub spec fn is_target(target: [Step]) -> Bool {
-  target.last() is some(:field(_)) and every step in target { step is not :item(_) }
-}
-
 pub fn Plan.new(rules: [Rule]) -> Plan fails BadRules {
   claim if succeeds { is_made_of(result, rules) }
   claim are_well_formed(rules) == (succeeds or fails BadRules.cycle(_))
 
-  var targets = Set<Path>()
-  for done, rule in rules {
-    invariant every earlier in rules[..done] { targets.has(earlier.target) }
-    invariant every target in targets {
-      any earlier in rules[..done] { earlier.target == target }
-    }
-
-    invariant are_well_formed(rules[..done])
-
-    check(rule)
-    if targets.has(rule.target) { fail :duplicate(path.format(rule.target)) }
-    targets.add(rule.target)
-  }
-
+  check_rules(rules)
   outline = Outline.new(paths_in(rules))
   winners = find_winners(outline, rules)
   declared = with_sections(winners, outline, rules)
@@ -191,37 +138,6 @@ pub fn Plan.reaches_inside(self, place: [Step]) -> Bool {
 pub spec fn has_no_rules_inside(plan: Plan, place: [Step]) -> Bool {
   every j in 0..plan.defaults.size {
     not is_around(pattern_in(plan.outline, place), plan.defaults.key_at(j))
-  }
-}
-
-fn check(rule: Rule) fails BadRules {
-  claim succeeds == is_well_formed(rule)
-  claim never fails BadRules.cycle(_)
-
-  check_target(rule.target)
-
-  // A [] or a * in a source means what's being filled, so the target has to be in that too.
-  for source in rule.default.sources() {
-    if source.reading is :name and source.path.last() is not some(:entry) {
-      fail :not_an_entry(path.format(rule.target), path.format(source.path))
-    }
-
-    last = source.path.find_last_where(step => step is :each | :entry) else continue
-    if rule.target.first_items(last + 1) == source.path[..=last] { continue }
-    target = path.format(rule.target)
-    if source.path[last] is :each { fail :unrelated_list(target, path.format(source.path)) }
-    fail :unrelated_entry(target, path.format(source.path))
-  }
-}
-
-pub fn check_target(target: [Step]) fails BadRules {
-  claim succeeds == is_target(target)
-  claim never fails BadRules.cycle(_)
-
-  // Only a section's fields can be absent, so a default for a list's item could never apply. A rule
-  // for just one item would compete with the rule for all of them.
-  if target.last() is not some(:field(_)) or target.any(step => step is :item(_)) {
-    fail :bad_target(path.format(target))
   }
 }
 

@@ -11,6 +11,7 @@ import ./order { is_around }
 import ./outline { pattern_in }
 import ./path { Path, Step, matches, pattern_of, spelled }
 import ./plan { Plan, has_rule, is_made_of, is_on_the_way, leads_to_rule, wins }
+import ./rule { are_well_formed }
 import ./save
 import ./value { Value, at, surface }
 
@@ -336,7 +337,7 @@ pub spec fn has_all(rules: [Rule], others: [Rule]) -> Bool {
 // Two sets of rules fill a record alike if their winners agree in each section that's there. So
 // rules with * can be replaced by their winners, written out for just the entries that are there.
 pub fn only_winners_count(first: [Rule], second: [Rule], stated: Value) -> BothFilled {
-  claim if succeeds { plan.are_well_formed(first) and plan.are_well_formed(second) }
+  claim if succeeds { are_well_formed(first) and are_well_formed(second) }
   claim if succeeds and agree_in(first, second, result.first) {
     is_same(result.first, result.second)
   }

@@ -375,7 +375,7 @@ proof fn comes_from_a_rule(
 }
 
 proof fn same_rules_give_the_same(first: [Rule], second: [Rule], record: Value, place: [Step]) {
-  require has_all(first, second), has_all(second, first), plan.are_well_formed(first)
+  require has_all(first, second), has_all(second, first), are_well_formed(first)
 
   claim give_the_same(first, second, record, place)
 
