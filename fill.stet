@@ -5,8 +5,9 @@ import ./meaning { Place, lacks }
 import ./order { is_around }
 import ./outline as outlines { Outline, pattern_in }
 import ./path { Path, Step }
-import ./plan { Plan, is_field_pattern }
+import ./plan { Plan }
 import ./value { Value, at, child, surface }
+import ./winners { is_field_pattern }
 
 part proofs/fill
 

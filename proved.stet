@@ -10,10 +10,11 @@ import ./meaning { Place, default_for, fills_to, follow, is_same, is_within }
 import ./order { is_around }
 import ./outline { pattern_in }
 import ./path { Path, Step, matches, pattern_of, spelled }
-import ./plan { Plan, has_rule, is_made_of, is_on_the_way, leads_to_rule, wins }
+import ./plan { Plan, is_made_of }
 import ./rule { are_well_formed }
 import ./save
 import ./value { Value, at, surface }
+import ./winners { has_rule, is_on_the_way, leads_to_rule, wins }
 
 part proofs/laws
 

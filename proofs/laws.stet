@@ -381,7 +381,7 @@ proof fn same_rules_give_the_same(first: [Rule], second: [Rule], record: Value, 
 
   if first.find_where(rule => wins(first, rule.target, place)) is some(i)
       and second.find_where(rule => wins(second, rule.target, place)) is some(j) {
-    plan.more_specific_in_turn(first[i].target, second[j].target, first[i].target)
+    winners.more_specific_in_turn(first[i].target, second[j].target, first[i].target)
   }
 }
 
