@@ -2,7 +2,7 @@
 
 import json
 import ./meaning { Place }
-import ./path { Path, Step, pattern_of, resolved }
+import ./path { Path, Step, without_indexes, resolved }
 import ./value { Scalar, Surface, Value, at, surface }
 
 // With `nothing`, the field stays absent. A choice takes the first case whose condition holds.
@@ -190,7 +190,7 @@ pub spec fn depends_on(default: Default, place: [Step], target: [Step]) -> Bool 
 pub spec fn read_for(source: [Step], place: [Step]) -> [Step] {
   opaque
 
-  pattern_of(resolved(source, place))
+  without_indexes(resolved(source, place))
 }
 
 pub spec fn is_changed_by(source: Source, place: [Step], target: [Step]) -> Bool {

@@ -4,7 +4,7 @@ import ./default { Default, depends_on, is_met, worked_out }
 import ./kept as keeping { Kept, has_kept }
 import ./order { is_around }
 import ./outline as outlines { pattern_in }
-import ./path { Step, pattern_of, resolved }
+import ./path { Step, without_indexes, resolved }
 import ./plan { Plan }
 import ./value { Value, at, child, surface }
 

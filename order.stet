@@ -118,7 +118,7 @@ fn rules_changing(
     if is_changed_by(source, target, declared.key_at(j)) { result.has(j) }
   }
 
-  pattern = path.pattern(path.resolve(source.path, target))
+  pattern = path.drop_indexes(path.resolve(source.path, target))
   var needs = rules_around(declared, pattern)
   if declared.position(pattern) is some(position) { needs.push(position) }
   if source.reading is :whole and inside.get(pattern) is some(positions) { needs.extend(positions) }

@@ -6,7 +6,7 @@
 // outline doesn't have there, so every place in a record has exactly one pattern.
 
 import ./meaning { Place }
-import ./path { Path, Step, covers, matches, pattern_of, resolved }
+import ./path { Path, Step, covers, matches, without_indexes, resolved }
 
 part proofs/outline
 
@@ -16,23 +16,23 @@ const blank: Outline = Outline { parts: Map() }
 
 // The paths can be in any order.
 pub fn Outline.new(paths: [Path]) -> Outline {
-  claim every steps in paths { fits(result, pattern_of(steps)) }
+  claim every steps in paths { fits(result, without_indexes(steps)) }
 
   var outline = blank
 
   // Without a *, a blank outline gives the same patterns, and is faster.
   if not paths.any(steps => steps.has(:entry)) {
-    prove every steps in paths { fits(outline, pattern_of(steps)) } by {
-      blank_fits(pattern_of(steps))
+    prove every steps in paths { fits(outline, without_indexes(steps)) } by {
+      blank_fits(without_indexes(steps))
     }
 
     return outline
   }
 
-  for steps in paths { outline.add(path.pattern(steps)) }
+  for steps in paths { outline.add(path.drop_indexes(steps)) }
 
-  prove every steps in paths { fits(outline, pattern_of(steps)) } by {
-    held_path_fits(outline, pattern_of(steps))
+  prove every steps in paths { fits(outline, without_indexes(steps)) } by {
+    held_path_fits(outline, without_indexes(steps))
   }
 
   outline

@@ -18,7 +18,7 @@ pub BadPath is Shown {
 }
 
 // A name with any other character has to be quoted. That includes every kind of space and *, or
-// else a stray space or a pattern such as web* would silently name some other field.
+// else a stray space or a wildcard such as web* would silently name some other field.
 fn is_plain(character: Char) -> Bool {
   is_control = character < ' ' or '\u{7f}' <= character <= '\u{9f}'
   not is_control and not character.is_space() and character is not '.' | '[' | ']' | '"' | '*'
@@ -108,8 +108,8 @@ pub fn format(path: [Step]) -> Text {
 }
 
 // Replaces each index with [].
-pub fn pattern(path: [Step]) -> Path {
-  claim result == pattern_of(path)
+pub fn drop_indexes(path: [Step]) -> Path {
+  claim result == without_indexes(path)
 
   path.map(step => if step is :item(_) { :each } else { step })
 }
@@ -153,7 +153,7 @@ spec fn spelled_name(name: Str) -> [u8] {
   if name.size > 0 and name.chars.all(is_plain) { name.bytes } else { json.quoted(name) }
 }
 
-pub spec fn pattern_of(path: [Step]) -> [Step] {
+pub spec fn without_indexes(path: [Step]) -> [Step] {
   claim result.size == path.size
 
   path.map(step => if step is :item(_) { Step.each } else { step })

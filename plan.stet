@@ -4,7 +4,7 @@ import ./default { Default, Given, depends_on, is_bound_by, read_for, reads, rea
 import ./meaning { Place }
 import ./order { in_dependency_order, is_around, is_in_order, is_index_of, rules_inside }
 import ./outline as outlines { Outline, fits, pattern_in }
-import ./path { Path, Step, matches, pattern_of, resolved }
+import ./path { Path, Step, matches, without_indexes, resolved }
 import ./rule { BadRules, Rule, are_well_formed, check_rules, is_well_formed }
 import ./value { Value }
 import ./winners { find_winners, is_default_for, is_field_pattern, wins, with_sections }
@@ -94,10 +94,11 @@ pub spec fn is_made_of(plan: Plan, rules: [Rule]) -> Bool {
   }
 }
 
-// So an order that suits the patterns suits every entry.
+// Whatever the default depends on at this place, it does at the place's pattern. So an order that
+// suits the patterns suits every entry.
 pub spec fn depends_as_its_pattern(outline: Outline, default: Default, place: [Step]) -> Bool {
   every other: Place {
-    if depends_on(default, place, pattern_of(other.steps)) {
+    if depends_on(default, place, without_indexes(other.steps)) {
       depends_on(default, pattern_in(outline, place), pattern_in(outline, other.steps))
     }
   }

@@ -9,7 +9,7 @@ import ./kept { has_kept, leads_to }
 import ./meaning { Place, default_for, fills_to, follow, is_same, is_within }
 import ./order { is_around }
 import ./outline { pattern_in }
-import ./path { Path, Step, matches, pattern_of, spelled }
+import ./path { Path, Step, matches, without_indexes, spelled }
 import ./plan { Plan, is_made_of }
 import ./rule { are_well_formed }
 import ./save
@@ -392,10 +392,11 @@ pub spec fn is_circle(declared: [Rule], circle: [Written]) -> Bool {
 spec fn rule_waits_for(declared: [Rule], first: Written, second: Written) -> Bool {
   rule = declared.get(first.index) else return false
   needed = declared.get(second.index) else return false
-  field = pattern_of(second.place)
+  field = without_indexes(second.place)
   wins(declared, rule.target, first.place)
     and wins(declared, needed.target, second.place)
-    and (is_around(field, pattern_of(first.place)) or depends_on(rule.default, first.place, field))
+    and (is_around(field, without_indexes(first.place))
+      or depends_on(rule.default, first.place, field))
 }
 
 pub data Marked { record: Value, origin: Origin }

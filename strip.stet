@@ -22,7 +22,7 @@ pub fn strip(plan: Plan, kept: Kept, record: Value) -> Value {
 // Returns `here`, the record's value at `place`, without the fields that filling would put back,
 // apart from those that are kept or on the way to one.
 fn strip_at(plan: Plan, kept: Kept, record: Value, place: [Step], here: Value) -> Value {
-  proved require becomes(plan, record, place, here, here)
+  proved require fully_grows_into(plan, record, place, here, here)
 
   claim is_shortest(plan, kept, record, place, result, here)
 
@@ -80,20 +80,20 @@ fn strip_at(plan: Plan, kept: Kept, record: Value, place: [Step], here: Value) -
 
 // Says whether filling would put `wanted` at `place`, if that field were left out.
 fn is_restored(plan: Plan, record: Value, place: [Step], wanted: Value) -> Bool {
-  proved require becomes(plan, record, place, wanted, wanted)
+  proved require fully_grows_into(plan, record, place, wanted, wanted)
 
   claim result == comes_back(plan, record, place, wanted)
 
   plan.default_at(record, place) is some(start)
-    and grows_into(plan, record, place, start.value(), wanted)
+    and would_fill_to(plan, record, place, start.value(), wanted)
 }
 
 // Says whether filling would turn `start` into `wanted`. Comparing the two isn't enough, since a
 // default that's a section or a list may have fields with defaults of their own.
-fn grows_into(plan: Plan, record: Value, place: [Step], start: Value, wanted: Value) -> Bool {
-  proved require becomes(plan, record, place, wanted, wanted)
+fn would_fill_to(plan: Plan, record: Value, place: [Step], start: Value, wanted: Value) -> Bool {
+  proved require fully_grows_into(plan, record, place, wanted, wanted)
 
-  claim result == becomes(plan, record, place, start, wanted)
+  claim result == fully_grows_into(plan, record, place, start, wanted)
 
   if not plan.reaches_inside(place) {
     proof without_rules(plan, record, place, start, wanted)
@@ -107,14 +107,17 @@ fn grows_into(plan: Plan, record: Value, place: [Step], start: Value, wanted: Va
     (:list(given), :list(items)) => {
       if given.size != items.size { return false }
       for index, item in items {
-        if not grows_into(plan, record, place + [:item(index)], given[index], item) { return false }
+        if not would_fill_to(plan, record, place + [:item(index)], given[index], item) {
+          return false
+        }
       }
 
       true
     }
     (:section(given), :section(fields)) => {
       for name, _ in given {
-        prove fields.has(name) or not part_becomes(plan, record, place, start, wanted, :field(name))
+        prove fields.has(name)
+          or not part_fully_grows(plan, record, place, start, wanted, :field(name))
         if not fields.has(name) { return false }
       }
 
@@ -125,7 +128,7 @@ fn grows_into(plan: Plan, record: Value, place: [Step], start: Value, wanted: Va
           none => plan.default_at(record, inner) else return false
         }
 
-        if not grows_into(plan, record, inner, inner_start.value(), field) { return false }
+        if not would_fill_to(plan, record, inner, inner_start.value(), field) { return false }
       }
 
       true

@@ -434,10 +434,12 @@ proof fn same_start(
   )
   meaning.follow_one_more(a, a.defaults.size, record, stated, outer, step)
   meaning.follow_one_more(b, b.defaults.size, record, stated, outer, step)
-  if is_gap(a, stated, record, place) { same_default(first, second, a, b, record, place) }
+  if is_gap(a, stated, record, place) {
+    agreeing_plans_give_the_same(first, second, a, b, record, place)
+  }
 }
 
-proof fn same_default(
+proof fn agreeing_plans_give_the_same(
   first: [Rule],
   second: [Rule],
   a: Plan,
@@ -464,7 +466,7 @@ proof fn waits_for_earlier(declared: [Rule], plan: Plan, first: Written, second:
   claim turn_of(plan, second.place) < turn_of(plan, first.place)
 
   plan_has_winner(declared, plan, first.index, first.place)
-  if is_around(pattern_of(second.place), pattern_of(first.place)) {
+  if is_around(without_indexes(second.place), without_indexes(first.place)) {
     outline.pattern_keeps_prefix(plan.outline, second.place, first.place)
   }
 }

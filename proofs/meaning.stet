@@ -68,7 +68,7 @@ pub proof fn same_children(a: Value?, b: Value?, step: Step) {
 // At this place, the default depends on none of the rules from `first` on.
 spec fn depends_only_before(plan: Plan, first: Int, default: Default, place: [Step]) -> Bool {
   every other: Place {
-    if depends_on(default, place, pattern_of(other.steps))
+    if depends_on(default, place, without_indexes(other.steps))
         and plan.defaults.position(pattern_in(plan.outline, other.steps)) is some(position) {
       position < first
     }
@@ -83,7 +83,9 @@ proof fn source_is_settled(
   source: [Step],
 ) {
   require depends_only_before(plan, first, default, place)
-  require every size in 0..=source.size { depends_on(default, place, pattern_of(source)[..size]) }
+  require every size in 0..=source.size {
+    depends_on(default, place, without_indexes(source)[..size])
+  }
 
   claim is_settled(plan, first, source)
 
@@ -93,12 +95,19 @@ proof fn source_is_settled(
     size = plan.defaults.key_at(j).size
     outer = Place { steps: source[..size] }
     outlines.pattern_of_prefix(plan.outline, source, size)
-    prove pattern_of(outer.steps) == pattern_of(source)[..size]
+    prove without_indexes(outer.steps) == without_indexes(source)[..size]
   }
 }
 
 // A default reads only what the rules that it doesn't depend on can't change.
-proof fn same_default(plan: Plan, first: Int, default: Default, a: Value, b: Value, place: [Step]) {
+proof fn settled_default_is_same(
+  plan: Plan,
+  first: Int,
+  default: Default,
+  a: Value,
+  b: Value,
+  place: [Step],
+) {
   require agree_where_settled(plan, first, a, b)
   require depends_only_before(plan, first, default, place)
 
@@ -111,7 +120,8 @@ proof fn same_default(plan: Plan, first: Int, default: Default, a: Value, b: Val
       prove every rest: Place {
         surface(at(at(a, from_place), rest.steps)) == surface(at(at(b, from_place), rest.steps))
       } by {
-        prove pattern_of(from_place + rest.steps) == pattern_of(from_place) + pattern_of(rest.steps)
+        prove without_indexes(from_place + rest.steps)
+          == without_indexes(from_place) + without_indexes(rest.steps)
         source_is_settled(plan, first, default, place, from_place + rest.steps)
         at_joined(a, from_place, rest.steps)
       }
@@ -125,9 +135,9 @@ proof fn same_default(plan: Plan, first: Int, default: Default, a: Value, b: Val
 
       taken = cases.find_where(case => is_met(case.condition, a, place))
       if taken is some(index) {
-        same_default(plan, first, cases[index].default, a, b, place)
+        settled_default_is_same(plan, first, cases[index].default, a, b, place)
       } else {
-        same_default(plan, first, otherwise, a, b, place)
+        settled_default_is_same(plan, first, otherwise, a, b, place)
       }
     }
   }
@@ -156,7 +166,7 @@ pub proof fn same_follow(
     same_children(left, right, rest[0])
     if plan.defaults.position(pattern_in(plan.outline, inner)) is some(position)
         and position <= count {
-      same_default(plan, count, plan.defaults.value_at(position), a, b, inner)
+      settled_default_is_same(plan, count, plan.defaults.value_at(position), a, b, inner)
     }
 
     same_follow(

@@ -118,7 +118,7 @@ pub proof fn written_out_is_pattern(outline: Outline, target: [Step], pattern: [
 
 // If one place is around another, in any items of their lists, so is its pattern.
 pub proof fn pattern_keeps_prefix(outline: Outline, outer: [Step], inner: [Step]) {
-  require pattern_of(outer).is_prefix_of(pattern_of(inner))
+  require without_indexes(outer).is_prefix_of(without_indexes(inner))
   decreases outer.size
 
   claim pattern_in(outline, outer).is_prefix_of(pattern_in(outline, inner))
@@ -138,36 +138,36 @@ pub spec fn is_in_entries_of(source: [Step], place: [Step]) -> Bool {
 
 // The places of one pattern all read places of one pattern.
 pub proof fn pattern_of_source(outline: Outline, source: [Step], place: [Step]) {
-  require fits(outline, pattern_of(source)), is_in_entries_of(source, place)
+  require fits(outline, without_indexes(source)), is_in_entries_of(source, place)
   decreases source.size
 
   claim pattern_in(outline, resolved(source, place))
-    == pattern_of(resolved(source, pattern_in(outline, place)))
+    == without_indexes(resolved(source, pattern_in(outline, place)))
 
   if source.has(:entry) {
     prove place.size > 0 and covers(source[0], place[0])
     step = outline.pattern_step(place[0])
     inner = outline.inside(step)
-    prove is_step_for(outline, pattern_of(source)[0], step)
-    prove pattern_of(source)[1..] == pattern_of(source[1..])
+    prove is_step_for(outline, without_indexes(source)[0], step)
+    prove without_indexes(source)[1..] == without_indexes(source[1..])
     pattern_of_source(inner, source[1..], place[1..])
     prove resolved(source, place) == [place[0]] + resolved(source[1..], place[1..])
-    prove pattern_of(resolved(source, pattern_in(outline, place)))
-      == [step] + pattern_of(resolved(source[1..], pattern_in(inner, place[1..])))
+    prove without_indexes(resolved(source, pattern_in(outline, place)))
+      == [step] + without_indexes(resolved(source[1..], pattern_in(inner, place[1..])))
   } else {
-    prove pattern_of(resolved(source, place)) == pattern_of(source)
-    prove pattern_of(resolved(source, pattern_in(outline, place))) == pattern_of(source)
+    prove without_indexes(resolved(source, place)) == without_indexes(source)
+    prove without_indexes(resolved(source, pattern_in(outline, place))) == without_indexes(source)
     keeps_names(outline, resolved(source, place))
   }
 }
 
 proof fn keeps_names(outline: Outline, place: [Step]) {
-  require fits(outline, pattern_of(place))
+  require fits(outline, without_indexes(place))
   decreases place.size
 
-  claim pattern_in(outline, place) == pattern_of(place)
+  claim pattern_in(outline, place) == without_indexes(place)
 
   if place.size == 0 { return }
-  step = pattern_of(place)[0]
+  step = without_indexes(place)[0]
   keeps_names(outline.inside(step), place[1..])
 }

@@ -10,7 +10,7 @@ spec fn has_paths_of(paths: [Path], rule: Rule) -> Bool {
 
 spec fn sources_fit(outline: Outline, default: Default) -> Bool {
   every source: Place {
-    if reads(default, source.steps) { fits(outline, pattern_of(source.steps)) }
+    if reads(default, source.steps) { fits(outline, without_indexes(source.steps)) }
   }
 }
 
@@ -27,7 +27,7 @@ proof fn winner_depends_as_its_pattern(
 
   index = rules.find_where(rule => wins(rules, rule.target, place)) else return
   prove every other: Place {
-    if depends_on(default, place, pattern_of(other.steps)) {
+    if depends_on(default, place, without_indexes(other.steps)) {
       depends_on(default, pattern_in(outline, place), pattern_in(outline, other.steps))
     }
   } by {
@@ -44,7 +44,7 @@ proof fn pattern_depends_too(
 ) {
   require matches(target, place), reads_own_items(default, target), sources_fit(outline, default)
 
-  claim if depends_on(default, place, pattern_of(other)) {
+  claim if depends_on(default, place, without_indexes(other)) {
     depends_on(default, pattern_in(outline, place), pattern_in(outline, other))
   }
 
@@ -54,13 +54,13 @@ proof fn pattern_depends_too(
     :choice(cases, otherwise) => {
       pattern_depends_too(outline, target, otherwise, place, other)
       asking = cases.find_where(
-        case => pattern_of(other).is_prefix_of(read_for(case.condition.source, place))
+        case => without_indexes(other).is_prefix_of(read_for(case.condition.source, place))
       )
       if asking is some(index) {
         pattern_reads_too(outline, target, cases[index].condition.source, place, other)
       }
 
-      if cases.find_where(case => depends_on(case.default, place, pattern_of(other)))
+      if cases.find_where(case => depends_on(case.default, place, without_indexes(other)))
           is some(index) {
         pattern_depends_too(outline, target, cases[index].default, place, other)
       }
@@ -75,26 +75,28 @@ proof fn pattern_reads_too(
   place: [Step],
   other: [Step],
 ) {
-  require matches(target, place), is_bound_by(source, target), fits(outline, pattern_of(source))
+  require matches(target, place),
+    is_bound_by(source, target),
+    fits(outline, without_indexes(source))
 
   spec by_place = read_for(source, place)
   spec by_pattern = read_for(source, pattern_in(outline, place))
 
-  claim if pattern_of(other).is_prefix_of(by_place) {
+  claim if without_indexes(other).is_prefix_of(by_place) {
     pattern_in(outline, other).is_prefix_of(by_pattern)
   }
 
-  claim if by_place.is_prefix_of(pattern_of(other)) {
+  claim if by_place.is_prefix_of(without_indexes(other)) {
     by_pattern.is_prefix_of(pattern_in(outline, other))
   }
 
   found = resolved(source, place)
   outlines.pattern_of_source(outline, source, place)
-  if pattern_of(other).is_prefix_of(by_place) {
+  if without_indexes(other).is_prefix_of(by_place) {
     outlines.pattern_keeps_prefix(outline, other, found)
   }
 
-  if by_place.is_prefix_of(pattern_of(other)) {
+  if by_place.is_prefix_of(without_indexes(other)) {
     outlines.pattern_keeps_prefix(outline, found, other)
   }
 }

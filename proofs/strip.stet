@@ -2,8 +2,15 @@
 
 part of strip
 
-// Filling turns `start`, at this place in the record, into `end`.
-spec fn becomes(plan: Plan, record: Value, place: [Step], start: Value?, end: Value?) -> Bool {
+// Filling turns `start`, at this place in the record, into `end`. This is `meaning.grows_into` with
+// all of the rules.
+spec fn fully_grows_into(
+  plan: Plan,
+  record: Value,
+  place: [Step],
+  start: Value?,
+  end: Value?,
+) -> Bool {
   opaque
 
   claim if start is none or end is none { result == (start is none and end is none) } by {
@@ -19,7 +26,13 @@ spec fn becomes(plan: Plan, record: Value, place: [Step], start: Value?, end: Va
 }
 
 spec fn comes_back(plan: Plan, record: Value, place: [Step], wanted: Value) -> Bool {
-  becomes(plan, record, place, meaning.default_for(plan, plan.defaults.size, record, place), wanted)
+  fully_grows_into(
+    plan,
+    record,
+    place,
+    meaning.default_for(plan, plan.defaults.size, record, place),
+    wanted,
+  )
 }
 
 spec fn is_shortest(
@@ -30,10 +43,11 @@ spec fn is_shortest(
   short: Value,
   whole: Value,
 ) -> Bool {
-  becomes(plan, record, place, short, whole)
+  fully_grows_into(plan, record, place, short, whole)
     and has_kept(kept, place, short, whole)
     and every other: Value {
-      if becomes(plan, record, place, other, whole) and has_kept(kept, place, other, whole) {
+      if fully_grows_into(plan, record, place, other, whole)
+          and has_kept(kept, place, other, whole) {
         meaning.is_within(short, other)
       }
     }
@@ -55,7 +69,7 @@ spec fn is_stripped(
   }
 }
 
-spec fn part_becomes(
+spec fn part_fully_grows(
   plan: Plan,
   record: Value,
   place: [Step],
@@ -64,18 +78,18 @@ spec fn part_becomes(
   step: Step,
 ) -> Bool {
   next = enter(plan, plan.defaults.size, record, place, start, step)
-  becomes(plan, record, place + [step], next, child(end, step))
+  fully_grows_into(plan, record, place + [step], next, child(end, step))
 }
 
 proof fn by_parts(plan: Plan, record: Value, place: [Step], start: Value?, end: Value?) {
-  claim becomes(plan, record, place, start, end)
+  claim fully_grows_into(plan, record, place, start, end)
     == (surface(start) == surface(end)
-      and every step: Step { part_becomes(plan, record, place, start, end, step) })
+      and every step: Step { part_fully_grows(plan, record, place, start, end, step) })
 
   count = plan.defaults.size
-  if becomes(plan, record, place, start, end) {
+  if fully_grows_into(plan, record, place, start, end) {
     meaning.grows_at(plan, count, record, place, start, end, [])
-    prove every step: Step { part_becomes(plan, record, place, start, end, step) } by {
+    prove every step: Step { part_fully_grows(plan, record, place, start, end, step) } by {
       meaning.grows_inside(plan, count, record, place, start, end, step)
     }
   }
@@ -113,17 +127,17 @@ proof fn shortest_by_parts(
   short: Value,
   whole: Value,
 ) {
-  require becomes(plan, record, place, whole, whole),
+  require fully_grows_into(plan, record, place, whole, whole),
     has_shortest_parts(plan, kept, record, place, short, whole)
 
   claim is_shortest(plan, kept, record, place, short, whole)
 
   by_parts(plan, record, place, whole, whole)
-  prove every step: Step { part_becomes(plan, record, place, short, whole, step) }
+  prove every step: Step { part_fully_grows(plan, record, place, short, whole, step) }
   keeping.has_kept_by_parts(kept, place, short, whole)
 
   prove every other: Value {
-    if becomes(plan, record, place, other, whole) and has_kept(kept, place, other, whole) {
+    if fully_grows_into(plan, record, place, other, whole) and has_kept(kept, place, other, whole) {
       meaning.is_within(short, other)
     }
   } by {
@@ -133,7 +147,7 @@ proof fn shortest_by_parts(
     } by {
       if rest.steps.size > 0 {
         step = rest.steps[0]
-        prove part_becomes(plan, record, place, other, whole, step)
+        prove part_fully_grows(plan, record, place, other, whole, step)
         prove has_kept(kept, place + [step], child(other, step), child(whole, step))
         prove child(short, step) is not none
         prove child(other, step) is not none
@@ -147,7 +161,7 @@ proof fn shortest_by_parts(
 proof fn without_rules(plan: Plan, record: Value, place: [Step], start: Value, end: Value) {
   require has_no_rules_inside(plan, place)
 
-  claim becomes(plan, record, place, start, end) == meaning.is_same(start, end)
+  claim fully_grows_into(plan, record, place, start, end) == meaning.is_same(start, end)
 
   prove every rest: Place {
     identical(
@@ -167,7 +181,7 @@ proof fn shortest_without_rules(plan: Plan, kept: Kept, record: Value, place: [S
   claim is_shortest(plan, kept, record, place, here, here)
 
   prove every other: Value {
-    if becomes(plan, record, place, other, here) { meaning.is_within(here, other) }
+    if fully_grows_into(plan, record, place, other, here) { meaning.is_within(here, other) }
   } by {
     without_rules(plan, record, place, other, here)
   }
