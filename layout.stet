@@ -28,8 +28,12 @@ fn walk_at(
   stated: read Value?,
   visit: fn(edit Value, Visit) -> Next,
 ) fails json.Error | TooDeep {
-  max_depth 256  // This is format.all_levels, past which nothing is read or written.
+  claim if succeeds { place.size == old place.size }
+  decreases format.all_levels - place.size
 
+  // Nothing deeper is read or written. This isn't a `max_depth`, because with that and a closure,
+  // the claims about saving couldn't call what leads here.
+  if place.size >= format.all_levels { fail TooDeep {} }
   if here is :scalar(_) { return }
   level = Level.new(types, shape, here)
   if visit(edit here, Visit { level, place, stated }) is :skip_inside { return }

@@ -213,3 +213,18 @@ test "a default isn't converted, in whatever shape it's held" {
   expect_unconverted<List<Untagged>>([:timed(retry), :count(1)])
   expect_unconverted(Flattened { client: Flat(Client { retry }), others: Flat(named) })
 }
+
+data Nest { inner: Box<Nest>?, retry: Retry? }
+
+Nest is Json { is_saved = true }
+
+fn load_nested(levels: Int) -> Nest {
+  var file = Value.section(Map())
+  for _ in 1..levels { file = :section(Map.of_pairs([("inner", file)])) }
+  Rules.new([]).load_settings<Nest>(file)
+}
+
+test "a record that was built too deep to read is refused" {
+  expect load_nested(256) succeeds
+  expect load_nested(257) fails TooDeep {}
+}
