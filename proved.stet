@@ -160,8 +160,20 @@ pub spec fn is_left_out(declared: [Rule], stated: Value, record: Value, place: [
     }
 }
 
-// The one way for it to be there is that something around it was left out too, and took a default
-// that spells this very section out.
+// Something around the place was left out, and took a default that has a value at this very place.
+pub spec fn came_with_outer_default(
+  declared: [Rule],
+  stated: Value,
+  record: Value,
+  place: [Step],
+) -> Bool {
+  any size in 1..place.size {
+    is_left_out(declared, stated, record, place[..size])
+      and at(declared_default(declared, record, place[..size]), place[size..]) is not none
+  }
+}
+
+// The one way for it to be there is that it came with a default around it.
 pub fn absent_optional_section_stays_absent(
   declared: [Rule],
   stated: Value,
@@ -173,10 +185,7 @@ pub fn absent_optional_section_stays_absent(
   }
 
   claim if succeeds {
-    (at(result, place) is not none) == any size in 1..place.size {
-      is_left_out(declared, stated, result, place[..size])
-        and at(declared_default(declared, result, place[..size]), place[size..]) is not none
-    }
+    (at(result, place) is not none) == came_with_outer_default(declared, stated, result, place)
   }
 
   rules = Rules.new(declared)
@@ -299,10 +308,7 @@ pub fn star_invents_no_entry(declared: [Rule], stated: Value, place: [Step]) -> 
   proved require every rule in declared { not is_named_by(place, rule.target) }
 
   claim if succeeds and at(result, place) is not none {
-    any size in 1..place.size {
-      is_left_out(declared, stated, result, place[..size])
-        and at(declared_default(declared, result, place[..size]), place[size..]) is not none
-    }
+    came_with_outer_default(declared, stated, result, place)
   }
 
   filling_invents_nothing(declared, stated, place)

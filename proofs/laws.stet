@@ -254,10 +254,7 @@ proof fn optional_is_spelled_out(
     wins(declared, rule.target, place) and rule.default is :nothing
   }
 
-  claim (at(record, place) is not none) == any size in 1..place.size {
-    is_left_out(declared, stated, record, place[..size])
-      and at(declared_default(declared, record, place[..size]), place[size..]) is not none
-  }
+  claim (at(record, place) is not none) == came_with_outer_default(declared, stated, record, place)
 
   meaning.grows_at(plan, plan.defaults.size, record, [], stated, record, place)
   if at(record, place) is not none {
