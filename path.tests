@@ -35,12 +35,7 @@ test "a malformed path is refused, with the place of its fault" {
     (`"a"b`, 3),
   )
 
-  _ = parse(text) catch e {
-    expect e.path == text and e.offset == offset
-    return
-  }
-
-  expect false
+  expect parse(text) fails error and error.path == text and error.offset == offset
 }
 
 test "the error says what was expected" {

@@ -98,11 +98,7 @@ test "a rule that ends in *, or has the path of another, is refused" {
 test "a source has to be the same as the rule's path up to its *" {
   target = each("port", "services.db.x", "jobs.*.x", "*.*.x", "services[].x")
   default = each(copy_of("services.*.port"), when(is_set("services.*.port"), constant(1)))
-  _ = Rules.new([rule(target, default)]) catch BadRules(error) {
-    expect error == :unrelated_entry(target, "services.*.port")
-    expect "{error}".starts_with("{target} reads services.*.port, but")
-    return
-  }
-
-  expect false
+  expect Rules.new([rule(target, default)]) fails BadRules(error)
+    and error == :unrelated_entry(target, "services.*.port")
+    and "{error}".starts_with("{target} reads services.*.port, but")
 }

@@ -7,11 +7,8 @@ import ./helpers { filled, stripped }
 
 test "a kept path is refused where a rule's would be, and the refusal gives it" {
   target = each("routes[0].timeout", "routes[]", "services.*")
-  expect Rules.new([], [keep("version"), keep(target)]) fails BadRules.bad_target(_)
-  _ = Rules.new([], [keep("version"), keep(target)]) catch BadRules.bad_target(refused) {
-    expect refused == target
-    return
-  }
+  expect Rules.new([], [keep("version"), keep(target)]) fails BadRules.bad_target(refused)
+    and refused == target
 }
 
 expect keep("log..level") fails BadPath { path: "log..level", .. }

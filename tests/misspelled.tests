@@ -8,32 +8,29 @@ import random { Rng }
 data Server is Json { host: Text, port: Int, log: Logging? }
 data Logging { timeout: Int? }
 
-fn refusal<T: Json + Owned>(rules: Rules, file: Value, is_one_call: Bool) -> json.Error {
-  {
-    _ = if is_one_call { rules.load_settings<T>(file) } else { rules.fill(file).record.decode<T>() }
-  } catch json.Error(error) {
-    return error
-  }
-
-  panic("the file was loaded")
+// Loading in one call and in two steps have to fail alike.
+fn load_each_way<T: Json + Owned>(rules: Rules, file: Value) -> T {
+  if each(true, false) { rules.load_settings<T>(file) } else { rules.fill(file).record.decode<T>() }
 }
 
-fn told_about(third_line: Str) -> Text {
+fn expect_told(third_line: Str, message: Str) {
   rules = Rules.new([rule("host", constant("h")), rule("port", constant(80))])
-  error = refusal<Server>(rules, Value.parse("\{\n\n  {third_line}\n}"), each(true, false))
-  expect error.offset is none
-  "{error}"
+  expect load_each_way<Server>(rules, Value.parse("\{\n\n  {third_line}\n}")) fails json.Error(
+    error
+  )
+    and error.offset is none
+    and "{error}" == message
 }
 
 test "a misspelled setting is named, and no line is given" {
-  expect told_about(`"hots":"a"`) == `"hots": isn't allowed here. Did you mean host?`
-  expect told_about(`"zebra":"a"`) == `"zebra": isn't allowed here`
-  expect told_about(`"log":{"zebra":1}`) == `"log.zebra": isn't allowed here`
-  expect told_about(`"log":{"a.b":1}`) == `"log.'a.b'": isn't allowed here`
+  expect_told(`"hots":"a"`, `"hots": isn't allowed here. Did you mean host?`)
+  expect_told(`"zebra":"a"`, `"zebra": isn't allowed here`)
+  expect_told(`"log":{"zebra":1}`, `"log.zebra": isn't allowed here`)
+  expect_told(`"log":{"a.b":1}`, `"log.'a.b'": isn't allowed here`)
 }
 
 test "a value of the wrong type is reported as that" {
-  expect told_about(`"port":"x"`) == `"port": must be a whole number`
+  expect_told(`"port":"x"`, `"port": must be a whole number`)
 }
 
 data Site is Json {
@@ -92,10 +89,10 @@ test "an unknown field's whole path is given, wherever it is and whatever its na
   }
 
   rules = Rules.new([rule("list[].inner.host", constant("h"))])
-  error = refusal<Site>(rules, file, each(true, false))
-  expect error.path == place and error.offset is none
-
   shown: LogLine = "{place.replace(`"`, "'")}"
   suggestion = if unknown == "hots" { ". Did you mean host?" } else { "" }
-  expect "{error}" == "{shown}: isn't allowed here{suggestion}"
+  expect load_each_way<Site>(rules, file) fails json.Error(error)
+    and error.path == place
+    and error.offset is none
+    and "{error}" == "{shown}: isn't allowed here{suggestion}"
 }

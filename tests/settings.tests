@@ -111,12 +111,8 @@ Strict is Json { null_is_none = false }
 test "saving fails where a null would load as something else, or not at all" {
   settings = Picky { twice: none, any: none, strict: Strict { port: none }, limits: Map() }
   target = each("twice", "any", "strict.port", `limits."a.b"`, "unknown")
-  _ = Rules.new([rule(target, constant(1))]).strip_settings(settings) catch Unsavable(error) {
-    expect error.path == target
-    return
-  }
-
-  expect false
+  rules = Rules.new([rule(target, constant(1))])
+  expect rules.strip_settings(settings) fails Unsavable { path } and path == target
 }
 
 type Percent { number: Int }

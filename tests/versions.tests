@@ -31,15 +31,11 @@ fn load<T: Json + Owned + Equal>(rules: Rules, file: Str) -> T {
 }
 
 fn expect_refused<T: Json + Owned>(rules: Rules, file: Str, path: Str) {
-  _ = rules.load_settings<T>(Value.parse(file)) catch Unloadable(error) {
-    expect error.path == path
-    expect "{error}"
-      == "this file has a section in an old version, so it has to state {path}, "
-        + "whose default would be converted too"
-    return
-  }
-
-  expect false
+  message = "this file has a section in an old version, so it has to state {path}, "
+    + "whose default would be converted too"
+  expect rules.load_settings<T>(Value.parse(file)) fails Unloadable(error)
+    and error.path == path
+    and "{error}" == message
 }
 
 test "a default isn't converted" {
@@ -112,12 +108,8 @@ test "a mistake in an old file is reported before the default that it may have b
     (`{"dealy":2}`, `"retry.dealy": isn't allowed here. Did you mean delay?`),
     (`{"stet_version":3}`, `"retry.stet_version": isn't a version that can be read here`),
   )
-  _ = load<Client>(delay_rules(), `{"retry":` + fields + `}`) catch json.Error(error) {
-    expect "{error}" == message
-    return
-  }
-
-  expect false
+  expect load<Client>(delay_rules(), `{"retry":` + fields + `}`) fails json.Error(error)
+    and "{error}" == message
 }
 
 test "a default that the old version can't read is refused as any other is" {
