@@ -2,14 +2,14 @@
 
 import defaults { Default, Rule, Rules, Value, constant, copy_of, equals, rule, when }
 import json { Json }
-import ./helpers { saved }
+import ./helpers { expect_saved_as_it_was, loaded, saved }
 
 data Client is Json { retry: Retry, routes: List<Route>, labels: Map<Text, Int> }
 data Retry { limit: Int?, delay: Int? }
 data Route { retry: Retry, mode: Text? }
 
 // The file turns `retry.limit` off, and has these routes.
-fn expect_saved_as_it_was(routes: Str, more_rules: [Rule] = []) {
+fn expect_routes_saved(routes: Str, more_rules: [Rule] = []) {
   usual_rules = [
     rule("retry.limit", constant(3)),
     rule("routes[].retry", copy_of("retry")),
@@ -17,8 +17,7 @@ fn expect_saved_as_it_was(routes: Str, more_rules: [Rule] = []) {
   ]
 
   rules = Rules.new(usual_rules + more_rules)
-  file = Value.parse(`{"retry":{"limit":null},"routes":` + routes + `}`)
-  expect saved(rules, rules.fill(file).record.decode<Client>()) == file
+  expect_saved_as_it_was<Client>(rules, `{"retry":{"limit":null},"routes":` + routes + `}`)
 }
 
 fn when_unlimited(then: Default, otherwise: Default = :nothing) -> Default {
@@ -26,26 +25,22 @@ fn when_unlimited(then: Default, otherwise: Default = :nothing) -> Default {
 }
 
 test "a copied section isn't saved just because its null is a none" {
-  expect_saved_as_it_was(`[{},{"retry":{"delay":1}},{}]`)
+  expect_routes_saved(`[{},{"retry":{"delay":1}},{}]`)
 }
 
 test "it stays out when other defaults rely on that null" {
-  expect_saved_as_it_was(`[{}]`, [rule("routes[].retry.delay", when_unlimited(constant(9)))])
-  expect_saved_as_it_was(`[{}]`, [
-    rule("routes[].mode", when_unlimited(:nothing, constant("once"))),
-  ])
+  expect_routes_saved(`[{}]`, [rule("routes[].retry.delay", when_unlimited(constant(9)))])
+  expect_routes_saved(`[{}]`, [rule("routes[].mode", when_unlimited(:nothing, constant("once")))])
 }
 
 test "it stays in when that null would change another setting, or put a key in a map" {
   routes = `[{},{"retry":{}},{}]`
-  expect_saved_as_it_was(routes, [
-    rule("routes[].mode", when_unlimited(constant("a"), constant("b"))),
-  ])
-  expect_saved_as_it_was(routes, [rule("labels.limit", copy_of("routes[1].retry.limit"))])
+  expect_routes_saved(routes, [rule("routes[].mode", when_unlimited(constant("a"), constant("b")))])
+  expect_routes_saved(routes, [rule("labels.limit", copy_of("routes[1].retry.limit"))])
 }
 
 test "no null is left behind that filling wouldn't replace" {
-  expect_saved_as_it_was(`[{"retry":{},"mode":null}]`, [
+  expect_routes_saved(`[{"retry":{},"mode":null}]`, [
     rule("routes[].mode", when_unlimited(:nothing, constant("once"))),
     rule("labels.off", when(equals("routes[0].mode", Value.parse("null")), constant(1))),
   ])
@@ -53,7 +48,7 @@ test "no null is left behind that filling wouldn't replace" {
 
 test "an item that needs its section doesn't make those that read it keep theirs" {
   mode = rule("routes[].mode", when(equals("routes[0].retry.delay", 1), constant("slow")))
-  expect_saved_as_it_was(`[{"retry":{"delay":1}},{},{}]`, [mode])
+  expect_routes_saved(`[{"retry":{"delay":1}},{},{}]`, [mode])
 }
 
 data Staged is Json { retry: Retry, routes: List<Route>, staging: List<StagedRoute> }
@@ -72,8 +67,7 @@ test "a route isn't blamed for another whose copy is inside its own" {
   ])
 
   routes = `[{"mode":"main"},{"mode":"spare","retry":{}},{},{"mode":"spare","retry":{}}]`
-  file = Value.parse(`{"retry":{"limit":null},"routes":` + routes + `}`)
-  expect saved(rules, rules.load_settings<Staged>(file)) == file
+  expect_saved_as_it_was<Staged>(rules, `{"retry":{"limit":null},"routes":` + routes + `}`)
 }
 
 data Mirrored is Json { retry: Retry, routes: List<Route>, staging: List<Route> }
@@ -87,7 +81,7 @@ test "the sections that are saved needn't be those that the file's author wrote"
   ])
 
   file = Value.parse(`{"retry":{"limit":null},"routes":[{"retry":{}},{}]}`)
-  settings = rules.load_settings<Mirrored>(file)
+  settings = loaded<Mirrored>(rules, file)
   expect Value.of(settings) == Value.parse(
     `{"retry":{},"routes":[{"retry":{}},{"retry":{}}],`
       + `"staging":[{"retry":{"limit":1}},{"retry":{}}]}`

@@ -17,12 +17,23 @@ pub fn expect_round_trip(rules: Rules, stated: Str, complete: Str) {
   expect rules.strip(Value.parse(complete)) == Value.parse(stated)
 }
 
-// Also checks that what's saved loads as the same settings, in one call or in two steps.
+// Also checks that loading in two steps agrees, as it has to if no section needs its version given.
+pub fn loaded<T: Json + Owned + Equal>(rules: Rules, file: Value) -> T {
+  settings = rules.load_settings<T>(file)
+  expect rules.fill(file).record.decode<T>() == settings
+  settings
+}
+
+// Also checks that what's saved loads as the same settings.
 pub fn saved<T: Json + Owned + Equal>(rules: Rules, settings: T) -> Value {
   file = rules.strip_settings(settings)
-  expect rules.load_settings<T>(Value.parse(file.json())) == settings
-  expect rules.fill(Value.parse(file.json())).record.decode<T>() == settings
+  expect loaded<T>(rules, Value.parse(file.json())) == settings
   file
+}
+
+// Loading the file as a T and saving that gives the file back. The order of fields doesn't matter.
+pub fn expect_saved_as_it_was<T: Json + Owned + Equal>(rules: Rules, file: Str) {
+  expect saved(rules, loaded<T>(rules, Value.parse(file))) == Value.parse(file)
 }
 
 // The path of every value inside this one.

@@ -3,7 +3,7 @@
 import defaults { Rules, Unsavable, Value, constant, copy_of, equals, rule, when }
 import format { Flat }
 import json { Json }
-import ./helpers { saved }
+import ./helpers { expect_saved_as_it_was, saved }
 import ./names { service_rules }
 
 data Deployment is Json { services: Map<Text, Service> }
@@ -51,8 +51,7 @@ test "a section with a copied null is saved in just the entries that need it" {
   ])
 
   routes = `{"a":{},"main":{"retry":{"delay":1}},"b":{"retry":{}},"c":{}}`
-  file = Value.parse(`{"retry":{"limit":null},"routes":` + routes + `}`)
-  expect saved(rules, rules.fill(file).record.decode<Client>()) == file
+  expect_saved_as_it_was<Client>(rules, `{"retry":{"limit":null},"routes":` + routes + `}`)
 }
 
 data Fleet is Json { version: Int, services: Flat<Map<Text, Port>> }
@@ -86,6 +85,5 @@ data SafeFleet is Json { version: Int, services: Flat<Map<ServiceName, Port>> }
 
 test "a map's key type can rule that name out" {
   expect ServiceName.of("version") is none
-  file = Value.parse(`{"web":{},"version":4}`)
-  expect saved(fleet_rules(), fleet_rules().load_settings<SafeFleet>(file)) == file
+  expect_saved_as_it_was<SafeFleet>(fleet_rules(), `{"web":{},"version":4}`)
 }

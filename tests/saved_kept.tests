@@ -2,7 +2,7 @@
 
 import defaults { Rules, Unsavable, Value, constant, copy_of, keep, rule }
 import json { Json }
-import ./helpers { saved }
+import ./helpers { loaded, saved }
 
 data App is Json { version: Int, timeout: Int?, retries: Int, owner: Text? }
 
@@ -27,7 +27,7 @@ fn saved_routes(retry: Str, target: Str) -> Value? {
   declared = [rule("retry.limit", constant(3)), rule("routes[].retry", copy_of("retry"))]
   rules = Rules.new(declared, [keep(target)])
   file = Value.parse(`{"retry":` + retry + `,"routes":[{}]}`)
-  saved(rules, rules.fill(file).record.decode<Client>()).get("routes")
+  saved(rules, loaded<Client>(rules, file)).get("routes")
 }
 
 test "a kept none is saved as null if a default gives it that null" {

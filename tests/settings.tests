@@ -2,7 +2,7 @@
 
 import defaults { Rules, Unsavable, Value, constant, copy_of, is_set, optional, rule, when }
 import json { Json }
-import ./helpers { saved }
+import ./helpers { expect_saved_as_it_was, saved }
 
 data Server is Json { timeout: Int?, tls: Tls?, backup: Backup?, routes: List<Route> }
 data Tls { version: Text? }
@@ -20,9 +20,8 @@ fn server_rules() -> Rules {
 }
 
 test "a file that turns settings off is saved as it was" {
-  rules = server_rules()
-  file = Value.parse(`{"backup":{"keep_days":null},"routes":[{"path":"/feed","timeout":null}]}`)
-  expect saved(rules, rules.fill(file).record.decode<Server>()) == file
+  file = `{"backup":{"keep_days":null},"routes":[{"path":"/feed","timeout":null}]}`
+  expect_saved_as_it_was<Server>(server_rules(), file)
 }
 
 fn usual() -> Server {

@@ -4,7 +4,7 @@ import defaults { Rules, Unsavable, Value, constant, rule }
 import format { Flat }
 import json { Json }
 import time
-import ./helpers { saved }
+import ./helpers { loaded, saved }
 
 data Limit is Json { most: Int? }
 data Holder<T: Json> is Json { held: T }
@@ -142,7 +142,7 @@ Pools is Json { tag = :untagged }
 
 fn saved_again<T: Json + Owned + Equal>(target: Str, file: Str) -> Text {
   rules = Rules.new([rule(target, constant(30))])
-  saved(rules, rules.fill(Value.parse(file)).record.decode<T>()).json()
+  saved(rules, loaded<T>(rules, Value.parse(file))).json()
 }
 
 test "in an entry that's named as a word of another untagged case is" {

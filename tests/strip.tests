@@ -1,6 +1,6 @@
 import defaults { Rules, Value, choose, constant, copy_of, is_set, optional, rule, when }
 import json { Json }
-import ./helpers { stripped }
+import ./helpers { loaded, stripped }
 
 test "a value that equals its default is removed, and the rest keep their order" {
   rules = Rules.new([rule("a", constant(1)), rule("b", constant(2))])
@@ -73,7 +73,7 @@ Limits is Json { writes_null = true }
 test "a none that's written as null survives stripping" {
   rules = Rules.new([rule("timeout", constant(30))])
   limits = Limits { timeout: each(none, some(0), some(30)) }
-  expect rules.fill(rules.strip(Value.of(limits))).record.decode<Limits>() == limits
+  expect loaded<Limits>(rules, rules.strip(Value.of(limits))) == limits
 }
 
 data PlainLimits { timeout: Int? }
