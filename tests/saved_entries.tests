@@ -1,6 +1,6 @@
 // Saving the user's own type, when its maps hold named entries.
 
-import defaults { Rules, Unsavable, Value, constant, copy_of, equals, rule, when }
+import defaults { Rules, Unsavable, Value, constant, rule }
 import format { Flat }
 import json { Json }
 import ./helpers { expect_saved_as_it_was, saved }
@@ -35,23 +35,6 @@ test "saving fails if a rule would add an entry, or a field that an entry can't 
 test "a value that doesn't decode is named by its entry" {
   record = service_rules().fill(Value.parse(`{"services":{"web":{"port":"x"}}}`)).record
   expect record.decode<Deployment>() fails json.Error { path: "services.web.port", .. }
-}
-
-data Client is Json { retry: Retry, routes: Map<Text, Route> }
-data Retry { limit: Int?, delay: Int? }
-data Route { retry: Retry, mode: Text? }
-
-test "a section with a copied null is saved in just the entries that need it" {
-  is_unlimited = equals("routes.*.retry.limit", Value.parse("null"))
-  rules = Rules.new([
-    rule("retry.limit", constant(3)),
-    rule("routes.*.retry", copy_of("retry")),
-    rule("routes.*.mode", when(is_unlimited, copy_of("routes.main.mode"), constant("once"))),
-    rule("routes.main.mode", when(equals("routes.main.retry.delay", 1), constant("slow"))),
-  ])
-
-  routes = `{"a":{},"main":{"retry":{"delay":1}},"b":{"retry":{}},"c":{}}`
-  expect_saved_as_it_was<Client>(rules, `{"retry":{"limit":null},"routes":` + routes + `}`)
 }
 
 data Fleet is Json { version: Int, services: Flat<Map<Text, Port>> }

@@ -1,23 +1,24 @@
-// A section's default can bring a null where the user's type has a none.
+// Saving when a section's default, such as a copy, brings a null where the user's type has a none.
 
-import defaults { Default, Rule, Rules, Value, constant, copy_of, equals, rule, when }
+import defaults { Default, Keep, Rule, Rules, Value, constant, copy_of, equals, keep, rule, when }
 import json { Json }
 import ./helpers { expect_saved_as_it_was, loaded, saved }
 
-data Client is Json { retry: Retry, routes: List<Route>, labels: Map<Text, Int> }
+data Client<Routes: Json> is Json { retry: Retry, routes: Routes, labels: Map<Text, Int>? }
 data Retry { limit: Int?, delay: Int? }
 data Route { retry: Retry, mode: Text? }
 
-// The file turns `retry.limit` off, and has these routes.
-fn expect_routes_saved(routes: Str, more_rules: [Rule] = []) {
-  usual_rules = [
-    rule("retry.limit", constant(3)),
-    rule("routes[].retry", copy_of("retry")),
-    rule("labels", constant(Map<Text, Int>())),
-  ]
+// Each route copies `retry`. `all` is the path of every route.
+fn retry_rules(more: [Rule], kept: [Keep] = [], all: Str = "routes[]") -> Rules {
+  Rules.new([rule("retry.limit", constant(3)), rule("{all}.retry", copy_of("retry"))] + more, kept)
+}
 
-  rules = Rules.new(usual_rules + more_rules)
-  expect_saved_as_it_was<Client>(rules, `{"retry":{"limit":null},"routes":` + routes + `}`)
+// Returns a file that turns `retry.limit` off, and has these routes.
+fn unlimited(routes: Str) -> Text { `{"retry":{"limit":null},"routes":` + routes + `}` }
+
+fn expect_routes_saved(routes: Str, more: [Rule] = []) {
+  rules = retry_rules(more + [rule("labels", constant(Map<Text, Int>()))])
+  expect_saved_as_it_was<Client<List<Route>>>(rules, unlimited(routes))
 }
 
 fn when_unlimited(then: Default, otherwise: Default = :nothing) -> Default {
@@ -51,13 +52,22 @@ test "an item that needs its section doesn't make those that read it keep theirs
   expect_routes_saved(`[{"retry":{"delay":1}},{},{}]`, [mode])
 }
 
+test "a section with a copied null is saved in just the entries that need it" {
+  is_unlimited = equals("routes.*.retry.limit", Value.parse("null"))
+  modes = [
+    rule("routes.*.mode", when(is_unlimited, copy_of("routes.main.mode"), constant("once"))),
+    rule("routes.main.mode", when(equals("routes.main.retry.delay", 1), constant("slow"))),
+  ]
+
+  file = unlimited(`{"a":{},"main":{"retry":{"delay":1}},"b":{"retry":{}},"c":{}}`)
+  expect_saved_as_it_was<Client<Map<Text, Route>>>(retry_rules(modes, all: "routes.*"), file)
+}
+
 data Staged is Json { retry: Retry, routes: List<Route>, staging: List<StagedRoute> }
 data StagedRoute { retry: Retry, mode: Text?, fallbacks: List<Route>? }
 
 test "a route isn't blamed for another whose copy is inside its own" {
-  rules = Rules.new([
-    rule("retry.limit", constant(3)),
-    rule("routes[].retry", copy_of("retry")),
+  rules = retry_rules([
     rule("staging", copy_of("routes")),
     rule("staging[].fallbacks", when(equals("staging[].mode", "main"), copy_of("routes"))),
     rule(
@@ -67,20 +77,16 @@ test "a route isn't blamed for another whose copy is inside its own" {
   ])
 
   routes = `[{"mode":"main"},{"mode":"spare","retry":{}},{},{"mode":"spare","retry":{}}]`
-  expect_saved_as_it_was<Staged>(rules, `{"retry":{"limit":null},"routes":` + routes + `}`)
+  expect_saved_as_it_was<Staged>(rules, unlimited(routes))
 }
 
 data Mirrored is Json { retry: Retry, routes: List<Route>, staging: List<Route> }
 
 test "the sections that are saved needn't be those that the file's author wrote" {
-  rules = Rules.new([
-    rule("retry.limit", constant(3)),
-    rule("routes[].retry", copy_of("retry")),
-    rule("staging", copy_of("routes")),
-    rule("staging[].retry.limit", constant(1)),
-  ])
+  rules =
+    retry_rules([rule("staging", copy_of("routes")), rule("staging[].retry.limit", constant(1))])
 
-  file = Value.parse(`{"retry":{"limit":null},"routes":[{"retry":{}},{}]}`)
+  file = Value.parse(unlimited(`[{"retry":{}},{}]`))
   settings = loaded<Mirrored>(rules, file)
   expect Value.of(settings) == Value.parse(
     `{"retry":{},"routes":[{"retry":{}},{"retry":{}}],`
@@ -89,4 +95,25 @@ test "the sections that are saved needn't be those that the file's author wrote"
   expect saved(rules, settings) == Value.parse(
     `{"retry":{"limit":null},"routes":[{},{}],"staging":[{},{"retry":{"limit":null}}]}`
   )
+}
+
+// The file's one route copies this `retry`, and the target is kept.
+fn saved_routes(retry: Str, target: Str) -> Value? {
+  rules = retry_rules([], [keep(target)])
+  file = Value.parse(`{"retry":` + retry + `,"routes":[{}]}`)
+  saved(rules, loaded<Client<List<Route>>>(rules, file)).get("routes")
+}
+
+test "a kept none is saved as null if a default gives it that null" {
+  target = each("routes[].retry.limit", "routes[].retry", "routes")
+  expect saved_routes(`{"limit":null}`, target) == Value.parse(`[{"retry":{"limit":null}}]`)
+}
+
+test "a copied section stays out if the kept field isn't in it" {
+  expect saved_routes(`{"limit":null}`, "routes[].retry.delay") == Value.parse(`[{}]`)
+}
+
+test "a copied section that has to stay still fills as it did, with its null" {
+  expect saved_routes(`{"limit":null,"delay":1}`, "routes[].retry.delay")
+    == Value.parse(`[{"retry":{"limit":null,"delay":1}}]`)
 }
