@@ -1,4 +1,6 @@
-import defaults { Rules, Value }
+// What the tests of several subjects share.
+
+import defaults { Rule, Rules, Value, constant, copy_of, is_set, name_of, optional, rule, when }
 import json { Json }
 
 pub fn filled(rules: Rules, stated: Str) -> Text { rules.fill(Value.parse(stated)).record.json() }
@@ -34,6 +36,18 @@ pub fn saved<T: Json + Owned + Equal>(rules: Rules, settings: T) -> Value {
 // Loading the file as a T and saving that gives the file back. The order of fields doesn't matter.
 pub fn expect_saved_as_it_was<T: Json + Owned + Equal>(rules: Rules, file: Str) {
   expect saved(rules, loaded<T>(rules, Value.parse(file))) == Value.parse(file)
+}
+
+// Rules for services that the file's author names.
+pub fn service_rules(more: [Rule] = []) -> Rules {
+  usual = [
+    rule("services.*.host", name_of("services.*")),
+    rule("services.*.port", when(is_set("services.*.tls"), constant(443), otherwise: constant(80))),
+    optional("services.*.tls"),
+    rule("services.*.tls.name", copy_of("services.*.host")),
+  ]
+
+  Rules.new(usual + more)
 }
 
 // The path of every value inside this one.

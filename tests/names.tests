@@ -1,18 +1,7 @@
 // Defaults that give an entry's name, and the services that the author of a file names.
 
-import defaults { Rule, Rules, Value, constant, copy_of, is_set, name_of, optional, rule, when }
-import ./helpers { expect_round_trip, stripped }
-
-pub fn service_rules(more: [Rule] = []) -> Rules {
-  usual = [
-    rule("services.*.host", name_of("services.*")),
-    rule("services.*.port", when(is_set("services.*.tls"), constant(443), otherwise: constant(80))),
-    optional("services.*.tls"),
-    rule("services.*.tls.name", copy_of("services.*.host")),
-  ]
-
-  Rules.new(usual + more)
-}
+import defaults { Rules, Value, constant, copy_of, is_set, name_of, optional, rule, when }
+import ./helpers { expect_round_trip, service_rules, stripped }
 
 test "each service is filled from its own name and fields, and is marked by that name" {
   stated = `{"services":{"web":{"tls":{}},"a.b":{"port":0},"*":{},"old":null}}`

@@ -1,6 +1,5 @@
 import defaults { Rules, Value, choose, constant, copy_of, is_set, optional, rule, when }
-import json { Json }
-import ./helpers { loaded, stripped }
+import ./helpers { stripped }
 
 test "a value that equals its default is removed, and the rest keep their order" {
   rules = Rules.new([rule("a", constant(1)), rule("b", constant(2))])
@@ -64,26 +63,4 @@ test "a section stays, even empty, if its own default would give something else"
 test "a record that isn't complete is stripped too" {
   rules = Rules.new([rule("a", constant(1)), rule("b", copy_of("a")), rule("c.d", constant(2))])
   expect stripped(rules, `{"b":1,"c":{},"e":3}`) == `{"e":3}`
-}
-
-data Limits { timeout: Int? }
-
-Limits is Json { writes_null = true }
-
-test "a none that's written as null survives stripping" {
-  rules = Rules.new([rule("timeout", constant(30))])
-  limits = Limits { timeout: each(none, some(0), some(30)) }
-  expect loaded<Limits>(rules, rules.strip(Value.of(limits))) == limits
-}
-
-data PlainLimits { timeout: Int? }
-data Service { marked: Limits, plain: PlainLimits }
-
-Service is Json { writes_null = true }
-
-test "a record inside another needs its own writes_null, or its none gets the default" {
-  rules = Rules.new([rule("marked.timeout", constant(30)), rule("plain.timeout", constant(30))])
-  service = Service { marked: Limits { timeout: none }, plain: PlainLimits { timeout: none } }
-  expect rules.fill(rules.strip(Value.of(service))).record
-    == Value.parse(`{"marked":{"timeout":null},"plain":{"timeout":30}}`)
 }

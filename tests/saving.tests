@@ -1,8 +1,8 @@
 // Saving settings of the user's own type.
 
-import defaults { Rules, Unsavable, Value, constant, copy_of, is_set, optional, rule, when }
+import defaults { Rules, Unsavable, Value, constant, copy_of, is_set, keep, optional, rule, when }
 import json { Json }
-import ./helpers { expect_saved_as_it_was, saved }
+import ./helpers { expect_saved_as_it_was, loaded, saved }
 
 data Server is Json { timeout: Int?, tls: Tls?, backup: Backup?, routes: List<Route> }
 data Tls { version: Text? }
@@ -60,16 +60,6 @@ test "a list can be none, and a choice decides whether a null is needed" {
   expect saved(rules, Hosts { hosts: ["localhost"], port: none }) == Value.parse(`{"port":null}`)
 }
 
-data Labeled is Json { labels: Map<Text, Text> }
-
-test "saving fails if a rule supplies a key that was removed from a map" {
-  rules = Rules.new([rule("labels.team", constant("ops"))])
-  expect rules.strip_settings(Labeled { labels: Map() }) fails Unsavable { path: "labels.team" }
-  expect saved(rules, Labeled { labels: Map.of_pairs([("team", "ops")]) }) == Value.parse(`{}`)
-  expect "{Unsavable { path: "labels.team" }}"
-    == "these settings can't be saved, since labels.team wouldn't load as it is now"
-}
-
 type Usd = Decimal(2)
 data Priced is Json { price: Usd }
 
@@ -78,14 +68,6 @@ test "a default that the type spells another way is saved" {
   settings = rules.load_settings<Priced>(Value.parse(`{}`))
   expect settings.price == 1.50
   expect saved(rules, settings).json() == `{"price":1.50}`
-}
-
-data Sparse is Json { timeout: Int? }
-
-test "a none that Value.of leaves out still gets its default" {
-  filled = Rules.new([rule("timeout", constant(30))]).fill(Value.of(Sparse { timeout: none }))
-  expect filled.record.json() == `{"timeout":30}`
-  expect filled.origin("timeout") == :supplied
 }
 
 data Explicit { timeout: Int?, tls: Tls? }
@@ -135,4 +117,61 @@ test "saving fails if the type doesn't read back what it wrote" {
     path: "level",
     ..,
   }
+}
+
+data App is Json { version: Int, timeout: Int?, retries: Int, owner: Text? }
+
+test "kept fields are saved, but a none that has no default is still left out" {
+  rules = Rules.new(
+    [rule("version", constant(3)), rule("timeout", constant(30)), rule("retries", constant(2))],
+    [keep("version"), keep("timeout"), keep("owner")],
+  )
+
+  expect saved(rules, App { version: 3, timeout: 30, retries: 5, owner: none }).json()
+    == `{"version":3,"timeout":30,"retries":5}`
+  expect saved(rules, App { version: 3, timeout: none, retries: 2, owner: none }).json()
+    == `{"version":3,"timeout":null}`
+}
+
+data Terse { version: Int = 3 }
+
+Terse is Json { omits_defaults = true }
+
+test "a kept field that omits_defaults leaves out is saved only if a rule gives it a value" {
+  keeps = [keep("version")]
+  expect saved(Rules.new([rule("version", constant(each(3, 4)))], keeps), Terse {}).json()
+    == `{"version":3}`
+  expect saved(Rules.new([], keeps), Terse {}).json() == `{}`
+}
+
+// Without `strip_settings`, a none is only kept if the type writes it as null.
+
+data Sparse is Json { timeout: Int? }
+
+test "a none that Value.of leaves out still gets its default" {
+  filled = Rules.new([rule("timeout", constant(30))]).fill(Value.of(Sparse { timeout: none }))
+  expect filled.record.json() == `{"timeout":30}`
+  expect filled.origin("timeout") == :supplied
+}
+
+data Limits { timeout: Int? }
+
+Limits is Json { writes_null = true }
+
+test "a none that's written as null survives stripping" {
+  rules = Rules.new([rule("timeout", constant(30))])
+  limits = Limits { timeout: each(none, some(0), some(30)) }
+  expect loaded<Limits>(rules, rules.strip(Value.of(limits))) == limits
+}
+
+data PlainLimits { timeout: Int? }
+data Service { marked: Limits, plain: PlainLimits }
+
+Service is Json { writes_null = true }
+
+test "a record inside another needs its own writes_null, or its none gets the default" {
+  rules = Rules.new([rule("marked.timeout", constant(30)), rule("plain.timeout", constant(30))])
+  service = Service { marked: Limits { timeout: none }, plain: PlainLimits { timeout: none } }
+  expect rules.fill(rules.strip(Value.of(service))).record
+    == Value.parse(`{"marked":{"timeout":null},"plain":{"timeout":30}}`)
 }

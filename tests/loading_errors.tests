@@ -4,6 +4,7 @@ import defaults { Rules, Value, constant, rule }
 import format { Flat }
 import json { Json }
 import random { Rng }
+import ./helpers { service_rules }
 
 data Server is Json { host: Text, port: Int, log: Logging? }
 data Logging { timeout: Int? }
@@ -31,6 +32,17 @@ test "a misspelled setting is named, and no line is given" {
 
 test "a value of the wrong type is reported as that" {
   expect_told(`"port":"x"`, `"port": must be a whole number`)
+}
+
+data Deployment is Json { services: Map<Text, Service> }
+data Service { host: Text, port: Int? }
+
+test "a value that doesn't decode is named by its entry" {
+  file = Value.parse(`{"services":{"web":{"port":"x"}}}`)
+  expect load_each_way<Deployment>(service_rules(), file) fails json.Error {
+    path: "services.web.port",
+    ..,
+  }
 }
 
 data Site is Json {

@@ -1,10 +1,9 @@
-// Saving the user's own type, when its maps hold named entries.
+// Saving the user's own type, when it has maps, whose keys can't be none.
 
-import defaults { Rules, Unsavable, Value, constant, rule }
+import defaults { Rules, Unsavable, Value, constant, keep, rule }
 import format { Flat }
 import json { Json }
-import ./helpers { expect_saved_as_it_was, saved }
-import ./names { service_rules }
+import ./helpers { expect_saved_as_it_was, saved, service_rules }
 
 data Deployment is Json { services: Map<Text, Service> }
 data Service { host: Text, port: Int?, tls: Tls? = none }
@@ -32,9 +31,22 @@ test "saving fails if a rule would add an entry, or a field that an entry can't 
     .strip_settings(with_job()) fails Unsavable { path: "services.web.extra" }
 }
 
-test "a value that doesn't decode is named by its entry" {
-  record = service_rules().fill(Value.parse(`{"services":{"web":{"port":"x"}}}`)).record
-  expect record.decode<Deployment>() fails json.Error { path: "services.web.port", .. }
+data Labeled is Json { labels: Map<Text, Text> }
+
+test "saving fails if a rule supplies a key that was removed from a map" {
+  rules = Rules.new([rule("labels.team", constant("ops"))])
+  expect rules.strip_settings(Labeled { labels: Map() }) fails Unsavable { path: "labels.team" }
+  expect saved(rules, Labeled { labels: Map.of_pairs([("team", "ops")]) }) == Value.parse(`{}`)
+  expect "{Unsavable { path: "labels.team" }}"
+    == "these settings can't be saved, since labels.team wouldn't load as it is now"
+}
+
+test "keeping a key that a map lacks fails only if a rule supplies it" {
+  settings = Labeled { labels: Map() }
+  keeps = [keep("labels.team")]
+  expect saved(Rules.new([], keeps), settings).json() == `{"labels":{}}`
+  rules = Rules.new([rule("labels.team", constant("ops"))], keeps)
+  expect rules.strip_settings(settings) fails Unsavable { path: "labels.team" }
 }
 
 data Fleet is Json { version: Int, services: Flat<Map<Text, Port>> }
