@@ -138,26 +138,25 @@ fn random_choice(edit rng: Rng, target: [Text], depth: Int) -> ModelDefault {
   :choose(source, cases, otherwise)
 }
 
-// Also checks that a rule is refused exactly when it would make a cycle, and that one is named.
-pub fn random_rules(edit rng: Rng, has_stars: Bool) -> List<ModelRule> {
-  var rules = List<ModelRule>()
+// Rules with no circle, and each set with one that was drawn on the way to them.
+pub data Drawn { rules: List<ModelRule> = [], circular: List<List<ModelRule>> = [] }
+
+// Adds one rule at a time, and passes over any that the model says would close a circle.
+pub fn draw_rules(edit rng: Rng, has_stars: Bool) -> Drawn {
+  var drawn = Drawn {}
   for _ in 0..4 + rng.below(16) {
     var target = random_path(edit rng, ["[]"])
     if has_stars { add_stars(edit rng, edit target) }
-    if rules.any(rule => rule.target == target) { continue }
-    longer = rules + [ModelRule { target, default: random_default(edit rng, target) }]
-    if model.has_cycle(longer) {
-      expect declare(longer) fails defaults.BadRules.cycle(_)
-      _ = declare(longer) catch defaults.BadRules.cycle(targets) {
-        expect is_circle(longer, targets)
-        continue
-      }
-    } else {
-      rules = longer
-    }
+    if drawn.rules.any(rule => rule.target == target) { continue }
+    longer = drawn.rules + [ModelRule { target, default: random_default(edit rng, target) }]
+    if model.has_cycle(longer) { drawn.circular.push(longer) } else { drawn.rules = longer }
   }
 
-  rules
+  drawn
+}
+
+pub fn random_rules(edit rng: Rng, has_stars: Bool) -> List<ModelRule> {
+  draw_rules(edit rng, has_stars).rules
 }
 
 // Most kept paths lead to one of the record's values, since few that are drawn blindly would.
@@ -172,24 +171,6 @@ pub fn random_kept(edit rng: Rng, record: Value) -> List<List<Text>> {
 
     if rng.below(2) == 0 { add_stars(edit rng, edit target) }
     target
-  })
-}
-
-// Says whether these are declared paths that are a circle when they're written out for some names.
-fn is_circle(rules: [ModelRule], targets: [Text]) -> Bool {
-  if targets.is_empty() { return false }
-  winners = model
-    .write_out(rules, _ => model.entry_names)
-    .filter(winner => rules.any(rule => rule.target == winner.declared))
-  named = targets.map(target => winners.filter(winner => written(winner.declared) == target))
-  named[0].any(start => {
-    var reached: List<model.Written> = [start]
-    for candidates in named[1..] + [[start]] {
-      reached =
-        candidates.filter(next => reached.any(last => model.waits_for(last.rule, next.rule)))
-    }
-
-    not reached.is_empty()
   })
 }
 
