@@ -1,11 +1,9 @@
 // Saves long lists that are copied, and prints the times. In most of these, a null that one item
 // takes from its default would change a setting outside that item.
 
-import defaults { Rule, Rules, Value, constant, copy_of, is_set, rule, when }
+import defaults { Rule, constant, copy_of, is_set, rule, when }
 import json { Json }
-
-data Wrong { job: Text }
-data TooSlow { job: Text }
+import ./timing { Retry, entries, items, save }
 
 data Staged<Routes: Json> is Json { retry: Retry, routes: Routes, staging: Routes }
 
@@ -19,27 +17,9 @@ data Chained is Json {
 data Spread is Json { retry: Retry, routes: List<Route>, sites: List<Site> }
 data Site { routes: List<Route> }
 data Route { retry: Retry, mode: Text? }
-data Retry { limit: Int?, delay: Int? }
 
 // Each job takes a few seconds at most, and many minutes if it turns quadratic.
 const time_limit = 30s
-
-// The file turns `retry.limit` off, and is as short as it can be, so saving has to give it back.
-fn save<T: Json + Owned>(job: Str, declared: [Rule], fields: Str, limit: Duration = time_limit) {
-  rules = Rules.new(declared + [rule("retry.limit", constant(3))])
-  file = Value.parse(`{"retry":{"limit":null},` + fields + `}`)
-  start = Clock.monotonic()
-  if rules.strip_settings(rules.load_settings<T>(file)) != file { fail Wrong { job } }
-  took = Clock.monotonic() - start
-  if took > limit { fail TooSlow { job } }
-  Console.print("{job}: load and save {took.ms()} ms")
-}
-
-fn items(count: Size, item: Str) -> Text { "[" + List.filled(count, item).join(",") + "]" }
-
-fn entries(count: Size, entry: Str) -> Text {
-  `{` + List.filled_by(count, index => "\"r{index}\":{entry}").join(",") + `}`
-}
 
 // `each` is the path from a list or a section to all of its routes.
 fn staging_rules(each: Str) -> List<Rule> {
@@ -53,21 +33,45 @@ fn staging_rules(each: Str) -> List<Rule> {
 // It has to keep its empty section, or else its copy would have a null in place of the limit.
 const route = `{"retry":{}}`
 
+fn save_many_routes() {
+  save<Staged<List<Route>>>(
+    "10,000 routes",
+    staging_rules("[]"),
+    `"routes":` + items(10_000, route),
+    10s,
+  )
+  save<Staged<List<Route>>>(
+    "100,000 routes",
+    staging_rules("[]"),
+    `"routes":` + items(100_000, route),
+    time_limit,
+  )
+  save<Staged<Map<Text, Route>>>(
+    "100,000 entries",
+    staging_rules(".*"),
+    `"routes":` + entries(100_000, [route]),
+    time_limit,
+  )
+}
+
 fn save_each_collection(count: Size) {
   save<Staged<List<List<Route>>>>(
     "lists in a list",
     staging_rules("[][]"),
     `"routes":` + items(100, items(count / 100, route)),
+    time_limit,
   )
   save<Staged<Map<Text, List<Route>>>>(
     "lists in entries",
     staging_rules(".*[]"),
-    `"routes":` + entries(count / 2, items(2, route)),
+    `"routes":` + entries(count / 2, [items(2, route)]),
+    time_limit,
   )
   save<Staged<Site>>(
     "a list in a section",
     staging_rules(".routes[]"),
     `"routes":{"routes":` + items(count, route) + `}`,
+    time_limit,
   )
 }
 
@@ -83,6 +87,7 @@ fn save_each_way_of_copying(count: Size) {
       rule("staging[].retry.limit", when(is_set("staging[].mode"), constant(1))),
     ],
     `"routes":` + items(count / 2, `{"mode":"a","retry":{}},{}`),
+    time_limit,
   )
   save<Chained>(
     "a choice of copies",
@@ -93,6 +98,7 @@ fn save_each_way_of_copying(count: Size) {
       rule("canary[].retry.limit", constant(1)),
     ],
     routes,
+    time_limit,
   )
   save<Spread>(
     "a copy in each of 100 sites",
@@ -102,6 +108,7 @@ fn save_each_way_of_copying(count: Size) {
       rule("sites[].routes[].retry.limit", constant(1)),
     ],
     `"routes":` + items(count / 20, route) + `,"sites":` + items(100, `{}`),
+    time_limit,
   )
 }
 
@@ -114,26 +121,12 @@ fn save_refused_copies(count: Size) {
     "a long list that each route turns off",
     [rule("routes[].allow", copy_of("allow"))],
     `"allow":` + items(count / 2, `"example"`) + `,"routes":` + items(count, `{"allow":null}`),
+    time_limit,
   )
 }
 
 fn main() {
-  save<Staged<List<Route>>>(
-    "10,000 routes",
-    staging_rules("[]"),
-    `"routes":` + items(10_000, route),
-    10s,
-  )
-  save<Staged<List<Route>>>(
-    "100,000 routes",
-    staging_rules("[]"),
-    `"routes":` + items(100_000, route),
-  )
-  save<Staged<Map<Text, Route>>>(
-    "100,000 entries",
-    staging_rules(".*"),
-    `"routes":` + entries(100_000, route),
-  )
+  save_many_routes()
   save_each_collection(20_000)
   save_each_way_of_copying(20_000)
   save_refused_copies(100_000)

@@ -2,52 +2,81 @@
 
 import defaults { Rule, Rules, Value, constant, copy_of, is_set, keep, name_of, rule, when }
 import json { Json }
-
-data Wrong { job: Text }
-data TooSlow { job: Text }
+import ./timing { Job, Retry, entries, items, save }
 
 // Each job takes at most a few seconds, and a minute or more if it turns quadratic. This leaves
 // room for a slow machine.
 const time_limit = 15s
 
 // Each record here is already as short as it can be, so stripping has to give it back.
-fn round_trip(job: Str, declared: [Rule], stated: Value, supplied_count: Int) {
-  start = Clock.monotonic()
+fn round_trip(name: Str, declared: [Rule], stated: Value, supplied_count: Int) {
+  var job = Job.start(name, time_limit)
   rules = Rules.new(declared)
-  ordered_at = Clock.monotonic()
+  job.end_stage("order")
   filled = rules.fill(stated)
-  filled_at = Clock.monotonic()
+  job.end_stage("fill")
   short = rules.strip(filled.record)
-  stripped_at = Clock.monotonic()
-  if short != stated or filled.supplied().size != supplied_count { fail Wrong { job } }
-  if Clock.monotonic() - start > time_limit { fail TooSlow { job } }
-  Console.print(
-    "{job}: order {(ordered_at - start).ms()} ms, fill {(filled_at - ordered_at).ms()} ms, strip {(stripped_at - filled_at).ms()} ms"
-  )
+  job.end_stage("strip")
+  job.finish(short == stated and filled.supplied().size == supplied_count)
+}
+
+fn strip(name: Str, rules: Rules, record: Value, expected: Value) {
+  var job = Job.start(name, time_limit)
+  short = rules.strip(record)
+  job.end_stage("strip")
+  job.finish(short == expected)
+}
+
+fn section(fields: [(Text, Value)]) -> Value { :section(Map.of_pairs(fields)) }
+
+fn numbered_routes(count: Size) -> Value {
+  :list(List.filled_by(count, index => Value.parse(`{"path":"/` + "{index}" + `"}`)))
+}
+
+fn fill_long_list(count: Size) {
+  route_rules = [
+    rule("timeout", constant(30)),
+    rule("routes[].timeout", copy_of("timeout")),
+    rule("routes[].port", when(is_set("routes[].tls"), constant(443), constant(80))),
+    rule("routes[].retry.limit", constant(3)),
+  ]
+
+  stated = section([("routes", numbered_routes(count))])
+  round_trip("a long list", route_rules, stated, 4 * count + 1)
+}
+
+// Each field copies the next, so the rules are declared in the worst order.
+fn fill_long_chain(count: Size) {
+  chain = List.filled_by(count, index => rule("f{index}", copy_of("f{index + 1}")))
+  round_trip("a long chain of copies", chain, Value.parse("\{\"f{count}\":1}"), count)
+}
+
+// This is as deep as JSON is read.
+fn fill_deep_section() {
+  round_trip("a deep section", [rule("a.".repeat(99) + "b", constant(1))], Value.parse(`{}`), 100)
+}
+
+fn long_name() -> Text { "n".repeat(1 << 20) }
+
+// No rule reaches inside this field, so its name mustn't be handled again for each of its items.
+fn pass_over_long_name(count: Size) {
+  named = section([(long_name(), numbered_routes(count))])
+  stated = section([("a", named)])
+  round_trip("a long name", [rule("b", constant(1))], stated, 1)
+  twice = section([("a", named), ("b", named)])
+  strip("a copy", Rules.new([rule("b", copy_of("a"))]), twice, stated)
 }
 
 data Settings is Json { retry: Retry, routes: List<Route> }
 data NamedSettings is Json { retry: Retry, routes: Map<Text, Route> }
 data Route { timeout: Int?, retry: Retry? }
-data Retry { limit: Int?, delay: Int? }
 
-// The file turns `retry.limit` off, and is as short as it can be, so saving has to give it back.
-fn save<T: Json + Owned>(job: Str, declared: [Rule], routes: Str, limit: Duration = time_limit) {
-  rules = Rules.new(declared + [rule("retry.limit", constant(3))])
-  file = Value.parse(`{"retry":{"limit":null},"routes":` + routes + `}`)
-  settings = rules.fill(file).record.decode<T>()
-  start = Clock.monotonic()
-  if rules.strip_settings(settings) != file { fail Wrong { job } }
-  took = Clock.monotonic() - start
-  if took > limit { fail TooSlow { job } }
-  Console.print("{job}: save {took.ms()} ms")
-}
-
-fn save_large_settings(count: Size) {
+fn save_long_list(count: Size) {
   save<Settings>(
     "a long list of nones",
     [rule("routes[].timeout", constant(30))],
-    "[" + List.filled(count, `{"timeout":null}`).join(",") + "]",
+    `"routes":` + items(count, `{"timeout":null}`),
+    time_limit,
   )
 
   // Every other item needs its own section, and the first is read by the rest.
@@ -58,13 +87,9 @@ fn save_large_settings(count: Size) {
   save<Settings>(
     "a long list of copied nulls",
     copies,
-    "[" + List.filled(count / 2, `{"retry":{"delay":1}},{}`).join(",") + "]",
+    `"routes":` + items(count / 2, `{"retry":{"delay":1}},{}`),
+    time_limit,
   )
-}
-
-// Returns the JSON of a section whose entries are named r0, r1 and so on.
-fn entries(count: Size, entry: fn(Int) -> Text) -> Text {
-  `{` + List.filled_by(count, index => "\"r{index}\":{entry(index)}").join(",") + `}`
 }
 
 fn fill_many_entries(count: Size) {
@@ -75,21 +100,21 @@ fn fill_many_entries(count: Size) {
     rule("routes.*.log.name", name_of("routes.*")),
   ]
 
-  stated = Value.parse(`{"routes":` + entries(count, _ => `{"path":"/"}`) + `}`)
+  stated = Value.parse(`{"routes":` + entries(count, [`{"path":"/"}`]) + `}`)
   round_trip("many entries", route_rules, stated, 4 * count + 1)
 
   exceptions = List.filled_by(count / 10, index => rule("routes.r{index}.port", constant(index)))
   round_trip("many exceptions", route_rules + exceptions, stated, 4 * count + 1)
 }
 
-// These are the jobs of `save_large_settings`, with entries for items. Looking those up by name
-// takes up to twice as long.
+// These are the jobs of `save_long_list`, with entries for items. Looking those up by name takes up
+// to twice as long.
 fn save_many_entries(count: Size) {
   save<NamedSettings>(
     "many entries of nones",
     [rule("routes.*.timeout", constant(30))],
-    entries(count, _ => `{"timeout":null}`),
-    limit: time_limit * 2,
+    `"routes":` + entries(count, [`{"timeout":null}`]),
+    time_limit * 2,
   )
 
   copies = [
@@ -99,8 +124,8 @@ fn save_many_entries(count: Size) {
   save<NamedSettings>(
     "many entries of copied nulls",
     copies,
-    entries(count, index => if index % 2 == 0 { `{"retry":{"delay":1}}` } else { `{}` }),
-    limit: time_limit * 2,
+    `"routes":` + entries(count, [`{"retry":{"delay":1}}`, `{}`]),
+    time_limit * 2,
   )
 }
 
@@ -110,43 +135,34 @@ data Port { port: Int, timeout: Int }
 
 // `all` is the path of every route. The file has just the kept ports, so stripping and saving have
 // to give it back.
-fn keep_ports<T: Json + Owned>(job: Str, all: Str, kept: [Text], routes: Str) {
-  start = Clock.monotonic()
+fn keep_ports<T: Json + Owned>(name: Str, all: Str, kept: [Text], routes: Str) {
+  var job = Job.start(name, time_limit)
   declared = [rule("{all}.port", constant(80)), rule("{all}.timeout", constant(30))]
   rules = Rules.new(declared, kept.map(target => keep(target)))
   file = Value.parse(`{"routes":` + routes + `}`)
   complete = rules.fill(file).record
-  settings = complete.decode<T>()
-  filled_at = Clock.monotonic()
-  if rules.strip(complete) != file { fail Wrong { job } }
-  stripped_at = Clock.monotonic()
-  if rules.strip_settings(settings) != file { fail Wrong { job } }
-  saved_at = Clock.monotonic()
-  if saved_at - start > time_limit { fail TooSlow { job } }
-  Console.print(
-    "{job}: strip {(stripped_at - filled_at).ms()} ms, save {(saved_at - stripped_at).ms()} ms"
-  )
+  settings = rules.load_settings<T>(file)
+  job.end_stage("prepare")
+  short = rules.strip(complete)
+  job.end_stage("strip")
+  saved = rules.strip_settings(settings)
+  job.end_stage("save")
+  job.finish(short == file and saved == file)
 }
 
 fn keep_many_fields(count: Size) {
-  items = "[" + List.filled(count, `{"port":80}`).join(",") + "]"
-  keep_ports<Ports>("kept in a long list", "routes[]", ["routes[].port"], items)
+  listed = items(count, `{"port":80}`)
+  keep_ports<Ports>("kept in a long list", "routes[]", ["routes[].port"], listed)
 
-  named = entries(count, _ => `{"port":80}`)
+  named = entries(count, [`{"port":80}`])
   keep_ports<NamedPorts>("kept in many entries", "routes.*", ["routes.*.port"], named)
   one_by_one = List.filled_by(count, index => "routes.r{index}.port")
   keep_ports<NamedPorts>("kept by many paths", "routes.*", one_by_one, named)
 
   // Every entry is searched in vain, and its name mustn't be handled again for each of its items.
-  list = Value.parse(items)
-  record = Value.section(Map.of_pairs([("n".repeat(1 << 20), list), ("other", list)]))
-  start = Clock.monotonic()
-  job = "kept nowhere"
-  if Rules.new([rule("a", constant(1))], [keep("*[].host")]).strip(record) != record {
-    fail Wrong { job }
-  }
-
-  if Clock.monotonic() - start > time_limit { fail TooSlow { job } }
+  list = Value.parse(listed)
+  record = section([(long_name(), list), ("other", list)])
+  strip("kept nowhere", Rules.new([rule("a", constant(1))], [keep("*[].host")]), record, record)
 }
 
 data PauseV1 is Json { delay: u32 }
@@ -161,55 +177,29 @@ Pause is Json {
   fn upgrade(take old: PauseV1) -> Pause { Pause { delay: Int(old.delay) * 1000 } }
 }
 
-fn load_versions(job: Str, count: Size, route: Str, delay: Int) {
+fn load_versions(name: Str, count: Size, route: Str, delay: Int) {
   rules = Rules.new([rule("routes[].pause.delay", constant(500))])
-  file = Value.parse(`{"routes":[` + List.filled(count, route).join(",") + `]}`)
-  start = Clock.monotonic()
+  file = Value.parse(`{"routes":` + items(count, route) + `}`)
+  var job = Job.start(name, time_limit)
   routes = rules.load_settings<Pauses>(file).routes
-  took = Clock.monotonic() - start
-  if routes.count(loaded => loaded.pause.delay == delay) != count { fail Wrong { job } }
-  if took > time_limit { fail TooSlow { job } }
-  Console.print("{job}: load {took.ms()} ms")
+  job.end_stage("load")
+  job.finish(routes.count(loaded => loaded.pause.delay == delay) == count)
+}
+
+fn load_many_versions(count: Size) {
+  load_versions("many supplied sections", count, `{}`, 500)
+  load_versions("many old sections", count, `{"pause":{"delay":2}}`, 2000)
 }
 
 fn main() {
   count = 100_000
-  route_rules = [
-    rule("timeout", constant(30)),
-    rule("routes[].timeout", copy_of("timeout")),
-    rule("routes[].port", when(is_set("routes[].tls"), constant(443), constant(80))),
-    rule("routes[].retry.limit", constant(3)),
-  ]
-
-  routes = List.filled_by(count, index => Value.parse(`{"path":"/` + "{index}" + `"}`))
-  round_trip(
-    "a long list",
-    route_rules,
-    :section(Map.of_pairs([("routes", :list(routes))])),
-    4 * count + 1,
-  )
-
-  // Each field copies the next, so the rules are declared in the worst order.
-  chain = List.filled_by(count, index => rule("f{index}", copy_of("f{index + 1}")))
-  round_trip("a long chain of copies", chain, Value.parse("\{\"f{count}\":1}"), count)
-
-  // This is as deep as JSON is read.
-  deep = rule("a.".repeat(99) + "b", constant(1))
-  round_trip("a deep section", [deep], Value.parse(`{}`), 100)
-
-  // No rule reaches inside this field, so its name mustn't be handled again for each of its items.
-  long_name = Value.section(Map.of_pairs([("n".repeat(1 << 20), :list(routes))]))
-  stated = Value.section(Map.of_pairs([("a", long_name)]))
-  round_trip("a long name", [rule("b", constant(1))], stated, 1)
-  twice = Value.section(Map.of_pairs([("a", long_name), ("b", long_name)]))
-  start = Clock.monotonic()
-  if Rules.new([rule("b", copy_of("a"))]).strip(twice) != stated { fail Wrong { job: "a copy" } }
-  if Clock.monotonic() - start > time_limit { fail TooSlow { job: "a copy" } }
-
-  save_large_settings(count)
+  fill_long_list(count)
+  fill_long_chain(count)
+  fill_deep_section()
+  pass_over_long_name(count)
+  save_long_list(count)
   fill_many_entries(count)
   save_many_entries(count)
   keep_many_fields(count)
-  load_versions("many supplied sections", count, `{}`, 500)
-  load_versions("many old sections", count, `{"pause":{"delay":2}}`, 2000)
+  load_many_versions(count)
 }
