@@ -1,14 +1,26 @@
 # defaults
 
-Programs want complete settings, and people want short files. You declare defaults, which may be
-constants, copies of other fields or choices that depend on them. `fill` completes a sparse record
-and marks what it supplied. `strip` removes each value that filling would put back, apart from
-the fields that you ask it to keep.
+Programs want complete settings, and people want short files. With this package you declare
+defaults, which may be constants, copies of other fields or choices that depend on them. Loading a
+file fills in whatever it leaves out, and saving removes each value that loading would put back.
 
-Add the package with `stet add DIR local/defaults`, where DIR is this folder.
+It's proved that stripping a complete record and filling it again gives the same record, that a
+stated value is never replaced, and that an optional section isn't created for its fields' defaults.
+Reading and writing your own type is only tested, though each save checks that it loads again. The
+full lists are [at the end](#whats-proved). Read the [limits](#limits) before you rely on it.
+
+## Load, change and save your settings
+
+Add the package to your project with `stet add DIR local/defaults`, where DIR is this folder. Then
+put this in a file such as example.stet, and run `stet run example.stet`.
 
 ```stet
+import json { Json }
 import local/defaults { Rules, Value, constant, copy_of, is_set, optional, rule, when }
+
+data Settings is Json { port: Int, timeout: Int, tls: Tls?, routes: List<Route> }
+data Tls { version: Text }
+data Route { path: Text, timeout: Int? }
 
 fn main() {
   rules = Rules.new([
@@ -19,26 +31,31 @@ fn main() {
     rule("tls.version", constant("1.3")),
   ])
 
-  filled = rules.fill(Value.parse(`{"routes":[{},{"timeout":0}]}`))
-  Console.print(filled.record.json())
-  Console.print(filled.supplied().join(", "))
-  Console.print(rules.strip(filled.record).json())
+  file = `{"routes":[{"path":"/"},{"path":"/feed"}]}`
+  var settings = rules.load_settings<Settings>(Value.parse(file))
+  Console.print(json.encode(settings))
+
+  // Turn TLS on, and turn the feed's timeout off.
+  settings.tls = Tls { version: "1.3" }
+  settings.port = 443
+  settings.routes[1].timeout = none
+  Console.print(rules.strip_settings(settings).json())
 }
 ```
 ```text
-{"routes":[{"timeout":30},{"timeout":0}],"port":80,"timeout":30}
-routes[0].timeout, port, timeout
-{"routes":[{},{"timeout":0}]}
+{"port":80,"timeout":30,"routes":[{"path":"/","timeout":30},{"path":"/feed","timeout":30}]}
+{"tls":{},"routes":[{"path":"/"},{"path":"/feed","timeout":null}]}
 ```
 
-With a type of your own, loading and saving are one call each.
+The second line is the file to save. It has no port, since 443 is the default once TLS is on. For a
+longer example, run `stet run demo/main.stet` in this folder.
 
-```stet
-settings = rules.load_settings<Settings>(Value.parse(file))
-to_save = rules.strip_settings(settings).json()
-```
+Your type needs nothing beyond its `is Json`. Loading refuses an unknown field with a `json.Error`
+that has its whole path, as in `"log.timeuot": isn't allowed here. Did you mean timeout?`
 
-demo/main.stet does both. It has named entries and a kept field too.
+A none stays none, at any depth. It's saved as null where filling would otherwise give that field
+something other than null, and is left out everywhere else. Other defaults see those nulls, as they
+do any stated value. A null that your type writes by itself counts as stated too.
 
 ## Declaring defaults
 
@@ -65,7 +82,8 @@ depend on themselves, and names the paths at fault.
 | `at_least(path, number)` | is a number that's no less than this. |
 | `has_items(path)` | is a list that isn't empty. |
 
-To fall back when a source is absent, write `when(is_set("a"), copy_of("a"), otherwise: constant(1))`.
+To fall back when a source is absent, write `when(is_set("a"), copy_of("a"), otherwise:
+constant(1))`.
 
 A path always starts from the top of the record.
 
@@ -76,6 +94,39 @@ A path always starts from the top of the record.
 | `routes[0].timeout` | That field of one item. A default can read it, but it can't have a rule. |
 | `services.*.port` | In a rule, that field of every entry. In its default, that field of the entry being filled. |
 | `labels."app.kind"` | A name in JSON quotes, which it needs if it's empty or has a space, a control character or any of `.[]"*`. |
+
+## Filling and stripping any JSON
+
+You don't need a type of your own. A record is a `Value`, which holds any JSON.
+
+```stet
+rules = Rules.new([rule("timeout", constant(30)), rule("routes[].timeout", copy_of("timeout"))])
+filled = rules.fill(Value.parse(`{"routes":[{},{"timeout":0}]}`))
+Console.print(filled.record.json())
+Console.print(filled.supplied().join(", "))
+Console.print(rules.strip(filled.record).json())
+```
+```text
+{"routes":[{"timeout":30},{"timeout":0}],"timeout":30}
+routes[0].timeout, timeout
+{"routes":[{},{"timeout":0}]}
+```
+
+| Call | What it returns |
+|-|-|
+| `rules.fill(record)` | A `Filled`, whose `record` is complete. |
+| `filled.origin(path)` | `:stated`, `:supplied` or `:absent`. |
+| `filled.supplied()` | The path of each value that was supplied. |
+| `rules.strip(record)` | The shortest record that fills as this one does, and has the kept fields. It needn't be complete. |
+| `value.get(path)` | The value at that path, or none. |
+
+Neither `fill` nor `strip` can fail, and neither validates. Fields that have no rule pass through.
+
+| To convert | In | Out |
+|-|-|-|
+| JSON text | `Value.parse(text)` | `value.json()` |
+| Your own type | `Value.of(settings)` | `value.decode<Settings>()`, which also refuses an unknown field |
+| A `json.Tree` | `Value.from_tree(tree)` | `value.tree()` |
 
 ## Named entries
 
@@ -130,87 +181,84 @@ Console.print(rules.strip(Value.parse(`{}`)).json())
   even if nobody stated it. A section or a list is kept with all that it holds.
 - The sections and lists on the way to it stay too. One that stays no longer takes its own default,
   so it also states whatever only that default would have given it.
-- If the complete record doesn't have the field, nothing is written for it. Filling and its marks
-  are the same whatever is kept.
+- If the complete record doesn't have the field, nothing is written for it, nor for the sections on
+  the way to it. Filling and its marks are the same whatever is kept.
 - A path is written as a rule's is, and refused where a rule's would be: with `BadPath` by `keep`,
   or with `bad_target` by `Rules.new`. The field needn't have a rule. Paths may repeat or overlap,
   and each counts, so a name doesn't beat a `*` here.
+- In saving, the complete record is the one that the file would fill to if nothing were kept, and
+  the file still fills to that. So a kept none that gets no default is left out. A null that a
+  default gives to a none is saved if it's kept, or if it came with a section that now has to stay.
+- **A kept field that `omits_defaults` leaves out is saved only if a rule gives it a value.** So to
+  keep `version: Int = 3` in such a type, declare `rule("version", constant(3))` as well.
 
-## Filling and stripping
-
-| Call | What it returns |
-|-|-|
-| `rules.fill(record)` | A `Filled`, whose `record` is complete. |
-| `filled.origin(path)` | `:stated`, `:supplied` or `:absent`. |
-| `filled.supplied()` | The path of each value that was supplied. |
-| `rules.strip(record)` | The shortest record that fills as this one does, and has the kept fields. It needn't be complete. |
-| `rules.load_settings<Settings>(record)` | The filled record as your own type, or a failure if it can't be read as that. |
-| `rules.strip_settings(settings)` | A record to save for complete settings of your own type, or a failure if it wouldn't load as they are. |
-
-Neither `fill` nor `strip` can fail, and neither validates. Fields that have no rule pass through.
-
-A record is a `Value`, which holds any JSON. Its `==` ignores the order of a section's fields, and
-stripping and filling again can change that order. Data whose order matters belongs in a list.
-
-| To convert | In | Out |
-|-|-|-|
-| JSON text | `Value.parse(text)` | `value.json()` |
-| Your own type | `Value.of(settings)` | `value.decode<Settings>()`, but load a file with `load_settings` |
-| A `json.Tree` | `Value.from_tree(tree)` | `value.tree()` |
-
-`value.get(path)` looks up one value.
-
-## Loading your own type
-
-`load_settings` fills a file and reads it as your type, which needs nothing beyond its `is Json`.
-
-Both it and `decode` refuse an unknown field, with a `json.Error` whose `path` is that field's whole
-path. That reads `"log.timeuot": isn't allowed here. Did you mean timeout?` A `Value` doesn't keep
-the file's text, so neither call gives a line, a column or an offset.
+## Old versions
 
 A type that says `is_saved` may convert the old versions of its sections (`stet doc HOW.migrate`).
 A stated section with no `stet_version` is version 1, and that includes the whole file. Write your
-defaults for today's version.
+defaults for today's version. `load_settings` converts only what a file states in an old version.
 
-- In a file that states no section in an old version, nothing is converted.
-- What a file states in an old version is converted.
+## Limits
+
+### Loading
+
+- **Don't load a type that has versions in two steps,** as
+  `rules.fill(file).record.decode<Settings>()`. A section that filling supplies is then read as
+  version 1, so a default of 500 ms can silently load as 500,000. For a type with no versions, both
+  ways give the same answer.
 - **An old file may not load.** If a supplied value in it would be converted too, the call fails
   with `Unloadable`, whose `path` is that value's. So such a file has to state each field that has a
-  default in its old sections. It also has to state any section with versions that would otherwise
-  be supplied. Today's version is enough, as in `{"stet_version":2}`, which then takes its defaults.
+  default in its old sections, and any section with versions that would otherwise be supplied.
+- If it states that section as just `{"stet_version":2}`, in today's version, the section takes its
+  fields' defaults, but not its own. So if `backup` is only a copy of `retry`, the file has to state
+  the fields of `backup` too.
 - Rules see the file before it's converted. So a condition on an old value, or a copy of one in a
   field that isn't converted, has the old unit.
-- The call can't see into JSON code that's written by hand, so that may still convert a default.
+- `load_settings` can't see into JSON code that's written by hand, which may still convert a
+  default.
+- An error from `load_settings` or `decode` has no line, column or offset, since a `Value` doesn't
+  keep the file's text.
 
-**Don't load such a type in two steps,** as `rules.fill(file).record.decode<Settings>()`. Filling
-knows nothing of versions, so a section that it supplies is read as version 1, and a default of
-500 ms can silently load as 500,000. For a type with no versions, both ways give the same answer.
+### Saving
 
-## Saving your own type
+- **Don't save with `rules.strip(Value.of(settings))`.** `Value.of` leaves out a none, so filling
+  gives it its default. That suits a type that holds sparse input, but turns "off" into the default.
+- **An entry of a flattened map is lost, with no failure, if it has a field's name,** such as a
+  service named "version" beside a field `version`. JSON doesn't write it, nor one that's named as a
+  tag, a `removed` field or `stet_version`. Rule such names out in the key's type, as in
+  `Text where it != "version"`, or load what's about to be saved and compare it with `==`.
+- A field that your type's JSON skips is lost with no failure too, and loads as the type's default.
+- Some settings can't be saved, such as a map without a key that a rule supplies. The call then
+  fails with `Unsavable`, whose `path` is that of a field at fault.
 
-What `strip_settings` returns loads as the same settings. It needs nothing on your type beyond its
-`is Json`, so it only sees what that JSON has. Two things are therefore lost with no failure:
+### Any record
 
-- **An entry of a flattened map that has a field's name,** such as a service named "version" beside
-  a field `version`. JSON doesn't write it, nor one that's named as a tag, a `removed` field or
-  `stet_version`. Rule such names out in the key's type, as in `Text where it != "version"`, or load
-  what's about to be saved and compare it with `==`.
-- A field that your type's JSON skips.
+- Stripping and filling again can change the order of a section's fields, which `==` ignores. Data
+  whose order matters belongs in a list.
+- `Value.parse`, `Value.of` and `decode` fail beyond the JSON reader's limits, such as 100 levels of
+  nesting. Any call panics if a record or a default is nested so deeply that the stack runs out.
+- `Rules.new` panics if the rules have over 2^30 dependencies.
 
-A none stays none, at any depth. It's saved as null where filling would otherwise give that field
-something other than null, and is left out everywhere else. Other defaults see those nulls, as they
-do any stated value. A null that your type writes by itself counts as stated too.
+### Time and memory
 
-Kept fields come from the record that the file would fill to if nothing were kept, and the file
-still fills to that. So a kept none that gets no default is left out, and so is such a field under
-`omits_defaults`. Where a default gives a none its null, that null is saved if it's kept, or if it
-came with the default of a section that now has to stay.
+With a few rules, filling or stripping 100,000 list items or entries takes under a second, and so
+does a chain of as many copies. Saving takes up to about 3 s for the items and 5 s for the entries,
+even if their list is copied. Keeping a field of each costs about what stripping it does, whether by
+one path or by 100,000, and saving then strips once more. These cost more:
 
-Some settings can't be saved, such as a map without a key that a rule supplies. The call then fails
-with `Unsavable`, whose `path` is that of a field at fault.
-
-`Value.of` leaves out a none, so filling gives it its default. That suits a type that holds sparse
-input. Don't save with `rules.strip(Value.of(settings))`, which would turn "off" into the default.
+- **Filling costs the number of items times their rules, or times the cases of a choice.** On
+  100,000 items, 1,000 rules take about 4 s, even if they're for optional sections that aren't
+  there. So does a `choose` that has to try 250 numbers, and 10,000 take 3 minutes. Stripping takes
+  about as long.
+- Filling copies an entry's name for each field that a rule supplies inside it. A name of 10 KB
+  around a list of 100,000 items needs 1 GB, so a small file from a stranger can use up memory.
+- Saving has to fill again to find out whether it can leave out a section that has a none and a
+  default of its own. If 2,000 separate rules each have such a section that has to stay, it takes
+  3 s, and that grows with the square. A list that's copied into the items of its own copy may be
+  filled again for each of those items.
+- `Rules.new` writes each `*` out for the names that other paths have there, and several `*`
+  multiply. 300 rules like `test.*.size` beside 300 like `*.db.size` take 0.6 s. 14 rules that each
+  name a different one of 14 levels take 0.9 s, and that more than doubles with each level.
 
 ## What's proved
 
@@ -253,13 +301,17 @@ has no rule of its own.
 - In the package's own code, every index is in range and every loop ends.
 
 The proofs about saving cover only calls that succeed, and there the complete record is the one that
-the saved file fills to. That it loads as your settings is checked on every call. It can lack a field
-that your type's JSON leaves out, even a kept one, and a shorter file may load as the same settings.
+the saved file fills to. It can lack a field that your type's JSON leaves out, even a kept one, and
+a shorter file may load as the same settings. That the file loads as your settings isn't proved, but
+it's checked on every call: `strip_settings` fills and decodes what it's about to return, and fails
+unless that's written as the same JSON as your settings are.
 
 The proofs start from a `Value` and from rules whose paths have been parsed. They assume the claims
 of std and of the graph and scan packages, and say nothing about a call that panics.
 
 ## What's only tested
+
+These have tests, but no proof.
 
 - That `Rules.new` reports a cycle only if there is one, and which paths a refusal names.
 - Parsing paths, and so that a path from `supplied` leads back to its value.
@@ -274,28 +326,6 @@ of std and of the graph and scan packages, and say nothing about a call that pan
 - That keeping fields doesn't make it fail.
 
 Random rules (tests/samples.tests) and records are compared with a plain model (tests/model.tests).
-test/large.stet runs 100,000 list items, as many entries and a chain of as many copies. Filling and
-stripping each take under a second. Saving takes up to 3 s for the items and 5 s for the entries.
-The script fails if a job takes over 15 s, or 30 s to save entries. Keeping a field of each costs
-about what stripping it does, whether by one path or by 100,000, and saving then strips once more.
-
-`strip_settings` has to fill again to find out whether it can leave out a section that has a none
-and a default of its own. Items and entries are tried together, even if their list is copied.
-test/copied_lists.stet loads and saves 100,000 such routes in about 2 s. But if 2,000 separate rules
-each have such a section that has to stay, saving takes 3 s, and that grows with the square. A list
-that's copied into the items of its own copy may be filled again for each of those items.
-
-`Rules.new` writes each `*` out for the names that other paths have there, and several `*` multiply.
-300 rules like `test.*.size` beside 300 like `*.db.size` take 0.6 s. 14 rules that each name a
-different one of 14 levels take 0.9 s, and that more than doubles with each level. Filling copies an
-entry's name for each field that a rule supplies inside it, so a name of 10 KB around a list of
-100,000 items needs 1 GB.
-
-## What's checked at run time
-
-`strip_settings` fills and decodes what it's about to return, and fails unless that's written as the
-same JSON as your settings are. So that rule is checked on every call, and isn't proved. The check
-can't see what that JSON leaves out: a skipped field, or a flattened entry with a field's name.
-
-A call panics if a record or a default is nested so deeply that the stack runs out. `Rules.new`
-panics if the rules have over 2^30 dependencies.
+The scripts in test/ time up to 100,000 items, entries or rules, and fail if a job takes longer than
+its limit of 10, 15 or 30 s. `stet test --scripts` runs the tests and scripts, and `stet prove`
+checks the proofs.
