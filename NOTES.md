@@ -76,7 +76,8 @@ None.
   copy may, unless that null would change another setting. The sections that stay needn't be those
   that the file's author wrote.
 - A field that `omits_defaults` leaves out is treated as a none is. Unless it's kept, it's saved
-  only where filling would otherwise give it another value. If it has no rule, no default sees it.
+  only where filling would otherwise give it another value. Other defaults only see it if filling
+  supplies it.
 - Saving fails if a rule supplies a field that the type doesn't have, a none whose type doesn't read
   null as none, such as a `T??` or a `Value?`, or a none that JSON code written by hand leaves out.
   It also fails if a file would only load with a null that's there just to steer another default.
